@@ -106,3 +106,10 @@ pub fn Crossing.curbs(self) -> (Cell, Cell) {
     (Cell { x: x - 1, y }, Cell { x: x + 1, y })
   }
 }
+
+// How far the parade marches to get from one pace to the other.
+pub fn paces_between(from: Pace, to: Pace) -> Pace {
+  claim (from + result) % lap == to
+
+  if to >= from { to - from } else { to - from + lap }
+}

@@ -1,0 +1,190 @@
+// The parade: ten units that lap the circuit, and how they move from one beat to the next.
+//
+// A unit only reacts to the gap that it sees before the beat, so a stop and a restart both travel
+// backward. Every unit but the mayor hurries to close a wide gap, so the spare room always ends up
+// in front of the mayor, where even the slowest pedestrian can cross.
+import ./town { Pace, lap, paces_between }
+
+// The units, in their marching order.
+pub table Act | length: Int {
+  mayor       | 2
+  brass       | 4
+  dragon      | 4
+  drums       | 3
+  roses       | 3
+  pipes       | 3
+  castle      | 3
+  samba       | 3
+  whale       | 3
+  fiddles     | 3
+}
+
+const unit_count = 10
+const usual_gap = 3
+
+pub const max_halt_beats = 8
+
+// How far a unit has to march between two halts.
+pub const paces_between_halts = 10
+
+pub type HaltBeats = Int where 1 <= it <= max_halt_beats
+
+// An order to march `after_paces` further, and then stand for `beats`.
+pub data Halt { after_paces: Pace, beats: HaltBeats }
+
+pub type Order = halt(Halt) | go
+
+pub type Refusal = already_halted | too_soon(paces_owed: Int) | no_halt
+
+pub type Unit {
+  pub readonly act: Act,
+  pub readonly front: Pace,
+  pub readonly halt: Halt? = none,
+  pub readonly paces_owed: Pace = 0,  // what it has to march before it may halt again
+}
+
+pub fn Unit.is_halted(self) -> Bool { @halt is some(halt) and halt.after_paces == 0 }
+
+// Whether any part of the unit is this far round the circuit.
+pub fn Unit.spans(self, pace: Pace) -> Bool { paces_between(pace, @front) < @act.length }
+
+// The number of empty paces between this unit and the one ahead of it.
+fn Unit.gap_to(self, ahead: Unit) -> Int { paces_between(@front, ahead.front) - ahead.act.length }
+
+type Stride = Int where 0 <= it <= 2
+
+// How far the unit moves on the next beat.
+fn Unit.stride(self, ahead: Unit) -> Stride {
+  gap = @gap_to(ahead)
+  if gap <= 1 { return 0 }
+  wanted: Stride = if gap > usual_gap and @act != :mayor { 2 } else { 1 }
+  if @halt is some(halt) { min(wanted, halt.after_paces) } else { wanted }
+}
+
+fn Unit.next(self, ahead: Unit) -> Unit {
+  claim result.act == @act
+  claim paces_between(@front, result.front) == @stride(ahead)
+
+  // A halt counts down on each beat, and then the unit owes its paces.
+  claim if @halt is some(halt) and halt.after_paces == 0 {
+    (result.halt?.beats else 0) == halt.beats - 1 and result.paces_owed == paces_between_halts
+  }
+
+  stride = @stride(ahead)
+  var unit = Unit {
+    ..self,
+    front: (@front + stride) % lap,
+    paces_owed: max(@paces_owed - stride, 0),
+  }
+
+  halt = @halt else return unit
+  if halt.after_paces > 0 {
+    unit.halt = Halt { ..halt, after_paces: halt.after_paces - stride }
+  } else {
+    unit.halt = if halt.beats > 1 { Halt { ..halt, beats: halt.beats - 1 } } else { none }
+    unit.paces_owed = paces_between_halts
+  }
+
+  unit
+}
+
+fn Unit.obey(edit self, order: Order) fails Refusal {
+  match order {
+    :halt(halt) => {
+      if @is_halted() { fail Refusal.already_halted }
+      if halt.after_paces < @paces_owed { fail Refusal.too_soon(@paces_owed) }
+      @halt = halt
+    }
+    :go => {
+      if @halt is none { fail Refusal.no_halt }
+      @halt = none
+    }
+  }
+}
+
+// How far behind the mayor's front a unit's front is.
+spec fn depth(units: [Unit; unit_count], index: Int) -> Int {
+  require 0 <= index < unit_count
+
+  paces_between(units[index].front, units[0].front)
+}
+
+pub type Parade { pub readonly units: [Unit; unit_count] }
+  // The units are in their marching order, each with at least one empty pace behind it.
+  claim every index, unit in @units { Int(unit.act) == index }
+  claim every index in 1..unit_count {
+    depth(@units, index - 1) + @units[index - 1].act.length < depth(@units, index)
+  }
+  claim depth(@units, unit_count - 1) + @units[unit_count - 1].act.length < lap
+
+pub fn Parade.new() -> Parade {
+  Parade {
+    units: [
+      Unit { act: :mayor, front: 60 },
+      Unit { act: :brass, front: 55 },
+      Unit { act: :dragon, front: 48 },
+      Unit { act: :drums, front: 41 },
+      Unit { act: :roses, front: 35 },
+      Unit { act: :pipes, front: 29 },
+      Unit { act: :castle, front: 23 },
+      Unit { act: :samba, front: 17 },
+      Unit { act: :whale, front: 11 },
+      Unit { act: :fiddles, front: 5 },
+    ],
+  }
+}
+
+pub fn Parade.unit(self, act: Act) -> Unit { @units[Int(act)] }
+
+// The mayor follows the last unit.
+fn Parade.ahead_of(self, act: Act) -> Unit { @units[(Int(act) + unit_count - 1) % unit_count] }
+
+// The parade one beat later.
+pub fn Parade.next(self) -> Parade {
+  claim never panics
+
+  // No unit jumps.
+  claim every index, unit in @units { paces_between(unit.front, result.units[index].front) <= 2 }
+
+  var units = @units
+  for index, unit in @units {
+    invariant every done in 0..index {
+      units[done] == @units[done].next(@ahead_of(@units[done].act))
+    }
+
+    units[index] = unit.next(@ahead_of(unit.act))
+  }
+
+  Parade { units }
+}
+
+// The parade as it would be if the unit were given this order.
+pub fn Parade.with_order(self, act: Act, order: Order) -> Parade fails Refusal {
+  // An order moves nothing by itself.
+  claim if succeeds {
+    every index, unit in @units { result.units[index].front == unit.front }
+  }
+
+  // A halt can't be stretched, or repeated before the unit has marched what it owes.
+  claim if succeeds and order is :halt(halt) {
+    not @unit(act).is_halted() and halt.after_paces >= @unit(act).paces_owed
+  }
+
+  var units = @units
+  units[Int(act)].obey(order)
+  Parade { units }
+}
+
+pub proof fn units_never_overlap(parade: Parade, act: Act, other: Act, pace: Pace) {
+  require act != other
+
+  claim not (parade.unit(act).spans(pace) and parade.unit(other).spans(pace))
+}
+
+pub proof fn never_gridlocks(parade: Parade) {
+  require every unit in parade.units { not unit.is_halted() }
+
+  claim any index in 0..unit_count {
+    parade.next().units[index].front != parade.units[index].front
+  }
+}

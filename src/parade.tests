@@ -1,0 +1,59 @@
+fn Parade.gaps(self) -> List<Int> { @units.map(unit => unit.gap_to(@ahead_of(unit.act))) }
+
+fn Parade.later(self, beats: Int) -> Parade {
+  var parade = self
+  for _ in 0..beats { parade = parade.next() }
+  parade
+}
+
+fn halt(beats: HaltBeats, after_paces: Pace = 0) -> Order { :halt(Halt { after_paces, beats }) }
+
+const usual_gaps: List<Int> = [12, 3, 3, 3, 3, 3, 3, 3, 3, 3]
+
+test "left alone, the parade keeps its spacing and laps the town" {
+  expect Parade().gaps() == usual_gaps
+  expect Parade().next().unit(:mayor).front == 61
+  expect Parade().later(lap) == Parade()
+}
+
+test "a halt opens a gap ahead and sends a jam backward, and then the parade closes up" {
+  parade = Parade().with_order(:dragon, halt(6))
+  expect parade.later(2).gaps() == [12, 3, 5, 1, 3, 3, 3, 3, 3, 3]
+  expect parade.later(4).gaps() == [12, 3, 7, 1, 1, 3, 3, 3, 3, 3]
+  expect parade.later(6).gaps() == [12, 3, 9, 1, 1, 1, 3, 3, 3, 3]
+  expect parade.later(7).unit(:dragon).front == 50
+  expect parade.later(40).gaps() == usual_gaps
+}
+
+test "a planned halt is made on the spot, even by a unit that's hurrying" {
+  after_paces = each(10..14)
+  hurrying = Parade().with_order(:dragon, halt(8)).later(8)
+  var parade = hurrying.with_order(:dragon, halt(3, after_paces)), stops = List<Int>()
+  for _ in 0..30 {
+    if parade.unit(:dragon).is_halted() { stops.push(parade.unit(:dragon).front) }
+    parade = parade.next()
+  }
+
+  expect stops == List.filled(3, 48 + after_paces)
+}
+
+test "a unit has to march ten paces between halts, even if the first was cut short" {
+  halted = Parade().with_order(:mayor, halt(8)).next()
+  expect halted.with_order(:mayor, halt(8)) fails :already_halted
+
+  released = halted.with_order(:mayor, :go)
+  expect released.with_order(:mayor, :go) fails :no_halt
+  expect released.later(9).with_order(:mayor, halt(1)) fails :too_soon(1)
+  expect released.later(10).with_order(:mayor, halt(1)).unit(:mayor).is_halted()
+}
+
+test "after any orders, the wide gap comes back in front of the mayor" (
+  orders: List<(Act, Order, Stride)>,
+) {
+  var parade = Parade()
+  for (act, order, beats) in orders {
+    parade = (parade.with_order(act, order) catch _ { parade }).later(beats)
+  }
+
+  expect parade.later(3 * lap).gaps()[0] >= 12
+}
