@@ -3,7 +3,7 @@
 // A unit only reacts to the gap that it sees before the beat, so a stop and a restart both travel
 // backward. Every unit but the mayor hurries to close a wide gap, so the spare room always ends up
 // in front of the mayor, where even the slowest pedestrian can cross.
-import ./town { Pace, lap, paces_between }
+import ./town { Cell, Crossing, Fork, Pace, Way, lap, paces_between }
 
 // The units, in their marching order.
 pub table Act | length: Int {
@@ -32,7 +32,7 @@ pub type HaltBeats = Int where 1 <= it <= max_halt_beats
 // An order to march `after_paces` further, and then stand for `beats`.
 pub data Halt { after_paces: Pace, beats: HaltBeats }
 
-pub type Order = halt(Halt) | go
+pub type Order = halt(Halt) | go | turn(Way)
 
 pub type Refusal = already_halted | too_soon(paces_owed: Int) | no_halt
 
@@ -41,12 +41,30 @@ pub type Unit {
   pub readonly front: Pace,
   pub readonly halt: Halt? = none,
   pub readonly paces_owed: Pace = 0,  // what it has to march before it may halt again
+  pub readonly turn: Way? = none,     // its order for the next fork
+  ways: [Way; 2] = [:inner, :outer],  // the street that it last took at each fork
+}
+
+pub fn Unit.way_at(self, fork: Fork) -> Way { @ways[Int(fork)] }
+
+// The fork that the unit's front will enter next.
+pub fn Unit.next_fork(self) -> Fork {
+  if Fork.bakery.first <= @front < Fork.library.first { :library } else { :bakery }
 }
 
 pub fn Unit.is_halted(self) -> Bool { @halt is some(halt) and halt.after_paces == 0 }
 
 // Whether any part of the unit is this far round the circuit.
 pub fn Unit.spans(self, pace: Pace) -> Bool { paces_between(pace, @front) < @act.length }
+
+// The cell in which the unit passes this pace.
+pub fn Unit.cell_at(self, pace: Pace) -> Cell {
+  town.street_cell(pace, town.fork_at(pace).map(fork => @way_at(fork)) else :outer)
+}
+
+pub fn Unit.blocks(self, crossing: Crossing) -> Bool {
+  @spans(crossing.pace) and (town.fork_at(crossing.pace).map(fork => @way_at(fork)) == crossing.way)
+}
 
 // The number of empty paces between this unit and the one ahead of it.
 fn Unit.gap_to(self, ahead: Unit) -> Int { paces_between(@front, ahead.front) - ahead.act.length }
@@ -77,6 +95,13 @@ fn Unit.next(self, ahead: Unit) -> Unit {
     paces_owed: max(@paces_owed - stride, 0),
   }
 
+  // Without an order of its own, a unit follows the one ahead into a fork.
+  fork = @next_fork()
+  if paces_between(@front, fork.first) <= stride {
+    unit.ways[Int(fork)] = @turn else ahead.way_at(fork)
+    unit.turn = none
+  }
+
   halt = @halt else return unit
   if halt.after_paces > 0 {
     unit.halt = Halt { ..halt, after_paces: halt.after_paces - stride }
@@ -99,6 +124,7 @@ fn Unit.obey(edit self, order: Order) fails Refusal {
       if @halt is none { fail Refusal.no_halt }
       @halt = none
     }
+    :turn(way) => @turn = way
   }
 }
 
@@ -138,6 +164,10 @@ pub fn Parade.unit(self, act: Act) -> Unit { @units[Int(act)] }
 
 // The mayor follows the last unit.
 fn Parade.ahead_of(self, act: Act) -> Unit { @units[(Int(act) + unit_count - 1) % unit_count] }
+
+pub fn Parade.is_clear(self, crossing: Crossing) -> Bool {
+  not @units.any(unit => unit.blocks(crossing))
+}
 
 // The parade one beat later.
 pub fn Parade.next(self) -> Parade {

@@ -57,3 +57,45 @@ test "after any orders, the wide gap comes back in front of the mayor" (
 
   expect parade.later(3 * lap).gaps()[0] >= 12
 }
+
+fn Parade.ways_at(self, fork: Fork) -> List<Way> { @units.map(unit => unit.way_at(fork)) }
+
+test "a turn leads everyone behind down the other street, and in time the whole parade" {
+  parade = Parade().with_order(:pipes, :turn(:inner))
+  expect parade.unit(:pipes).next_fork() == :library
+  expect parade.later(50).ways_at(:library) == List.filled(5, Way.outer) + List.filled(5, Way.inner)
+  expect parade.later(2 * lap).ways_at(:library) == List.filled(10, Way.inner)
+  expect parade.later(2 * lap).ways_at(:bakery) == Parade().ways_at(:bakery)
+  expect parade.later(24).unit(:pipes).turn is none
+}
+
+test "a unit that's in a fork stays on its street, and turns at the next one" {
+  parade = Parade().with_order(:samba, :turn(:outer))
+  expect parade.unit(:samba).next_fork() == :library
+  expect parade.later(lap).ways_at(:bakery) == Parade().ways_at(:bakery)
+}
+
+fn Unit.cells(self) -> List<Cell> {
+  List.filled_by(@act.length, back => @cell_at((@front - back).floor_mod(lap)))
+}
+
+test "on the map, units stay in one piece and apart, and block just the crossings under them" (
+  orders: List<(Act, Order)>,
+) {
+  var parade = Parade()
+  for (act, order) in orders {
+    parade = parade.with_order(act, order) catch _ { parade }
+    for _ in 0..7 {
+      parade = parade.next()
+      cells = parade.units.flat_map(unit => unit.cells())
+      expect Set.of(cells).size == 31
+      expect Crossing.all.all(crossing => parade.is_clear(crossing) != cells.has(crossing.cell()))
+      for unit in parade.units {
+        body = unit.cells()
+        for at in 1..body.size {
+          expect (body[at].x - body[at - 1].x).abs() + (body[at].y - body[at - 1].y).abs() == 1
+        }
+      }
+    }
+  }
+}
