@@ -1,11 +1,14 @@
 // These tests run the real main on a simulated network and clock.
-import server/scenarios { checkpoint, send_sigterm, write_bytes }
+import server/scenarios { checkpoint, send_sigterm, wait, write_bytes }
 import ./wording
 
 with scenarios
 
+// A beat is long here, so that many commands fit between two.
+const beat = 10s
+
 fn with_server(scenario: fn()) {
-  scenarios.run(main, settings: ["--listen", "127.0.0.1:8090"], scenario)
+  scenarios.run(main, settings: ["--listen", "127.0.0.1:8090", "--beat", "{beat}"], scenario)
 }
 
 // Sends text on the named connection, which stays open, and returns what arrives within a second.
@@ -45,5 +48,14 @@ test "a shutdown says goodbye, and doesn't wait for an idle client" {
     expect since.exit_codes() == [0]
     expect checkpoint().at - since.at < 1000
     expect receive("ann") == "* Goodbye: the parade is over for today.\n"
+  })
+}
+
+test "the parade moves on with each beat" {
+  with_server(() => {
+    before = send("ann", "look\n")
+    expect before.contains("99999>") and before.ends_with("ok, beat 0\n")
+    wait(beat * 3)
+    expect send("ann", "look\n").ends_with("ok, beat 3\n")
   })
 }

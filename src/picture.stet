@@ -1,4 +1,5 @@
 // Draws the town as text, with two characters for each cell.
+import ./parade { Parade, Unit }
 import ./town { Cell, Crossing, Place, Way }
 
 type Canvas { rows: List<List<u8>> }
@@ -7,7 +8,27 @@ fn Canvas.write(edit self, cell: Cell, text: Str) {
   for offset, byte in text.bytes { @rows[cell.y][2 * cell.x + offset] = byte }
 }
 
-pub fn draw() -> List<Text> {
+// A unit is drawn as its number, with an arrow at its front, or a ! if it has been halted.
+fn Canvas.draw_unit(edit self, unit: Unit) {
+  number = Int(unit.act)
+  for back in 1..unit.act.length {
+    @write(unit.cell_at((unit.front - back).floor_mod(town.lap)), "{number}{number}")
+  }
+
+  front = unit.cell_at(unit.front)
+  behind = unit.cell_at((unit.front - 1).floor_mod(town.lap))
+  label = match (front.x - behind.x, front.y - behind.y) {
+    _ if unit.is_halted() => "{number}!"
+    (1, _) => "{number}>"
+    (-1, _) => "<{number}"
+    (_, 1) => "{number}v"
+    else => "{number}^"
+  }
+
+  @write(front, label)
+}
+
+pub fn draw(parade: Parade) -> List<Text> {
   var canvas = Canvas { rows: List.filled(town.height, List.filled(2 * town.width, u8(' '))) }
   for way in Way.all {
     for pace in 0..town.lap { canvas.write(town.street_cell(pace, way), ".") }
@@ -20,6 +41,8 @@ pub fn draw() -> List<Text> {
     canvas.write(crossing.cell(), if near.x == far.x { "|" } else { "-" })
     for curb in [near, far] { canvas.write(curb, crossing.letter()) }
   }
+
+  for unit in parade.units { canvas.draw_unit(unit) }
 
   canvas.rows.map(row => row.trim_end().utf8_lossy())
 }

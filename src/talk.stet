@@ -1,8 +1,10 @@
 // Handles one connection: it reads each line, parses it, and sends the reply.
 import net
+import shared_state
 import tasks
 import server/listener
 import ./command
+import ./hub { Hub }
 import ./wording
 
 const max_line_size = 256
@@ -26,7 +28,7 @@ pub fn handle_connection(edit connection: listener.Connection) {
 
     match parsed else continue {
       :help => connection.send(wording.help())
-      :look => connection.send(wording.look())
+      :look => connection.send(shared_state.read(Hub, state => wording.look(state.game)))
       :quit => return connection.send("ok, goodbye\n")
     }
   }

@@ -1,6 +1,7 @@
 // What players are told. A message is some indented lines of detail, and then one line that begins
 // with "ok" or "no" if it answers a command, or with "*" if it's news.
 import ./command { Mistake, Verb }
+import ./game { Game }
 import ./picture
 
 pub const welcome = "* Welcome to Across the Parade. Type `help` for the commands.\n"
@@ -13,7 +14,7 @@ pub fn help() -> Text {
   message(Verb.all.map(verb => "{verb.usage.pad_end(27)}{verb.purpose}"), "ok")
 }
 
-pub fn look() -> Text { message(picture.draw(), "ok") }
+pub fn look(game: Game) -> Text { message(picture.draw(game.parade), "ok, beat {game.beat}") }
 
 pub fn mistake(mistake: Mistake) -> Text {
   match mistake {
