@@ -1,14 +1,28 @@
 // Reads the lines that players type.
+import ./game { Name }
+import ./parade { Act, HaltBeats }
+import ./town { Crossing, Way }
 
-pub type Command = help | look | quit
+pub type Command = ask(Question) | join(name: Name, unit: Act?) | act(Action) | quit
 
-pub table Verb | usage: Str | purpose: Str {
-  look         | "look"     | "draw the town"
-  help         | "help"     | "list the commands"
-  quit         | "quit"     | "leave"
+// These change nothing.
+pub type Question = help | look | units
+
+// These are for players who have joined.
+pub type Action = halt(beats: HaltBeats, before: Crossing?) | go | turn(Way)
+
+pub table Verb | usage: Str               | purpose: Str {
+  marshal      | "marshal NAME [UNIT]"    | "join, and lead a band or a float"
+  halt         | "halt 1-8 [at CROSSING]" | "stand for some beats, here or just short of a crossing"
+  go           | "go"                     | "call off your halt"
+  turn         | "turn inner|outer"       | "choose your street at the next fork"
+  look         | "look"                   | "draw the town"
+  units        | "units"                  | "list the parade's units, with their marshals and orders"
+  help         | "help"                   | "list the commands"
+  quit         | "quit"                   | "leave"
 }
 
-pub type Mistake = unknown_verb | bad_arguments(Verb)
+pub type Mistake = unknown_verb | bad_name | bad_arguments(Verb)
 
 // Returns none for a blank line. Case doesn't matter.
 pub fn parse(line: [u8]) -> Command? fails Mistake {
@@ -18,16 +32,37 @@ pub fn parse(line: [u8]) -> Command? fails Mistake {
   parse_arguments(verb, words[1..]) else fail Mistake.bad_arguments(verb)
 }
 
-fn parse_arguments(verb: Verb, words: [Str]) -> Command? {
+fn parse_arguments(verb: Verb, words: [Str]) -> Command? fails Mistake {
   match (verb, words) {
-    (:look, []) => :look
-    (:help, []) => :help
+    (:marshal, [name]) => :join(parse_name(name), none)
+    (:marshal, [name, unit]) => :join(parse_name(name), try Act.from_name(unit))
+    (:halt, [beats]) => :act(:halt(try parse_beats(beats), none))
+    (:halt, [beats, "at", letter]) => {
+      :act(:halt(try parse_beats(beats), try Crossing.from_name(letter)))
+    }
+    (:go, []) => :act(:go)
+    (:turn, [way]) => :act(:turn(try Way.from_name(way)))
+    (:look, []) => :ask(:look)
+    (:units, []) => :ask(:units)
+    (:help, []) => :ask(:help)
     (:quit, []) => :quit
     else => none
   }
 }
 
-expect parse("  LOOK ") == :look
+fn parse_name(word: Str) -> Name fails Mistake { Name.of(word) else fail Mistake.bad_name }
+
+fn parse_beats(word: Str) -> HaltBeats? { HaltBeats.of(try word.parse_digits(10)) }
+
+expect parse("  LOOK ") == :ask(:look)
 expect parse(" ") is none
 expect parse("look up") fails :bad_arguments(:look)
 expect parse([0xff]) fails :unknown_verb
+expect parse("marshal Max whale") == :join("max", :whale)
+expect parse("marshal m\u{1b}x") fails :bad_name
+expect parse("marshal abcdefghijklmnopq") fails :bad_name
+expect parse("halt 8 at C") == :act(:halt(8, :c))
+
+test "a halt has to be brief" {
+  expect parse("halt {each("0", "9", "-1", "99999999999999999999")}") fails :bad_arguments(:halt)
+}

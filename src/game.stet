@@ -1,9 +1,74 @@
 // The whole game as one value, which changes by a player's command or by a beat.
-import ./parade { Parade }
+import ./parade { Act, Halt, HaltBeats, Order, Parade }
+import ./town { Crossing }
 
-pub type Game { pub readonly beat: Int = 0, pub readonly parade: Parade = Parade() }
+pub const max_players = 200
+
+// Other players see a name, so it mustn't be able to pass for part of a message.
+pub type Name = Text
+  where 1 <= it.size <= 16 and it.bytes.all(byte => byte is 'a'..='z' | '0'..='9')
+
+pub type Role = marshal(Act)
+
+pub data Player { role: Role }
+
+pub type Refusal = name_taken | town_full | unit_taken | no_free_unit | unit(parade.Refusal)
+
+pub type Game {
+  pub readonly beat: Int = 0,
+  pub readonly parade: Parade = Parade(),
+  pub readonly players: Map<Text, Player> = Map(),
+}
 
 pub fn Game.new() -> Game { Game {} }
+
+pub fn Game.player(self, name: Str) -> read Player {
+  @players.get(name) else panic("only a player who has joined gives commands")
+}
+
+pub fn Game.marshal_of(self, act: Act) -> Text? {
+  for name, player in @players {
+    if player.role == :marshal(act) { return name }
+  }
+
+  none
+}
+
+fn Game.add_player(edit self, name: Name, role: Role) {
+  if @players.has(name) { fail Refusal.name_taken }
+  if @players.size >= max_players { fail Refusal.town_full }
+  @players[name] = Player { role }
+}
+
+// Returns the unit that the player now leads, which is the first free one unless they chose.
+pub fn Game.add_marshal(edit self, name: Name, choice: Act?) -> Act {
+  act = choice
+    else Act.all.first_where(act => @marshal_of(act) is none)
+    else fail Refusal.no_free_unit
+
+  if @marshal_of(act) is not none { fail Refusal.unit_taken }
+  @add_player(name, :marshal(act))
+  act
+}
+
+// A marshal's orders stand after they leave, since someone may be crossing in the gap they made.
+pub fn Game.remove_player(edit self, name: Str) { @players.swap_remove(name) }
+
+pub fn Game.act_of(self, name: Str) -> Act {
+  :marshal(act) = @player(name).role
+  act
+}
+
+// The order for a unit to halt just short of a crossing, or else where it is.
+pub fn Game.halt_order(self, act: Act, beats: HaltBeats, before: Crossing?) -> Order {
+  crossing = before else return :halt(Halt { after_paces: 0, beats })
+  after_paces = town.paces_between(@parade.unit(act).front, crossing.pace - 1)
+  :halt(Halt { after_paces, beats })
+}
+
+pub fn Game.give_order(edit self, act: Act, order: Order) {
+  @parade = @parade.with_order(act, order) catch refusal { fail Refusal.unit(refusal) }
+}
 
 pub fn Game.tick(edit self) {
   @beat += 1

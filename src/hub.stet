@@ -1,14 +1,77 @@
-// The state that all connections share. A change runs on a draft, so a command that's refused or
-// panics leaves the game as it was.
-import shared_state { SharedState }
+// The state that all connections share: the game, and the news that each player has yet to be
+// sent. A change runs on a draft, so a command that's refused or panics leaves it all as it was.
+import shared_state { SharedState, Table, Tx, Visitor }
 import tasks
-import ./game { Game }
+import ./command { Action }
+import ./game { Game, Name }
+import ./parade { Act, Order }
+import ./wording
+
+const max_outbox_size = 32 << 10
+const news_added = tasks.Notify.new()
 
 pub shared port Hub = SharedState<State>
 
-pub type State { pub readonly game: Game }
+data Outbox { text: Text = "", has_overflowed: Bool = false }
 
-pub fn new() -> SharedState<State> { shared_state.new(State { game: Game() }) }
+pub type State { pub readonly game: Game, outboxes: Table<Text, Outbox> = Table() }
+
+fn State.visit_tables(edit self, edit visitor: Visitor) { @outboxes.visit(edit visitor) }
+
+pub fn new() -> SharedState<State> { shared_state.new(State { game: Game() }, State.visit_tables) }
+
+// Wakes a player's connection when there's news for it.
+pub fn news_signal(name: Str) -> tasks.Notify { news_added.derive_from_text(name) }
+
+pub fn State.has_news(self, name: Str) -> Bool { not @outboxes.at(name).text.is_empty() }
+
+pub fn State.take_news(edit self, name: Str) -> Text {
+  replace(edit @outboxes.at_to_edit(name), Outbox {}).text
+}
+
+// A slow reader misses news and keeps their place, so that others can't flood them out of the game.
+fn State.tell(edit self, edit tx: Tx, name: Str, news: Str) {
+  if @outboxes.at(name).has_overflowed { return }
+  edit outbox = @outboxes.at_to_edit(name)
+  outbox.has_overflowed = outbox.text.size + news.size > max_outbox_size
+  outbox.text.add(if outbox.has_overflowed { wording.missed_news } else { news })
+  tx.wake_all(news_signal(name))
+}
+
+fn State.tell_others(edit self, edit tx: Tx, sender: Str, news: Str) {
+  for name in @game.players.keys() {
+    if name != sender { @tell(edit tx, name, news) }
+  }
+}
+
+// This and `act` return the reply.
+pub fn State.join(edit self, name: Name, choice: Act?) -> Text {
+  act = @game.add_marshal(name, choice)
+  @outboxes.put(name, Outbox {})
+  wording.marshal_joined(act)
+}
+
+pub fn State.leave(edit self, name: Str) {
+  @game.remove_player(name)
+  @outboxes.remove(name)
+}
+
+pub fn State.act(edit self, edit tx: Tx, name: Str, action: Action) -> Text {
+  match action {
+    :halt(beats, before) =>
+      @order(edit tx, name, @game.halt_order(@game.act_of(name), beats, before))
+    :go => @order(edit tx, name, :go)
+    :turn(way) => @order(edit tx, name, :turn(way))
+  }
+}
+
+fn State.order(edit self, edit tx: Tx, name: Str, order: Order) -> Text {
+  act = @game.act_of(name)
+  @game.give_order(act, order)
+  effect = wording.order_effect(@game.parade.unit(act), order)
+  @tell_others(edit tx, name, "* {name}: {effect}\n")
+  "ok, {effect}\n"
+}
 
 // A late beat is never made up for, since players would have no time to act between the two.
 pub fn keep_time(beat_length: Duration) {

@@ -1,5 +1,6 @@
 // These tests run the real main on a simulated network and clock.
-import server/scenarios { checkpoint, send_sigterm, wait, write_bytes }
+import tasks
+import server/scenarios { checkpoint, close, send_sigterm, wait, write_bytes }
 import ./wording
 
 with scenarios
@@ -17,6 +18,11 @@ fn send(connection: Str, text: Str) -> Text {
 }
 
 fn receive(connection: Str) -> Text { send(connection, "") }
+
+// Joins on a connection with the player's name, and returns the reply.
+fn join(role: Str, name: Str, unit: Str = "") -> Text {
+  send(name, "{role} {name} {unit}\n").trim_prefix(wording.welcome)
+}
 
 test "a visitor is welcomed, and can look round and leave" {
   with_server(() => {
@@ -57,5 +63,63 @@ test "the parade moves on with each beat" {
     expect before.contains("99999>") and before.ends_with("ok, beat 0\n")
     wait(beat * 3)
     expect send("ann", "look\n").ends_with("ok, beat 3\n")
+  })
+}
+
+test "a marshal's orders are carried out, and the other players hear of them" {
+  with_server(() => {
+    expect join("marshal", "max", "fiddles").starts_with("ok, you lead unit 9 (fiddles)")
+    expect join("marshal", "meg").starts_with("ok, you lead unit 0 (mayor)")
+
+    halt = "unit 9 (fiddles) halts for 2 beats at B, 5 paces from here\n"
+    turn = "unit 9 (fiddles) takes the outer street at the bakery\n"
+    expect send("max", "halt 2 at b\nturn outer\n") == "ok, {halt}ok, {turn}"
+    expect receive("meg") == "* max: {halt}* max: {turn}"
+
+    wait(beat * 6)
+    expect send("meg", "look\n").contains("99999!|")
+    expect send("meg", "units\n").contains("max              halts for 1 beat, takes the outer")
+    expect send("max", "halt 1\n") == "no, your unit is already halted\n"
+    expect send("max", "go\n") == "ok, unit 9 (fiddles) marches on\n"
+    expect send("max", "halt 1\n") == "no, your unit has to march 10 more paces first\n"
+  })
+}
+
+test "only a player gives orders, a player joins once, and a typo doesn't end their game" {
+  with_server(() => {
+    expect send("max", "halt 3\n") == wording.welcome + wording.join_first
+    _ = join("marshal", "max")
+    expect send("max", "marshal moe\n") == "no, you have already joined\n"
+    expect send("max", "hlat 3\ngo\n")
+      == "no such command: try `help`\nno, your unit has no halt to call off\n"
+  })
+}
+
+test "a name and a unit are held until their player's connection ends" {
+  with_server(() => {
+    _ = join("marshal", "max", "whale")
+    expect send("other", "marshal MAX\n").ends_with("no, that name is taken\n")
+    expect send("other", "marshal meg whale\n") == "no, that unit has a marshal: see `units`\n"
+    close("max")
+    wait(1s)
+    expect send("other", "marshal max whale\n").starts_with("ok")
+  })
+}
+
+test "of marshals who ask for one unit at once, just one gets it" {
+  with_server(() => {
+    replies = simulate(only: [], () => tasks.map_index(3, i => join("marshal", "m{i}", "whale")))
+    expect replies.count(reply => reply.starts_with("ok")) == 1
+    expect replies.count(reply => reply.starts_with("no, that unit has a marshal")) == 2
+  })
+}
+
+test "there are no more marshals than units" {
+  with_server(() => {
+    for i in 0..10 {
+      expect join("marshal", "m{i}").starts_with("ok, you lead unit {i}")
+    }
+
+    expect join("marshal", "late") == "no, every unit has a marshal\n"
   })
 }

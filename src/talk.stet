@@ -3,11 +3,12 @@ import net
 import shared_state
 import tasks
 import server/listener
-import ./command
+import ./command { Command }
 import ./hub { Hub }
 import ./wording
 
 const max_line_size = 256
+const player_idle_timeout = 1h
 
 pub const options: listener.Options = listener.Options {
   idle_timeout: 5m,
@@ -15,22 +16,64 @@ pub const options: listener.Options = listener.Options {
   limits: tasks.Limits { cpu: :per_slice(10s), memory: 4 << 20 },
 }
 
+// However the connection ends, its Member is dropped, and the player leaves the game.
+unique type Member { name: Text } cleanup leave(name)
+
+fn leave(name: Str) { shared_state.change(Hub, (state, _) => state.leave(name)) }
+
 pub fn handle_connection(edit connection: listener.Connection) {
+  var member: Member? = none
   connection.send(wording.welcome)
   loop {
-    connection.mark_idle()
-    line = connection.read_line(max_line_size)
+    line = next_line(edit connection, member?.name)
     parsed = command.parse(line) catch mistake {
       connection.send(wording.mistake(mistake))
-      if mistake is :unknown_verb { return }  // The client may be speaking some other protocol.
+
+      // A player has made a typo, but a stranger may be speaking some other protocol.
+      if mistake is :unknown_verb and member is none { return }
       continue
     }
 
-    match parsed else continue {
-      :help => connection.send(wording.help())
-      :look => connection.send(shared_state.read(Hub, state => wording.look(state.game)))
-      :quit => return connection.send("ok, goodbye\n")
+    request = parsed else continue
+    connection.send(run(request, edit member) catch refusal { wording.refusal(refusal) })
+    if request is :quit { return }
+    if member is not none { connection.idle_timeout = player_idle_timeout }
+  }
+}
+
+// Waits for a line, and meanwhile passes on a player's news. All the news from before the line is
+// sent ahead of its reply.
+fn next_line(edit connection: listener.Connection, player: Str?) -> List<u8> {
+  connection.mark_idle()
+  name = player else return connection.read_line(max_line_size)
+  loop {
+    line = connection.read_line_or(max_line_size, hub.news_signal(name), () => has_news(name))
+    if has_news(name) {
+      connection.send(shared_state.change(Hub, (state, _) => state.take_news(name)))
+      connection.mark_idle()
     }
+
+    return line else continue
+  }
+}
+
+fn has_news(name: Str) -> Bool { shared_state.read(Hub, state => state.has_news(name)) }
+
+// Returns the reply.
+fn run(request: Command, edit member: Member?) -> Text {
+  match request {
+    :ask(question) => shared_state.read(Hub, state => wording.answer(state.game, question))
+    :join(name, unit) => {
+      if member is not none { return "no, you have already joined\n" }
+      reply = shared_state.change(Hub, (state, _) => state.join(name, unit))
+      member = Member { name }
+      reply
+    }
+    :act(action) => {
+      name = member?.name else return wording.join_first
+      shared_state.change(Hub, (state, tx) => state.act(edit tx, name, action))
+    }
+    :quit => "ok, goodbye\n"
   }
 }
 

@@ -1,24 +1,80 @@
 // What players are told. A message is some indented lines of detail, and then one line that begins
 // with "ok" or "no" if it answers a command, or with "*" if it's news.
-import ./command { Mistake, Verb }
-import ./game { Game }
+import ./command { Mistake, Question, Verb }
+import ./game { Game, Refusal }
+import ./parade { Act, Halt, Order, Unit }
 import ./picture
+import ./town { Crossing, Way }
 
 pub const welcome = "* Welcome to Across the Parade. Type `help` for the commands.\n"
+pub const join_first = "no, join first with `marshal NAME`\n"
+pub const missed_news = "* You fell behind, and missed some news.\n"
 
 fn message(details: [Text], last_line: Str) -> Text {
   details.map(line => "  {line}\n").join("") + "{last_line}\n"
 }
 
-pub fn help() -> Text {
-  message(Verb.all.map(verb => "{verb.usage.pad_end(27)}{verb.purpose}"), "ok")
+pub fn answer(game: Game, question: Question) -> Text {
+  match question {
+    :help => message(Verb.all.map(verb => "{verb.usage.pad_end(24)}{verb.purpose}"), "ok")
+    :look => message(picture.draw(game.parade), "ok, beat {game.beat}")
+    :units => message(game.parade.units.map(unit => unit_row(game, unit)), "ok, beat {game.beat}")
+  }
 }
 
-pub fn look(game: Game) -> Text { message(picture.draw(game.parade), "ok, beat {game.beat}") }
+fn unit_row(game: Game, unit: Unit) -> Text {
+  marshal = game.marshal_of(unit.act) else "-"
+  var row = "{Int(unit.act)} {unit.act.name.pad_end(8)}{marshal.pad_end(17)}"
+  row.add(if unit.halt is some(halt) { halt_plan(unit, halt) } else { "marches" })
+  if unit.turn is some(way) { row.add(", {turn_plan(unit, way)}") }
+  row
+}
+
+fn halt_plan(unit: Unit, halt: Halt) -> Text {
+  plan = "halts for {halt.beats.with_noun("beat")}"
+  if halt.after_paces == 0 { return plan }
+  next_pace = (unit.front + halt.after_paces + 1) % town.lap
+  spot = Crossing.all.first_where(crossing => crossing.pace == next_pace)
+    else panic("a halt is only planned just short of a crossing")
+  "{plan} at {spot.letter()}, {halt.after_paces.with_noun("pace")} from here"
+}
+
+fn turn_plan(unit: Unit, way: Way) -> Text {
+  "takes the {way.name} street at the {unit.next_fork().name}"
+}
+
+pub fn order_effect(unit: Unit, order: Order) -> Text {
+  plan = match order {
+    :halt(halt) => halt_plan(unit, halt)
+    :go => "marches on"
+    :turn(way) => turn_plan(unit, way)
+  }
+
+  "unit {Int(unit.act)} ({unit.act.name}) {plan}"
+}
+
+pub fn marshal_joined(act: Act) -> Text {
+  "ok, you lead unit {Int(act)} ({act.name}): try `look`, `halt 2 at B` or `turn outer`\n"
+}
+
+pub fn refusal(refusal: Refusal) -> Text {
+  reason = match refusal {
+    :name_taken => "that name is taken"
+    :town_full => "the town is full"
+    :unit_taken => "that unit has a marshal: see `units`"
+    :no_free_unit => "every unit has a marshal"
+    :unit(:already_halted) => "your unit is already halted"
+    :unit(:too_soon(paces)) => "your unit has to march {paces.with_noun("more pace")} first"
+    :unit(:no_halt) => "your unit has no halt to call off"
+  }
+
+  "no, {reason}\n"
+}
 
 pub fn mistake(mistake: Mistake) -> Text {
   match mistake {
     :unknown_verb => "no such command: try `help`\n"
+    :bad_name => "no, a name is 1 to 16 letters or digits\n"
     :bad_arguments(verb) => "no, write it as: {verb.usage}\n"
   }
 }
