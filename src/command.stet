@@ -6,7 +6,7 @@ import ./town { Crossing, Way }
 pub type Command = ask(Question) | join(name: Name, unit: Act?) | act(Action) | quit
 
 // These change nothing.
-pub type Question = help | look | units
+pub type Question = help | look | gaps | units
 
 // These are for players who have joined.
 pub type Action = halt(beats: HaltBeats, before: Crossing?) | go | turn(Way)
@@ -17,6 +17,7 @@ pub table Verb | usage: Str               | purpose: Str {
   go           | "go"                     | "call off your halt"
   turn         | "turn inner|outer"       | "choose your street at the next fork"
   look         | "look"                   | "draw the town"
+  gaps         | "gaps"                   | "predict the next gap at each crossing"
   units        | "units"                  | "list the parade's units, with their marshals and orders"
   help         | "help"                   | "list the commands"
   quit         | "quit"                   | "leave"
@@ -43,6 +44,7 @@ fn parse_arguments(verb: Verb, words: [Str]) -> Command? fails Mistake {
     (:go, []) => :act(:go)
     (:turn, [way]) => :act(:turn(try Way.from_name(way)))
     (:look, []) => :ask(:look)
+    (:gaps, []) => :ask(:gaps)
     (:units, []) => :ask(:units)
     (:help, []) => :ask(:help)
     (:quit, []) => :quit

@@ -123,3 +123,14 @@ test "there are no more marshals than units" {
     expect join("marshal", "late") == "no, every unit has a marshal\n"
   })
 }
+
+test "the predicted gaps change with a marshal's order" {
+  with_server(() => {
+    _ = join("marshal", "max", "fiddles")
+    before = send("max", "gaps\n").lines()
+    expect before[0] == "  with  nothing (2)   cake (5)      grandparent (8)"
+    expect before[2] == "  B     in 3          in 9          in 9"
+    expect before[3] == "  C     now           now           now"
+    expect send("max", "halt 2 at b\ngaps\n").contains("  B     in 3          in 3          in 9\n")
+  })
+}

@@ -36,6 +36,13 @@ pub table Crossing | pace: Pace | way: Way? = none {
   l                | 61         | :inner
 }
 
+// What a pedestrian has with them, and how many beats they spend in the street to get across.
+pub table Load | beats: Int {
+  nothing      | 2
+  cake         | 5
+  grandparent  | 8
+}
+
 pub table Place | x: Int | y: Int {
   bakery        | 19     | 5
   square        | 8      | 5

@@ -1,10 +1,11 @@
 // What players are told. A message is some indented lines of detail, and then one line that begins
 // with "ok" or "no" if it answers a command, or with "*" if it's news.
 import ./command { Mistake, Question, Verb }
+import ./forecast { Forecast }
 import ./game { Game, Refusal }
 import ./parade { Act, Halt, Order, Unit }
 import ./picture
-import ./town { Crossing, Way }
+import ./town { Crossing, Load, Way }
 
 pub const welcome = "* Welcome to Across the Parade. Type `help` for the commands.\n"
 pub const join_first = "no, join first with `marshal NAME`\n"
@@ -18,8 +19,28 @@ pub fn answer(game: Game, question: Question) -> Text {
   match question {
     :help => message(Verb.all.map(verb => "{verb.usage.pad_end(24)}{verb.purpose}"), "ok")
     :look => message(picture.draw(game.parade), "ok, beat {game.beat}")
+    :gaps => message(gap_table(Forecast(game.parade)), "ok, beat {game.beat}")
     :units => message(game.parade.units.map(unit => unit_row(game, unit)), "ok, beat {game.beat}")
   }
+}
+
+fn gap_table(forecast: Forecast) -> List<Text> {
+  var rows: List<Text> = [gap_row("with", Load.all.map(load => "{load.name} ({load.beats})"))]
+  for crossing in Crossing.all {
+    waits = Load.all.map(load => match forecast.first_gap(crossing, 1, load.beats) {
+      some(1) => "now"
+      some(start) => "in {start}"
+      none => "none in sight"
+    })
+
+    rows.push(gap_row(crossing.letter(), waits))
+  }
+
+  rows
+}
+
+fn gap_row(heading: Str, cells: [Text]) -> Text {
+  heading.pad_end(6) + cells.map(cell => cell.pad_end(14)).join("").trim_end()
 }
 
 fn unit_row(game: Game, unit: Unit) -> Text {

@@ -1,0 +1,60 @@
+// Predicts the gaps at each crossing, by marching a copy of the parade under its standing orders.
+// Times here count beats from now.
+import ./parade { Parade }
+import ./town { Crossing }
+
+// A route has to wait for the mayor's gap at most twice, which fits in this with time to spare.
+pub const horizon = 5 * town.lap
+
+// The parade as it will be, if no new order is given.
+pub spec fn after(parade: Parade, beats: Int) -> Parade {
+  if beats <= 0 { parade } else { after(parade, beats - 1).next() }
+}
+
+// Whether the crossing will be clear on each of `beats` beats, the first of which is `start`.
+pub spec fn is_gap(parade: Parade, crossing: Crossing, start: Int, beats: Int) -> Bool {
+  every time in start..start + beats { after(parade, time).is_clear(crossing) }
+}
+
+pub type Forecast { pub readonly now: Parade, future: List<Parade> }
+  claim @future.size == horizon
+  claim every time, parade in @future { parade == after(@now, time) }
+
+pub fn Forecast.new(now: Parade) -> Forecast {
+  claim result.now == now
+
+  var future = List<Parade>(), parade = now
+  for time in 0..horizon {
+    invariant future.size == time and parade == after(now, time)
+    invariant every earlier in 0..time { future[earlier] == after(now, earlier) }
+
+    future.push(parade)
+    parade = parade.next()
+  }
+
+  Forecast { now, future }
+}
+
+// Returns the start of the first gap that lasts for `beats` and begins no sooner than `earliest`.
+pub fn Forecast.first_gap(self, crossing: Crossing, earliest: Int, beats: Int) -> Int? {
+  require earliest >= 0, beats >= 1
+
+  claim if result is some(start) { start >= earliest and is_gap(@now, crossing, start, beats) }
+
+  // No chance to cross is overlooked.
+  claim every start in earliest..(result else horizon - beats + 1) {
+    not is_gap(@now, crossing, start, beats)
+  }
+
+  var start = earliest
+  for time in earliest..horizon {
+    invariant earliest <= start <= time < start + beats
+    invariant is_gap(@now, crossing, start, time - start)
+    invariant every missed in earliest..start { not is_gap(@now, crossing, missed, beats) }
+
+    if not @future[time].is_clear(crossing) { start = time + 1 }
+    if time + 1 - start == beats { return start }
+  }
+
+  none
+}
