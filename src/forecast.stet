@@ -16,6 +16,35 @@ pub spec fn is_gap(parade: Parade, crossing: Crossing, start: Int, beats: Int) -
   every time in start..start + beats { after(parade, time).is_clear(crossing) }
 }
 
+proof fn after_next(parade: Parade, time: Int) {
+  require time >= 0
+
+  claim after(parade.next(), time) == after(parade, time + 1)
+
+  if time > 0 { after_next(parade, time - 1) }
+}
+
+// A gap that was predicted is still there once the parade has moved on.
+pub proof fn holds_a_beat_later(parade: Parade) {
+  claim every time: Size { after(parade.next(), time) == after(parade, time + 1) } by {
+    after_next(parade, time)
+  }
+}
+
+pub fn stays_clear(parade: Parade, crossing: Crossing, beats: Int) -> Bool {
+  claim result == is_gap(parade, crossing, 0, beats)
+
+  var future = parade
+  for time in 0..beats {
+    invariant future == after(parade, time) and is_gap(parade, crossing, 0, time)
+
+    if not future.is_clear(crossing) { return false }
+    future = future.next()
+  }
+
+  true
+}
+
 pub type Forecast { pub readonly now: Parade, future: List<Parade> }
   claim @future.size == horizon
   claim every time, parade in @future { parade == after(@now, time) }

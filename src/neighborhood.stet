@@ -1,0 +1,80 @@
+// The parade and the pedestrians together. Everything that moves either of them goes through this
+// module, which keeps the two apart.
+import ./forecast { stays_clear }
+import ./parade { Act, Order, Parade }
+import ./town { Crossing, Load, Place }
+import ./walker { Leg, Progress, Walker, is_safe }
+
+pub type Neighborhood {
+  pub readonly parade: Parade = Parade(),
+  pub readonly walkers: Map<Text, Walker> = Map(),
+}
+  // Everyone in the street has a gap that lasts until they're across.
+  claim every _, walker in @walkers { is_safe(walker, @parade) }
+
+pub type Refusal = unit(parade.Refusal) | closes_gap(walker: Text, crossing: Crossing) | other_block
+
+pub fn Neighborhood.new() -> Neighborhood { Neighborhood {} }
+
+pub fn Neighborhood.add_walker(edit self, name: Str, place: Place) {
+  @walkers[name] = Walker { spot: :pavement(place.door()) }
+}
+
+pub fn Neighborhood.remove_walker(edit self, name: Str) { @walkers.swap_remove(name) }
+
+// Replaces the walker's plans. If they're in the street, they finish crossing first.
+pub fn Neighborhood.direct(edit self, name: Str, legs: [Leg]) fails Refusal {
+  edit walker = @walkers[name]
+  if not walker.can_take(legs) { fail Refusal.other_block }
+  walker.legs = copy legs
+  walker.is_waiting = false
+}
+
+pub fn Neighborhood.set_load(edit self, name: Str, load: Load) { @walkers[name].load = load }
+
+pub fn Neighborhood.give_order(edit self, act: Act, order: Order) fails Refusal {
+  // An order that the unit can obey is refused exactly when it would close a gap on someone.
+  claim if (old @parade).with_order(act, order) returns ordered {
+    if every _, walker in old @walkers { is_safe(walker, ordered) } {
+      succeeds and @parade == ordered
+    } else {
+      fails and @parade == old @parade
+    }
+  }
+
+  claim identical(@walkers, old @walkers)
+
+  ordered = @parade.with_order(act, order) catch refusal { fail Refusal.unit(refusal) }
+  for name, walker in @walkers {
+    :street(passage) = walker.spot else continue
+    if not stays_clear(ordered, passage.crossing, passage.beats_left) {
+      fail Refusal.closes_gap(name, passage.crossing)
+    }
+  }
+
+  @parade = ordered
+}
+
+// Moves everything on by a beat, and returns what each walker achieved.
+pub fn Neighborhood.tick(edit self) -> List<(Text, Progress)> {
+  // The parade does just what the forecast said.
+  claim @parade == (old @parade).next()
+
+  next = @parade.next()
+  proof forecast.holds_a_beat_later(@parade)
+  var news = List<(Text, Progress)>()
+  for name, edit walker in @walkers {
+    if walker.step(next) is some(progress) { news.push((name, progress)) }
+  }
+
+  @parade = next
+  news
+}
+
+pub proof fn nobody_is_run_over(neighborhood: Neighborhood, name: Text, act: Act) {
+  claim if neighborhood.walkers.get(name)?.spot is some(:street(passage)) {
+    not neighborhood.parade.unit(act).blocks(passage.crossing)
+  }
+
+  prove forecast.after(neighborhood.parade, 0) == neighborhood.parade
+}

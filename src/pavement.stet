@@ -1,0 +1,71 @@
+// Getting about on foot. The circuit's streets cut the town into blocks, and within a block a
+// pedestrian walks freely, one cell on each beat.
+import ./town { Cell, Crossing, Place, Way }
+
+// For each door and curb, the steps to it from every cell of its block.
+const distances: Map<Cell, Map<Cell, Size>> = Map.of(landmarks(), cell => (cell, spread_from(cell)))
+
+fn landmarks() -> List<Cell> {
+  curbs = Crossing.all.map(crossing => crossing.curbs())
+  Place.all.map(place => place.door()) + curbs.map(pair => pair.0) + curbs.map(pair => pair.1)
+}
+
+fn neighbors(cell: Cell) -> [Cell; 4] {
+  Cell { x, y } = cell
+  [Cell { x: x + 1, y }, Cell { x: x - 1, y }, Cell { x, y: y + 1 }, Cell { x, y: y - 1 }]
+}
+
+fn spread_from(landmark: Cell) -> Map<Cell, Size> {
+  var street = Set<Cell>()
+  for way in Way.all {
+    for pace in 0..town.lap { street.add(town.street_cell(pace, way)) }
+  }
+
+  var steps = Map<Cell, Size>(), queue = Deque<Cell>()
+  steps[landmark] = 0
+  queue.push_back(landmark)
+  while queue.pop_front() is some(cell) {
+    for next in neighbors(cell) {
+      is_in_town = 0 <= next.x < town.width and 0 <= next.y < town.height
+      if not is_in_town or street.has(next) or steps.has(next) { continue }
+      steps[next] = steps[cell] + 1
+      queue.push_back(next)
+    }
+  }
+
+  steps
+}
+
+// The length of the walk to a door or a curb, or none if that's on another block.
+pub fn steps_to(landmark: Cell, from: Cell) -> Size? { distances[landmark].get(from) }
+
+// The next cell on a shortest walk to a door or a curb on this block.
+pub fn step_toward(landmark: Cell, from: Cell) -> Cell {
+  if from == landmark { return from }
+  steps = steps_to(landmark, from) else panic("a walk stays on one block")
+  neighbors(from).first_where(next => steps_to(landmark, next) == steps - 1)
+    else panic("some neighbor is nearer")
+}
+
+// How a pedestrian comes to a crossing: `steps` to the near curb, and then over to the far one.
+pub data Approach { steps: Size, near: Cell, far: Cell }
+
+// Returns none if neither of the crossing's curbs is on this block.
+pub fn approach(crossing: Crossing, from: Cell) -> Approach? {
+  (one, other) = crossing.curbs()
+  if steps_to(one, from) is some(steps) { return Approach { steps, near: one, far: other } }
+  Approach { steps: try steps_to(other, from), near: other, far: one }
+}
+
+test "a walk goes round a bend in the street, and never over it" {
+  square = Place.square.door()
+  expect steps_to(Place.chapel.door(), square) == 16
+  expect steps_to(Place.school.door(), square) is none
+  expect steps_to(Place.station.door(), Cell { x: 15, y: 10 }) == 5
+  expect steps_to(Place.chapel.door(), Cell { x: 12, y: 11 }) == 12
+}
+
+test "each crossing joins two different blocks" {
+  (one, other) = each(Crossing.all).curbs()
+  expect steps_to(one, other) is none
+}

@@ -1,0 +1,115 @@
+// One pedestrian, and what they do on each beat.
+import ./forecast { is_gap, stays_clear }
+import ./parade { Parade }
+import ./pavement
+import ./town { Cell, Crossing, Load, Place }
+
+// `cross` is a walk to the curb, a wait for a gap that lasts, and then the crossing itself.
+pub type Leg = cross(Crossing) | walk(Place)
+
+// `beats_left` counts this beat, and the walker is on the far curb one beat after the last.
+pub data Passage { crossing: Crossing, far_curb: Cell, beats_left: Size } where beats_left >= 1
+
+pub type Spot = pavement(Cell) | street(Passage)
+
+pub type Progress = waiting(Crossing) | stepped_out(Crossing) | crossed(Crossing) | arrived(Place)
+
+pub data Walker {
+  spot: Spot,
+  load: Load = :nothing,
+  legs: List<Leg> = [],
+  is_waiting: Bool = false,  // at a curb, for a gap
+}
+
+pub fn Walker.cell(self) -> Cell {
+  match @spot {
+    :pavement(cell) => cell
+    :street(passage) => passage.crossing.cell()
+  }
+}
+
+// Where the walker can set out from, and in how many beats, since nobody turns back in the street.
+pub fn Walker.footing(self) -> (Cell, Int) {
+  claim result.1 >= 0
+
+  match @spot {
+    :pavement(cell) => (cell, 0)
+    :street(passage) => (passage.far_curb, passage.beats_left)
+  }
+}
+
+// Whether each leg begins on the block where the one before it ends.
+pub fn Walker.can_take(self, legs: [Leg]) -> Bool {
+  var cell = @footing().0
+  for leg in legs {
+    match leg {
+      :cross(crossing) => cell = pavement.approach(crossing, cell)?.far else return false
+      :walk(place) => if pavement.steps_to(place.door(), cell) is none { return false }
+    }
+  }
+
+  true
+}
+
+// Whether the parade will keep off the walker until they're across.
+pub spec fn is_safe(walker: Walker, parade: Parade) -> Bool {
+  if walker.spot is :street(passage) { is_gap(parade, passage.crossing, 0, passage.beats_left) }
+}
+
+// Moves the walker on by a beat. The parade has already made its move.
+pub fn Walker.step(edit self, parade: Parade) -> Progress? {
+  // Someone in the street stays there for exactly the time that they had left.
+  claim if old @spot is :street(before) {
+    match @spot {
+      :street(passage) => passage == Passage { ..before, beats_left: passage.beats_left }
+        and passage.beats_left == before.beats_left - 1
+      :pavement(cell) => cell == before.far_curb and before.beats_left == 1
+    }
+  }
+
+  // Nobody steps out unless the gap lasts for as long as their load takes.
+  claim if old @spot is :pavement(_) and @spot is :street(passage) {
+    passage.beats_left == old @load.beats and is_safe(self, parade)
+  }
+
+  match @spot {
+    :street(passage) if passage.beats_left > 1 => {
+      @spot = :street(Passage { ..passage, beats_left: passage.beats_left - 1 })
+      none
+    }
+    :street(passage) => {
+      @spot = :pavement(passage.far_curb)
+      :crossed(passage.crossing)
+    }
+    :pavement(cell) => match try @legs.first() {
+      :walk(place) => @walk(cell, place)
+      :cross(crossing) => @cross(cell, crossing, parade)
+    }
+  }
+}
+
+fn Walker.walk(edit self, from: Cell, place: Place) -> Progress? {
+  cell = pavement.step_toward(place.door(), from)
+  @spot = :pavement(cell)
+  if cell != place.door() { return none }
+  @legs.remove(0)
+  :arrived(place)
+}
+
+fn Walker.cross(edit self, from: Cell, crossing: Crossing, parade: Parade) -> Progress? {
+  approach = pavement.approach(crossing, from) else panic("legs are checked as they're given")
+  if from != approach.near {
+    @spot = :pavement(pavement.step_toward(approach.near, from))
+    return none
+  }
+
+  if not stays_clear(parade, crossing, @load.beats) {
+    was_waiting = replace(edit @is_waiting, true)
+    return if was_waiting { none } else { :waiting(crossing) }
+  }
+
+  @spot = :street(Passage { crossing, far_curb: approach.far, beats_left: @load.beats })
+  @is_waiting = false
+  @legs.remove(0)
+  :stepped_out(crossing)
+}
