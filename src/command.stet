@@ -1,17 +1,25 @@
 // Reads the lines that players type.
 import ./game { Name }
 import ./parade { Act, HaltBeats }
-import ./town { Crossing, Way }
+import ./town { Crossing, Place, Way }
+import ./walker { Leg }
 
-pub type Command = ask(Question) | join(name: Name, unit: Act?) | act(Action) | quit
+pub type Command = ask(Question) | join(Name, Part) | act(Action) | quit
+
+// The part that a player asks for.
+pub type Part = resident | marshal(Act?)
 
 // These change nothing.
 pub type Question = help | look | gaps | units
 
 // These are for players who have joined.
-pub type Action = halt(beats: HaltBeats, before: Crossing?) | go | turn(Way)
+pub type Action = halt(beats: HaltBeats, before: Crossing?) | go | turn(Way) | set_out(Leg) | stop
 
 pub table Verb | usage: Str               | purpose: Str {
+  resident     | "resident NAME"          | "join, and run errands"
+  walk         | "walk PLACE"             | "walk to a place on your block"
+  cross        | "cross CROSSING"         | "walk to a crossing, and cross in the first gap that lasts"
+  stop         | "stop"                   | "stand still, once you're out of the street"
   marshal      | "marshal NAME [UNIT]"    | "join, and lead a band or a float"
   halt         | "halt 1-8 [at CROSSING]" | "stand for some beats, here or just short of a crossing"
   go           | "go"                     | "call off your halt"
@@ -35,8 +43,12 @@ pub fn parse(line: [u8]) -> Command? fails Mistake {
 
 fn parse_arguments(verb: Verb, words: [Str]) -> Command? fails Mistake {
   match (verb, words) {
-    (:marshal, [name]) => :join(parse_name(name), none)
-    (:marshal, [name, unit]) => :join(parse_name(name), try Act.from_name(unit))
+    (:resident, [name]) => :join(parse_name(name), :resident)
+    (:walk, [place]) => :act(:set_out(:walk(try Place.from_name(place))))
+    (:cross, [letter]) => :act(:set_out(:cross(try Crossing.from_name(letter))))
+    (:stop, []) => :act(:stop)
+    (:marshal, [name]) => :join(parse_name(name), :marshal(none))
+    (:marshal, [name, unit]) => :join(parse_name(name), :marshal(try Act.from_name(unit)))
     (:halt, [beats]) => :act(:halt(try parse_beats(beats), none))
     (:halt, [beats, "at", letter]) => {
       :act(:halt(try parse_beats(beats), try Crossing.from_name(letter)))
@@ -60,9 +72,10 @@ expect parse("  LOOK ") == :ask(:look)
 expect parse(" ") is none
 expect parse("look up") fails :bad_arguments(:look)
 expect parse([0xff]) fails :unknown_verb
-expect parse("marshal Max whale") == :join("max", :whale)
+expect parse("marshal Max whale") == :join("max", :marshal(:whale))
 expect parse("marshal m\u{1b}x") fails :bad_name
 expect parse("marshal abcdefghijklmnopq") fails :bad_name
+expect parse("cross m") fails :bad_arguments(:cross)
 expect parse("halt 8 at C") == :act(:halt(8, :c))
 
 test "a halt has to be brief" {

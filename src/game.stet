@@ -1,6 +1,8 @@
 // The whole game as one value, which changes by a player's command or by a beat.
+import ./neighborhood { Neighborhood }
 import ./parade { Act, Halt, HaltBeats, Order, Parade }
 import ./town { Crossing }
+import ./walker { Leg, Progress, Walker }
 
 pub const max_players = 200
 
@@ -8,19 +10,28 @@ pub const max_players = 200
 pub type Name = Text
   where 1 <= it.size <= 16 and it.bytes.all(byte => byte is 'a'..='z' | '0'..='9')
 
-pub type Role = marshal(Act)
+pub type Role = marshal(Act) | resident
 
 pub data Player { role: Role }
 
-pub type Refusal = name_taken | town_full | unit_taken | no_free_unit | unit(parade.Refusal)
+pub type Refusal =
+  | name_taken
+  | town_full
+  | unit_taken
+  | no_free_unit
+  | not_a_marshal
+  | not_a_resident
+  | street(neighborhood.Refusal)
 
 pub type Game {
   pub readonly beat: Int = 0,
-  pub readonly parade: Parade = Parade(),
+  pub readonly neighborhood: Neighborhood = Neighborhood(),
   pub readonly players: Map<Text, Player> = Map(),
 }
 
 pub fn Game.new() -> Game { Game {} }
+
+pub fn Game.parade(self) -> Parade { @neighborhood.parade }
 
 pub fn Game.player(self, name: Str) -> read Player {
   @players.get(name) else panic("only a player who has joined gives commands")
@@ -51,26 +62,43 @@ pub fn Game.add_marshal(edit self, name: Name, choice: Act?) -> Act {
   act
 }
 
+pub fn Game.add_resident(edit self, name: Name) {
+  @add_player(name, :resident)
+  @neighborhood.add_walker(name, :square)
+}
+
 // A marshal's orders stand after they leave, since someone may be crossing in the gap they made.
-pub fn Game.remove_player(edit self, name: Str) { @players.swap_remove(name) }
+pub fn Game.remove_player(edit self, name: Str) {
+  @players.swap_remove(name)
+  @neighborhood.remove_walker(name)
+}
 
 pub fn Game.act_of(self, name: Str) -> Act {
-  :marshal(act) = @player(name).role
+  :marshal(act) = @player(name).role else fail Refusal.not_a_marshal
   act
+}
+
+pub fn Game.walker_of(self, name: Str) -> read Walker {
+  @neighborhood.walkers.get(name) else fail Refusal.not_a_resident
 }
 
 // The order for a unit to halt just short of a crossing, or else where it is.
 pub fn Game.halt_order(self, act: Act, beats: HaltBeats, before: Crossing?) -> Order {
   crossing = before else return :halt(Halt { after_paces: 0, beats })
-  after_paces = town.paces_between(@parade.unit(act).front, crossing.pace - 1)
+  after_paces = town.paces_between(@parade().unit(act).front, crossing.pace - 1)
   :halt(Halt { after_paces, beats })
 }
 
 pub fn Game.give_order(edit self, act: Act, order: Order) {
-  @parade = @parade.with_order(act, order) catch refusal { fail Refusal.unit(refusal) }
+  @neighborhood.give_order(act, order) catch refusal { fail Refusal.street(refusal) }
 }
 
-pub fn Game.tick(edit self) {
+pub fn Game.direct(edit self, name: Str, legs: [Leg]) {
+  if not @neighborhood.walkers.has(name) { fail Refusal.not_a_resident }
+  @neighborhood.direct(name, legs) catch refusal { fail Refusal.street(refusal) }
+}
+
+pub fn Game.tick(edit self) -> List<(Text, Progress)> {
   @beat += 1
-  @parade = @parade.next()
+  @neighborhood.tick()
 }

@@ -2,9 +2,9 @@
 // sent. A change runs on a draft, so a command that's refused or panics leaves it all as it was.
 import shared_state { SharedState, Table, Tx, Visitor }
 import tasks
-import ./command { Action }
+import ./command { Action, Part }
 import ./game { Game, Name }
-import ./parade { Act, Order }
+import ./parade { Order }
 import ./wording
 
 const max_outbox_size = 32 << 10
@@ -45,10 +45,17 @@ fn State.tell_others(edit self, edit tx: Tx, sender: Str, news: Str) {
 }
 
 // This and `act` return the reply.
-pub fn State.join(edit self, name: Name, choice: Act?) -> Text {
-  act = @game.add_marshal(name, choice)
+pub fn State.join(edit self, name: Name, part: Part) -> Text {
+  reply = match part {
+    :marshal(choice) => wording.marshal_joined(@game.add_marshal(name, choice))
+    :resident => {
+      @game.add_resident(name)
+      wording.resident_joined
+    }
+  }
+
   @outboxes.put(name, Outbox {})
-  wording.marshal_joined(act)
+  reply
 }
 
 pub fn State.leave(edit self, name: Str) {
@@ -62,20 +69,34 @@ pub fn State.act(edit self, edit tx: Tx, name: Str, action: Action) -> Text {
       @order(edit tx, name, @game.halt_order(@game.act_of(name), beats, before))
     :go => @order(edit tx, name, :go)
     :turn(way) => @order(edit tx, name, :turn(way))
+    :set_out(leg) => {
+      @game.direct(name, [leg])
+      wording.setting_out(leg)
+    }
+    :stop => {
+      @game.direct(name, [])
+      "ok, you stop\n"
+    }
   }
 }
 
 fn State.order(edit self, edit tx: Tx, name: Str, order: Order) -> Text {
   act = @game.act_of(name)
   @game.give_order(act, order)
-  effect = wording.order_effect(@game.parade.unit(act), order)
+  effect = wording.order_effect(@game.parade().unit(act), order)
   @tell_others(edit tx, name, "* {name}: {effect}\n")
   "ok, {effect}\n"
+}
+
+fn State.tick(edit self, edit tx: Tx) {
+  for (name, progress) in @game.tick() {
+    @tell(edit tx, name, wording.progress(@game, name, progress))
+  }
 }
 
 // A late beat is never made up for, since players would have no time to act between the two.
 pub fn keep_time(beat_length: Duration) {
   while tasks.sleep(beat_length) is :woke {
-    shared_state.change(Hub, (state, _) => state.game.tick())
+    shared_state.change(Hub, (state, tx) => state.tick(edit tx))
   }
 }

@@ -134,3 +134,58 @@ test "the predicted gaps change with a marshal's order" {
     expect send("max", "halt 2 at b\ngaps\n").contains("  B     in 3          in 3          in 9\n")
   })
 }
+
+test "a resident walks to a crossing, waits for a gap and crosses" {
+  with_server(() => {
+    expect join("resident", "ann").starts_with("ok")
+    expect send("ann", "look\n").contains("@square")
+    expect send("ann", "walk school\n") == "no, that isn't on your block\n"
+    expect send("ann", "halt 1\n") == "no, only a marshal gives orders\n"
+    expect send("ann", "cross b\n") == "ok, you set out for B\n"
+    wait(beat * 11)
+    expect receive("ann").lines() == [
+      "* beat 8: you wait at B, where your gap is due in 1 beat",
+      "* beat 9: you step out at B",
+      "* beat 11: you are across B",
+    ]
+
+    expect send("ann", "walk school\nstop\n") == "ok, you set out for the school\nok, you stop\n"
+    wait(beat * 10)
+    expect receive("ann") == ""
+  })
+}
+
+fn step_out_in_front_of_the_fiddles() {
+  _ = join("resident", "ann")
+  _ = join("marshal", "max", "fiddles")
+  _ = send("max", "halt 8 at b\n")
+  _ = send("ann", "cross b\n")
+  wait(beat * 8)
+  expect receive("ann") == "* beat 8: you step out at B\n"
+}
+
+test "whatever is sent at the same time, the gap isn't closed on someone in the street" {
+  with_server(() => {
+    step_out_in_front_of_the_fiddles()
+    commands = [("ann", "stop\n"), ("max", "go\n"), ("bob", "resident bob\nquit\n")]
+    replies = simulate(only: [], () => tasks.map(commands, ((name, text)) => send(name, text)))
+    expect replies[1] == "no, that would close the gap on ann at B\n"
+
+    wait(beat * 2)
+    expect receive("ann") == "* beat 10: you are across B\n"
+    expect send("max", "go\n").starts_with("ok")
+    expect send("max", "cross a\n") == "no, only a resident walks about\n"
+  })
+}
+
+test "a halt outlasts its marshal, and a resident who leaves no longer holds the gap" {
+  with_server(() => {
+    step_out_in_front_of_the_fiddles()
+    _ = send("max", "quit\n")
+    _ = join("marshal", "meg", "fiddles")
+    expect send("meg", "go\n") == "no, that would close the gap on ann at B\n"
+    close("ann")
+    wait(1s)
+    expect send("meg", "go\n").starts_with("ok")
+  })
+}

@@ -1,5 +1,6 @@
 // Draws the town as text, with two characters for each cell.
-import ./parade { Parade, Unit }
+import ./neighborhood { Neighborhood }
+import ./parade { Unit }
 import ./town { Cell, Crossing, Place, Way }
 
 type Canvas { rows: List<List<u8>> }
@@ -28,7 +29,8 @@ fn Canvas.draw_unit(edit self, unit: Unit) {
   @write(front, label)
 }
 
-pub fn draw(parade: Parade) -> List<Text> {
+// The viewer is drawn as @, and other residents as &.
+pub fn draw(neighborhood: Neighborhood, viewer: Str?) -> List<Text> {
   var canvas = Canvas { rows: List.filled(town.height, List.filled(2 * town.width, u8(' '))) }
   for way in Way.all {
     for pace in 0..town.lap { canvas.write(town.street_cell(pace, way), ".") }
@@ -42,7 +44,11 @@ pub fn draw(parade: Parade) -> List<Text> {
     for curb in [near, far] { canvas.write(curb, crossing.letter()) }
   }
 
-  for unit in parade.units { canvas.draw_unit(unit) }
+  for unit in neighborhood.parade.units { canvas.draw_unit(unit) }
+  for _, walker in neighborhood.walkers { canvas.write(walker.cell(), "&") }
+  if viewer is some(name) and neighborhood.walkers.get(name) is some(walker) {
+    canvas.write(walker.cell(), "@")
+  }
 
   canvas.rows.map(row => row.trim_end().utf8_lossy())
 }

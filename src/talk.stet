@@ -62,10 +62,11 @@ fn has_news(name: Str) -> Bool { shared_state.read(Hub, state => state.has_news(
 // Returns the reply.
 fn run(request: Command, edit member: Member?) -> Text {
   match request {
-    :ask(question) => shared_state.read(Hub, state => wording.answer(state.game, question))
-    :join(name, unit) => {
+    :ask(question) =>
+      shared_state.read(Hub, state => wording.answer(state.game, member?.name, question))
+    :join(name, part) => {
       if member is not none { return "no, you have already joined\n" }
-      reply = shared_state.change(Hub, (state, _) => state.join(name, unit))
+      reply = shared_state.change(Hub, (state, _) => state.join(name, part))
       member = Member { name }
       reply
     }

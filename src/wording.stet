@@ -6,21 +6,23 @@ import ./game { Game, Refusal }
 import ./parade { Act, Halt, Order, Unit }
 import ./picture
 import ./town { Crossing, Load, Way }
+import ./walker { Leg, Progress }
 
 pub const welcome = "* Welcome to Across the Parade. Type `help` for the commands.\n"
-pub const join_first = "no, join first with `marshal NAME`\n"
+pub const join_first = "no, join first with `resident NAME` or `marshal NAME`\n"
+pub const resident_joined = "ok, you are the @ in the square: try `look`\n"
 pub const missed_news = "* You fell behind, and missed some news.\n"
 
 fn message(details: [Text], last_line: Str) -> Text {
   details.map(line => "  {line}\n").join("") + "{last_line}\n"
 }
 
-pub fn answer(game: Game, question: Question) -> Text {
+pub fn answer(game: Game, viewer: Str?, question: Question) -> Text {
   match question {
     :help => message(Verb.all.map(verb => "{verb.usage.pad_end(24)}{verb.purpose}"), "ok")
-    :look => message(picture.draw(game.parade), "ok, beat {game.beat}")
-    :gaps => message(gap_table(Forecast(game.parade)), "ok, beat {game.beat}")
-    :units => message(game.parade.units.map(unit => unit_row(game, unit)), "ok, beat {game.beat}")
+    :look => message(picture.draw(game.neighborhood, viewer), "ok, beat {game.beat}")
+    :gaps => message(gap_table(Forecast(game.parade())), "ok, beat {game.beat}")
+    :units => message(game.parade().units.map(unit => unit_row(game, unit)), "ok, beat {game.beat}")
   }
 }
 
@@ -78,15 +80,44 @@ pub fn marshal_joined(act: Act) -> Text {
   "ok, you lead unit {Int(act)} ({act.name}): try `look`, `halt 2 at B` or `turn outer`\n"
 }
 
+pub fn setting_out(leg: Leg) -> Text {
+  match leg {
+    :walk(place) => "ok, you set out for the {place.name}\n"
+    :cross(crossing) => "ok, you set out for {crossing.letter()}\n"
+  }
+}
+
+pub fn progress(game: Game, name: Str, progress: Progress) -> Text {
+  load = game.neighborhood.walkers[name].load
+  news = match progress {
+    :waiting(crossing) => {
+      gap = Forecast(game.parade()).first_gap(crossing, 1, load.beats)
+      outlook = if gap is some(start) { "due in {start.with_noun("beat")}" } else { "not in sight" }
+      "you wait at {crossing.letter()}, where your gap is {outlook}"
+    }
+    :stepped_out(crossing) => "you step out at {crossing.letter()}"
+    :crossed(crossing) => "you are across {crossing.letter()}"
+    :arrived(place) => "you are at the {place.name}"
+  }
+
+  "* beat {game.beat}: {news}\n"
+}
+
 pub fn refusal(refusal: Refusal) -> Text {
   reason = match refusal {
     :name_taken => "that name is taken"
     :town_full => "the town is full"
     :unit_taken => "that unit has a marshal: see `units`"
     :no_free_unit => "every unit has a marshal"
-    :unit(:already_halted) => "your unit is already halted"
-    :unit(:too_soon(paces)) => "your unit has to march {paces.with_noun("more pace")} first"
-    :unit(:no_halt) => "your unit has no halt to call off"
+    :not_a_marshal => "only a marshal gives orders"
+    :not_a_resident => "only a resident walks about"
+    :street(:unit(:already_halted)) => "your unit is already halted"
+    :street(:unit(:too_soon(paces))) =>
+      "your unit has to march {paces.with_noun("more pace")} first"
+    :street(:unit(:no_halt)) => "your unit has no halt to call off"
+    :street(:closes_gap(name, crossing)) =>
+      "that would close the gap on {name} at {crossing.letter()}"
+    :street(:other_block) => "that isn't on your block"
   }
 
   "no, {reason}\n"
