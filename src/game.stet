@@ -1,7 +1,8 @@
 // The whole game as one value, which changes by a player's command or by a beat.
 import ./neighborhood { Neighborhood }
 import ./parade { Act, Halt, HaltBeats, Order, Parade }
-import ./town { Crossing }
+import ./route { Route }
+import ./town { Crossing, Place }
 import ./walker { Leg, Progress, Walker }
 
 pub const max_players = 200
@@ -21,6 +22,7 @@ pub type Refusal =
   | no_free_unit
   | not_a_marshal
   | not_a_resident
+  | no_route
   | street(neighborhood.Refusal)
 
 pub type Game {
@@ -96,6 +98,10 @@ pub fn Game.give_order(edit self, act: Act, order: Order) {
 pub fn Game.direct(edit self, name: Str, legs: [Leg]) {
   if not @neighborhood.walkers.has(name) { fail Refusal.not_a_resident }
   @neighborhood.direct(name, legs) catch refusal { fail Refusal.street(refusal) }
+}
+
+pub fn Game.route_for(self, name: Str, destination: Place) -> Route {
+  route.quickest(@parade(), @walker_of(name), destination) else fail Refusal.no_route
 }
 
 pub fn Game.tick(edit self) -> List<(Text, Progress)> {

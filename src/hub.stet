@@ -69,6 +69,11 @@ pub fn State.act(edit self, edit tx: Tx, name: Str, action: Action) -> Text {
       @order(edit tx, name, @game.halt_order(@game.act_of(name), beats, before))
     :go => @order(edit tx, name, :go)
     :turn(way) => @order(edit tx, name, :turn(way))
+    :follow(place) => {
+      route = @game.route_for(name, place)
+      @game.direct(name, route.legs())
+      wording.following(@game, route)
+    }
     :set_out(leg) => {
       @game.direct(name, [leg])
       wording.setting_out(leg)

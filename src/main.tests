@@ -139,7 +139,7 @@ test "a resident walks to a crossing, waits for a gap and crosses" {
   with_server(() => {
     expect join("resident", "ann").starts_with("ok")
     expect send("ann", "look\n").contains("@square")
-    expect send("ann", "walk school\n") == "no, that isn't on your block\n"
+    expect send("ann", "walk school\n") == "no, that isn't on your block: see `route`\n"
     expect send("ann", "halt 1\n") == "no, only a marshal gives orders\n"
     expect send("ann", "cross b\n") == "ok, you set out for B\n"
     wait(beat * 11)
@@ -187,5 +187,27 @@ test "a halt outlasts its marshal, and a resident who leaves no longer holds the
     close("ann")
     wait(1s)
     expect send("meg", "go\n").starts_with("ok")
+  })
+}
+
+test "a resident who follows the suggested route does each thing on the promised beat" {
+  with_server(() => {
+    expect send("ann", "route park\n") == wording.welcome + wording.join_first
+    _ = join("resident", "ann")
+    wait(beat * 2)
+    suggestion = send("ann", "route school\n").lines()
+    expect suggestion == [
+      "  cross A: be at the curb on beat 6, and step out on beat 7",
+      "  walk school: arrive on beat 12",
+      "ok, you can be at the school in 10 beats: `follow` takes you",
+    ]
+
+    expect send("ann", "follow school\n").lines()[..2] == suggestion[..2]
+    wait(beat * 10)
+    expect receive("ann").lines() == [
+      "* beat 7: you step out at A",
+      "* beat 9: you are across A",
+      "* beat 12: you are at the school",
+    ]
   })
 }

@@ -5,6 +5,7 @@ import ./forecast { Forecast }
 import ./game { Game, Refusal }
 import ./parade { Act, Halt, Order, Unit }
 import ./picture
+import ./route { Route }
 import ./town { Crossing, Load, Way }
 import ./walker { Leg, Progress }
 
@@ -22,8 +23,35 @@ pub fn answer(game: Game, viewer: Str?, question: Question) -> Text {
     :help => message(Verb.all.map(verb => "{verb.usage.pad_end(24)}{verb.purpose}"), "ok")
     :look => message(picture.draw(game.neighborhood, viewer), "ok, beat {game.beat}")
     :gaps => message(gap_table(Forecast(game.parade())), "ok, beat {game.beat}")
+    :route(place) => suggestion(game, game.route_for(viewer else return join_first, place))
     :units => message(game.parade().units.map(unit => unit_row(game, unit)), "ok, beat {game.beat}")
   }
+}
+
+fn suggestion(game: Game, route: Route) -> Text {
+  message(directions(game, route), "ok, you can be {arrival(route)}: `follow` takes you")
+}
+
+pub fn following(game: Game, route: Route) -> Text {
+  message(directions(game, route), "ok, you set out, to be {arrival(route)}")
+}
+
+fn arrival(route: Route) -> Text {
+  "at the {route.destination.name} in {route.arrives.with_noun("beat")}"
+}
+
+// Each line begins with the command for that leg.
+fn directions(game: Game, route: Route) -> List<Text> {
+  var lines = List<Text>()
+  for hop in route.hops {
+    curb = "be at the curb on beat {game.beat + hop.reaches_curb}"
+    lines.push(
+      "cross {hop.crossing.letter()}: {curb}, and step out on beat {game.beat + hop.steps_out}"
+    )
+  }
+
+  lines.push("walk {route.destination.name}: arrive on beat {game.beat + route.arrives}")
+  lines
 }
 
 fn gap_table(forecast: Forecast) -> List<Text> {
@@ -109,6 +137,7 @@ pub fn refusal(refusal: Refusal) -> Text {
     :town_full => "the town is full"
     :unit_taken => "that unit has a marshal: see `units`"
     :no_free_unit => "every unit has a marshal"
+    :no_route => "no gap is in sight: try again later"
     :not_a_marshal => "only a marshal gives orders"
     :not_a_resident => "only a resident walks about"
     :street(:unit(:already_halted)) => "your unit is already halted"
@@ -117,7 +146,7 @@ pub fn refusal(refusal: Refusal) -> Text {
     :street(:unit(:no_halt)) => "your unit has no halt to call off"
     :street(:closes_gap(name, crossing)) =>
       "that would close the gap on {name} at {crossing.letter()}"
-    :street(:other_block) => "that isn't on your block"
+    :street(:other_block) => "that isn't on your block: see `route`"
   }
 
   "no, {reason}\n"
