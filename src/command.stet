@@ -10,21 +10,22 @@ pub type Command = ask(Question) | join(Name, Part) | act(Action) | quit
 pub type Part = resident | marshal(Act?)
 
 // These change nothing.
-pub type Question = help | look | gaps | route(Place) | units
+pub type Question = help | look | gaps | errand | route(Place?) | units
 
 // These are for players who have joined.
 pub type Action =
   | halt(beats: HaltBeats, before: Crossing?)
   | go
   | turn(Way)
-  | follow(Place)
+  | follow(Place?)
   | set_out(Leg)
   | stop
 
 pub table Verb | usage: Str               | purpose: Str {
   resident     | "resident NAME"          | "join, and run errands"
-  route        | "route PLACE"            | "suggest when and where to cross"
-  follow       | "follow PLACE"           | "take the suggested route"
+  errand       | "errand"                 | "recall your errand"
+  route        | "route [PLACE]"          | "suggest when and where to cross, for your errand or a place"
+  follow       | "follow [PLACE]"         | "take the suggested route"
   walk         | "walk PLACE"             | "walk to a place on your block"
   cross        | "cross CROSSING"         | "walk to a crossing, and cross in the first gap that lasts"
   stop         | "stop"                   | "stand still, once you're out of the street"
@@ -52,7 +53,10 @@ pub fn parse(line: [u8]) -> Command? fails Mistake {
 fn parse_arguments(verb: Verb, words: [Str]) -> Command? fails Mistake {
   match (verb, words) {
     (:resident, [name]) => :join(parse_name(name), :resident)
+    (:errand, []) => :ask(:errand)
+    (:route, []) => :ask(:route(none))
     (:route, [place]) => :ask(:route(try Place.from_name(place)))
+    (:follow, []) => :act(:follow(none))
     (:follow, [place]) => :act(:follow(try Place.from_name(place)))
     (:walk, [place]) => :act(:set_out(:walk(try Place.from_name(place))))
     (:cross, [letter]) => :act(:set_out(:cross(try Crossing.from_name(letter))))

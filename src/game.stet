@@ -1,4 +1,6 @@
 // The whole game as one value, which changes by a player's command or by a beat.
+import random { Rng }
+import ./errand { Errand }
 import ./neighborhood { Neighborhood }
 import ./parade { Act, Halt, HaltBeats, Order, Parade }
 import ./route { Route }
@@ -11,9 +13,12 @@ pub const max_players = 200
 pub type Name = Text
   where 1 <= it.size <= 16 and it.bytes.all(byte => byte is 'a'..='z' | '0'..='9')
 
-pub type Role = marshal(Act) | resident
+pub type Role = marshal(Act) | resident(Errand)
 
-pub data Player { role: Role }
+pub data Player { role: Role, errand_points: Int = 0 }
+
+// Something that happened to a resident.
+pub type Event = moved(Progress) | collected(Errand) | finished(done: Errand, next: Errand)
 
 pub type Refusal =
   | name_taken
@@ -29,9 +34,10 @@ pub type Game {
   pub readonly beat: Int = 0,
   pub readonly neighborhood: Neighborhood = Neighborhood(),
   pub readonly players: Map<Text, Player> = Map(),
+  rng: Rng,
 }
 
-pub fn Game.new() -> Game { Game {} }
+pub fn Game.new(seed: Int) -> Game { Game { rng: random.new(seed) } }
 
 pub fn Game.parade(self) -> Parade { @neighborhood.parade }
 
@@ -65,7 +71,8 @@ pub fn Game.add_marshal(edit self, name: Name, choice: Act?) -> Act {
 }
 
 pub fn Game.add_resident(edit self, name: Name) {
-  @add_player(name, :resident)
+  first = errand.deal(edit @rng, @neighborhood.parade, none)
+  @add_player(name, :resident(first))
   @neighborhood.add_walker(name, :square)
 }
 
@@ -78,6 +85,11 @@ pub fn Game.remove_player(edit self, name: Str) {
 pub fn Game.act_of(self, name: Str) -> Act {
   :marshal(act) = @player(name).role else fail Refusal.not_a_marshal
   act
+}
+
+pub fn Game.errand_of(self, name: Str) -> Errand {
+  :resident(errand) = @player(name).role else fail Refusal.not_a_resident
+  errand
 }
 
 pub fn Game.walker_of(self, name: Str) -> read Walker {
@@ -100,11 +112,46 @@ pub fn Game.direct(edit self, name: Str, legs: [Leg]) {
   @neighborhood.direct(name, legs) catch refusal { fail Refusal.street(refusal) }
 }
 
-pub fn Game.route_for(self, name: Str, destination: Place) -> Route {
-  route.quickest(@parade(), @walker_of(name), destination) else fail Refusal.no_route
+// The route leads to the place that's given, or else to where the resident's errand does.
+pub fn Game.route_for(self, name: Str, place: Place?) -> Route {
+  walker = @walker_of(name)
+  destination = place else @errand_of(name).goal(walker.load)
+  route.quickest(@parade(), walker, destination) else fail Refusal.no_route
 }
 
-pub fn Game.tick(edit self) -> List<(Text, Progress)> {
+// Moves the game on by a beat, and returns what happened to whom.
+pub fn Game.tick(edit self) -> List<(Text, Event)> {
   @beat += 1
-  @neighborhood.tick()
+  var events = List<(Text, Event)>()
+  for (name, progress) in @neighborhood.tick() {
+    event = if progress is :arrived(place) { @call_in(name, place) } else { none }
+    events.push((name, event else :moved(progress)))
+  }
+
+  events
+}
+
+// Picks up or hands over the resident's load, if this is where their errand leads.
+fn Game.call_in(edit self, name: Str, place: Place) -> Event? {
+  :resident(current) = @player(name).role else panic("only residents walk")
+  load = @neighborhood.walkers[name].load
+  if place != current.goal(load) { return none }
+  if load == :nothing {
+    @neighborhood.set_load(name, current.kind.load)
+    return :collected(current)
+  }
+
+  next = errand.deal(edit @rng, @neighborhood.parade, current)
+  @neighborhood.set_load(name, :nothing)
+  @players[name].role = :resident(next)
+  @pay_errand(name, current.kind.points)
+  :finished(current, next)
+}
+
+// The marshals share in every errand, which is their reason to open gaps.
+fn Game.pay_errand(edit self, runner: Str, points: Int) {
+  @players[runner].errand_points += points
+  for _, edit player in @players {
+    if player.role is :marshal(_) { player.errand_points += points / 2 }
+  }
 }

@@ -4,7 +4,7 @@ import shared_state { SharedState, Table, Tx, Visitor }
 import tasks
 import ./command { Action, Part }
 import ./game { Game, Name }
-import ./parade { Order }
+import ./parade { Act, Order }
 import ./wording
 
 const max_outbox_size = 32 << 10
@@ -18,7 +18,9 @@ pub type State { pub readonly game: Game, outboxes: Table<Text, Outbox> = Table(
 
 fn State.visit_tables(edit self, edit visitor: Visitor) { @outboxes.visit(edit visitor) }
 
-pub fn new() -> SharedState<State> { shared_state.new(State { game: Game() }, State.visit_tables) }
+pub fn new(seed: Int) -> SharedState<State> {
+  shared_state.new(State { game: Game(seed) }, State.visit_tables)
+}
 
 // Wakes a player's connection when there's news for it.
 pub fn news_signal(name: Str) -> tasks.Notify { news_added.derive_from_text(name) }
@@ -44,13 +46,19 @@ fn State.tell_others(edit self, edit tx: Tx, sender: Str, news: Str) {
   }
 }
 
+fn State.tell_marshals(edit self, edit tx: Tx, news: Str) {
+  for act in Act.all {
+    if @game.marshal_of(act) is some(name) { @tell(edit tx, name, news) }
+  }
+}
+
 // This and `act` return the reply.
 pub fn State.join(edit self, name: Name, part: Part) -> Text {
   reply = match part {
     :marshal(choice) => wording.marshal_joined(@game.add_marshal(name, choice))
     :resident => {
       @game.add_resident(name)
-      wording.resident_joined
+      wording.resident_joined(@game.errand_of(name))
     }
   }
 
@@ -94,8 +102,11 @@ fn State.order(edit self, edit tx: Tx, name: Str, order: Order) -> Text {
 }
 
 fn State.tick(edit self, edit tx: Tx) {
-  for (name, progress) in @game.tick() {
-    @tell(edit tx, name, wording.progress(@game, name, progress))
+  for (name, event) in @game.tick() {
+    @tell(edit tx, name, wording.event(@game, name, event))
+    if wording.event_for_marshals(@game, name, event) is some(news) {
+      @tell_marshals(edit tx, news)
+    }
   }
 }
 

@@ -1,5 +1,5 @@
 test "a player who doesn't read is told once that they missed news, and stays in the game" {
-  var state = State { game: Game() }, tx = Tx.for_test()
+  var state = State { game: Game(1) }, tx = Tx.for_test()
   _ = state.join("max", :marshal(none))
   _ = state.join("slow", :marshal(none))
   for _ in 0..1000 { _ = state.act(edit tx, "max", :turn(:inner)) }

@@ -1,4 +1,4 @@
-// parade --listen HOST:PORT [--beat 1s]
+// parade --listen HOST:PORT [--beat 1s] [--seed N]
 //
 // Serves Across the Parade to clients that send and read plain lines.
 
@@ -14,12 +14,13 @@ type BeatLength = Duration where it >= 1ms
 data Options is cli.Cli {
   listen: net.Address,    // where players connect
   beat: BeatLength = 1s,  // how long one step of the game takes
+  seed: Int?,             // to deal the same errands on each run
 }
 
 // The exit code is 2 for a bad option, and 1 for any other failure.
 fn main() {
-  Options { listen: address, beat } = cli.read<Options>("parade")
-  with Hub = hub.new() {
+  Options { listen: address, beat, seed } = cli.read<Options>("parade")
+  with Hub = hub.new(seed else Random.below(1 << 32)) {
     has_listened = listener.serve(
       address.host,
       address.port,

@@ -9,7 +9,11 @@ with scenarios
 const beat = 10s
 
 fn with_server(scenario: fn()) {
-  scenarios.run(main, settings: ["--listen", "127.0.0.1:8090", "--beat", "{beat}"], scenario)
+  scenarios.run(
+    main,
+    settings: ["--listen", "127.0.0.1:8090", "--beat", "{beat}", "--seed", "1"],
+    scenario,
+  )
 }
 
 // Sends text on the named connection, which stays open, and returns what arrives within a second.
@@ -174,7 +178,7 @@ test "whatever is sent at the same time, the gap isn't closed on someone in the 
     wait(beat * 2)
     expect receive("ann") == "* beat 10: you are across B\n"
     expect send("max", "go\n").starts_with("ok")
-    expect send("max", "cross a\n") == "no, only a resident walks about\n"
+    expect send("max", "cross a\n") == "no, only a resident runs errands\n"
   })
 }
 
@@ -209,5 +213,32 @@ test "a resident who follows the suggested route does each thing on the promised
       "* beat 9: you are across A",
       "* beat 12: you are at the school",
     ]
+  })
+}
+
+test "a resident fetches a cake, and a marshal who hears of their wait opens a gap" {
+  with_server(() => {
+    expect join("resident", "ann").contains("bring a cake from the bakery to the library")
+    _ = join("marshal", "max", "brass")
+    _ = send("ann", "follow\n")
+    wait(beat * 24)
+    expect receive("ann")
+      .contains("beat 14: you are at the bakery: now bring the cake to the library")
+
+    _ = send("ann", "cross e\n")
+    wait(beat * 4)
+    expect receive("ann") == "* beat 28: you wait at E, where your gap is due in 56 beats\n"
+    expect receive("max") == "* beat 28: ann waits at E with a cake, for a gap of 5 beats\n"
+
+    _ = send("max", "halt 3 at e\n")
+    wait(beat * 6)
+    expect receive("ann").ends_with("* beat 29: you step out at E\n* beat 34: you are across E\n")
+    expect send("ann", "errand\n") == "ok, bring the cake to the library\n"
+
+    _ = send("ann", "follow\n")
+    wait(beat * 30)
+    expect receive("ann")
+      .contains("the cake is at the library, for 20 points! Next, bring a grandp")
+    expect receive("max").ends_with("ann has brought a cake to the library\n")
   })
 }

@@ -1,8 +1,9 @@
 // What players are told. A message is some indented lines of detail, and then one line that begins
 // with "ok" or "no" if it answers a command, or with "*" if it's news.
 import ./command { Mistake, Question, Verb }
+import ./errand { Errand }
 import ./forecast { Forecast }
-import ./game { Game, Refusal }
+import ./game { Event, Game, Refusal }
 import ./parade { Act, Halt, Order, Unit }
 import ./picture
 import ./route { Route }
@@ -11,7 +12,6 @@ import ./walker { Leg, Progress }
 
 pub const welcome = "* Welcome to Across the Parade. Type `help` for the commands.\n"
 pub const join_first = "no, join first with `resident NAME` or `marshal NAME`\n"
-pub const resident_joined = "ok, you are the @ in the square: try `look`\n"
 pub const missed_news = "* You fell behind, and missed some news.\n"
 
 fn message(details: [Text], last_line: Str) -> Text {
@@ -23,6 +23,10 @@ pub fn answer(game: Game, viewer: Str?, question: Question) -> Text {
     :help => message(Verb.all.map(verb => "{verb.usage.pad_end(24)}{verb.purpose}"), "ok")
     :look => message(picture.draw(game.neighborhood, viewer), "ok, beat {game.beat}")
     :gaps => message(gap_table(Forecast(game.parade())), "ok, beat {game.beat}")
+    :errand => {
+      name = viewer else return join_first
+      "ok, {task(game.errand_of(name), game.walker_of(name).load)}\n"
+    }
     :route(place) => suggestion(game, game.route_for(viewer else return join_first, place))
     :units => message(game.parade().units.map(unit => unit_row(game, unit)), "ok, beat {game.beat}")
   }
@@ -108,6 +112,17 @@ pub fn marshal_joined(act: Act) -> Text {
   "ok, you lead unit {Int(act)} ({act.name}): try `look`, `halt 2 at B` or `turn outer`\n"
 }
 
+pub fn resident_joined(errand: Errand) -> Text {
+  "ok, you are the @ in the square: {task(errand, :nothing)} (try `look` and `route`)\n"
+}
+
+// What's left of an errand, for someone who has this load.
+fn task(errand: Errand, load: Load) -> Text {
+  thing = errand.kind.load.name
+  if load != :nothing { return "bring the {thing} to the {errand.to.name}" }
+  "bring a {thing} from the {errand.from.name} to the {errand.to.name}"
+}
+
 pub fn setting_out(leg: Leg) -> Text {
   match leg {
     :walk(place) => "ok, you set out for the {place.name}\n"
@@ -115,9 +130,22 @@ pub fn setting_out(leg: Leg) -> Text {
   }
 }
 
-pub fn progress(game: Game, name: Str, progress: Progress) -> Text {
+pub fn event(game: Game, name: Str, event: Event) -> Text {
   load = game.neighborhood.walkers[name].load
-  news = match progress {
+  news = match event {
+    :moved(progress) => movement(game, progress, load)
+    :collected(errand) => "you are at the {errand.from.name}: now {task(errand, load)}"
+    :finished(done, next) => {
+      earned = "the {done.kind.load.name} is at the {done.to.name}, for {done.kind.points} points"
+      "{earned}! Next, {task(next, load)}"
+    }
+  }
+
+  "* beat {game.beat}: {news}\n"
+}
+
+fn movement(game: Game, progress: Progress, load: Load) -> Text {
+  match progress {
     :waiting(crossing) => {
       gap = Forecast(game.parade()).first_gap(crossing, 1, load.beats)
       outlook = if gap is some(start) { "due in {start.with_noun("beat")}" } else { "not in sight" }
@@ -127,8 +155,20 @@ pub fn progress(game: Game, name: Str, progress: Progress) -> Text {
     :crossed(crossing) => "you are across {crossing.letter()}"
     :arrived(place) => "you are at the {place.name}"
   }
+}
 
-  "* beat {game.beat}: {news}\n"
+// Marshals hear who could use a gap, and what came of it. The empty-handed need no help.
+pub fn event_for_marshals(game: Game, name: Str, event: Event) -> Text? {
+  load = game.neighborhood.walkers[name].load
+  news = match event {
+    :moved(:waiting(crossing)) if load != :nothing => {
+      "waits at {crossing.letter()} with a {load.name}, for a gap of {load.beats} beats"
+    }
+    :finished(done, _) => "has brought a {done.kind.load.name} to the {done.to.name}"
+    :moved(_) | :collected(_) => return none
+  }
+
+  "* beat {game.beat}: {name} {news}\n"
 }
 
 pub fn refusal(refusal: Refusal) -> Text {
@@ -139,7 +179,7 @@ pub fn refusal(refusal: Refusal) -> Text {
     :no_free_unit => "every unit has a marshal"
     :no_route => "no gap is in sight: try again later"
     :not_a_marshal => "only a marshal gives orders"
-    :not_a_resident => "only a resident walks about"
+    :not_a_resident => "only a resident runs errands"
     :street(:unit(:already_halted)) => "your unit is already halted"
     :street(:unit(:too_soon(paces))) =>
       "your unit has to march {paces.with_noun("more pace")} first"

@@ -1,0 +1,66 @@
+fn Game.errand_points(self, name: Str) -> Int { @player(name).errand_points }
+
+// Follows suggested routes until the resident's errand is done, and returns how long that took.
+fn Game.run_errand(edit self, name: Str) -> Int {
+  start = @beat
+  loop {
+    route = @route_for(name, none)
+    @direct(name, route.legs())
+    var events = List<(Text, Event)>()
+    for _ in 0..route.arrives { events.append(@tick()) }
+    if events.any(((_, event)) => event is :finished(_, _)) { return @beat - start }
+    expect @beat - start < 5 * town.lap
+  }
+}
+
+test "a resident with no help can finish errand after errand, and each is paid once" (seed: u32) {
+  var game = Game(seed)
+  game.add_resident("ann")
+  for expected in [20, 50, 70, 100] {
+    _ = game.run_errand("ann")
+    expect game.errand_points("ann") == expected
+  }
+}
+
+test "marshals get half of an errand's points, and other residents get none" {
+  var game = Game(1)
+  game.add_resident("ann")
+  game.add_resident("bob")
+  _ = game.add_marshal("max", none)
+  _ = game.run_errand("ann")
+  _ = game.add_marshal("late", none)
+  expect ["ann", "bob", "max", "late"].map(name => game.errand_points(name)) == [20, 0, 10, 0]
+}
+
+fn Game.visit(edit self, name: Str, place: Place) {
+  route = @route_for(name, place)
+  @direct(name, route.legs())
+  for _ in 0..route.arrives { _ = @tick() }
+}
+
+test "an errand is paid only for bringing its load from one end to the other" {
+  var game = Game(1)
+  game.add_resident("ann")
+  errand = game.errand_of("ann")
+
+  game.visit("ann", errand.to)
+  expect game.errand_points("ann") == 0
+  for place in [errand.from, errand.from, Place.park] {
+    game.visit("ann", place)
+    expect game.errand_points("ann") == 0 and game.walker_of("ann").load == :cake
+  }
+
+  for _ in 0..2 {
+    game.visit("ann", errand.to)
+    expect game.errand_points("ann") == 20 and game.walker_of("ann").load == :nothing
+  }
+}
+
+test "the town has room for 200 players" {
+  var game = Game(1)
+  for i in 0..200 { game.add_resident("r{i}") }
+  expect game.add_resident("late") fails :town_full
+  expect game.add_marshal("late", none) fails :town_full
+  game.remove_player("r7")
+  game.add_resident("late")
+}
