@@ -10,7 +10,7 @@ pub type Command = ask(Question) | join(Name, Part) | act(Action) | quit
 pub type Part = resident | marshal(Act?)
 
 // These change nothing.
-pub type Question = help | look | gaps | errand | route(Place?) | units
+pub type Question = help | look | gaps | errand | route(Place?) | units | scores
 
 // These are for players who have joined.
 pub type Action =
@@ -20,6 +20,7 @@ pub type Action =
   | follow(Place?)
   | set_out(Leg)
   | stop
+  | watch(is_on: Bool)
 
 pub table Verb | usage: Str               | purpose: Str {
   resident     | "resident NAME"          | "join, and run errands"
@@ -34,8 +35,10 @@ pub table Verb | usage: Str               | purpose: Str {
   go           | "go"                     | "call off your halt"
   turn         | "turn inner|outer"       | "choose your street at the next fork"
   look         | "look"                   | "draw the town"
+  watch        | "watch [off]"            | "draw it again on every beat"
   gaps         | "gaps"                   | "predict the next gap at each crossing"
   units        | "units"                  | "list the parade's units, with their marshals and orders"
+  scores       | "scores"                 | "rank the players, and say how the show is going"
   help         | "help"                   | "list the commands"
   quit         | "quit"                   | "leave"
 }
@@ -70,8 +73,11 @@ fn parse_arguments(verb: Verb, words: [Str]) -> Command? fails Mistake {
     (:go, []) => :act(:go)
     (:turn, [way]) => :act(:turn(try Way.from_name(way)))
     (:look, []) => :ask(:look)
+    (:watch, []) => :act(:watch(true))
+    (:watch, ["off"]) => :act(:watch(false))
     (:gaps, []) => :ask(:gaps)
     (:units, []) => :ask(:units)
+    (:scores, []) => :ask(:scores)
     (:help, []) => :ask(:help)
     (:quit, []) => :quit
     else => none

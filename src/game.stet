@@ -4,6 +4,7 @@ import ./errand { Errand }
 import ./neighborhood { Neighborhood }
 import ./parade { Act, Halt, HaltBeats, Order, Parade }
 import ./route { Route }
+import ./show { Show }
 import ./town { Crossing, Place }
 import ./walker { Leg, Progress, Walker }
 
@@ -15,7 +16,9 @@ pub type Name = Text
 
 pub type Role = marshal(Act) | resident(Errand)
 
-pub data Player { role: Role, errand_points: Int = 0 }
+pub data Player { role: Role, errand_points: Int = 0, show_points: Int = 0 }
+
+pub fn Player.score(self) -> Int { @errand_points + @show_points }
 
 // Something that happened to a resident.
 pub type Event = moved(Progress) | collected(Errand) | finished(done: Errand, next: Errand)
@@ -34,6 +37,7 @@ pub type Game {
   pub readonly beat: Int = 0,
   pub readonly neighborhood: Neighborhood = Neighborhood(),
   pub readonly players: Map<Text, Player> = Map(),
+  pub readonly show: Show = Show(),
   rng: Rng,
 }
 
@@ -127,6 +131,9 @@ pub fn Game.tick(edit self) -> List<(Text, Event)> {
     event = if progress is :arrived(place) { @call_in(name, place) } else { none }
     events.push((name, event else :moved(progress)))
   }
+
+  cheer = @show.judge(@neighborhood.parade)
+  for _, edit player in @players { player.show_points += cheer }
 
   events
 }

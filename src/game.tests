@@ -56,6 +56,21 @@ test "an errand is paid only for bringing its load from one end to the other" {
   }
 }
 
+test "everyone gets the show's points for as long as they're in town" {
+  var game = Game(1)
+  game.add_resident("ann")
+  _ = game.add_marshal("max", :dragon)
+  for _ in 0..20 { _ = game.tick() }
+
+  game.add_resident("late")
+  for _ in 0..10 { _ = game.tick() }
+
+  game.give_order(:dragon, game.halt_order(:dragon, 8, none))
+  for _ in 0..15 { _ = game.tick() }
+
+  expect ["ann", "max", "late"].map(name => game.player(name).show_points) == [6, 6, 3]
+}
+
 test "the town has room for 200 players" {
   var game = Game(1)
   for i in 0..200 { game.add_resident("r{i}") }

@@ -14,7 +14,12 @@ pub shared port Hub = SharedState<State>
 
 data Outbox { text: Text = "", has_overflowed: Bool = false }
 
-pub type State { pub readonly game: Game, outboxes: Table<Text, Outbox> = Table() }
+// Each change copies the game, which takes some 15 microseconds when the town is full.
+pub type State {
+  pub readonly game: Game,
+  outboxes: Table<Text, Outbox> = Table(),
+  watchers: Set<Text> = Set(),
+}
 
 fn State.visit_tables(edit self, edit visitor: Visitor) { @outboxes.visit(edit visitor) }
 
@@ -40,9 +45,9 @@ fn State.tell(edit self, edit tx: Tx, name: Str, news: Str) {
   tx.wake_all(news_signal(name))
 }
 
-fn State.tell_others(edit self, edit tx: Tx, sender: Str, news: Str) {
+fn State.tell_everyone(edit self, edit tx: Tx, news: Str, except: Str? = none) {
   for name in @game.players.keys() {
-    if name != sender { @tell(edit tx, name, news) }
+    if name != except { @tell(edit tx, name, news) }
   }
 }
 
@@ -69,6 +74,7 @@ pub fn State.join(edit self, name: Name, part: Part) -> Text {
 pub fn State.leave(edit self, name: Str) {
   @game.remove_player(name)
   @outboxes.remove(name)
+  @watchers.swap_remove(name)
 }
 
 pub fn State.act(edit self, edit tx: Tx, name: Str, action: Action) -> Text {
@@ -90,6 +96,10 @@ pub fn State.act(edit self, edit tx: Tx, name: Str, action: Action) -> Text {
       @game.direct(name, [])
       "ok, you stop\n"
     }
+    :watch(is_on) => {
+      if is_on { @watchers.add(name) } else { @watchers.swap_remove(name) }
+      "ok\n"
+    }
   }
 }
 
@@ -97,16 +107,26 @@ fn State.order(edit self, edit tx: Tx, name: Str, order: Order) -> Text {
   act = @game.act_of(name)
   @game.give_order(act, order)
   effect = wording.order_effect(@game.parade().unit(act), order)
-  @tell_others(edit tx, name, "* {name}: {effect}\n")
+  @tell_everyone(edit tx, "* {name}: {effect}\n", except: name)
   "ok, {effect}\n"
 }
 
 fn State.tick(edit self, edit tx: Tx) {
-  for (name, event) in @game.tick() {
+  was_broken = @game.show.flaw is not none
+  events = @game.tick()
+
+  // The map goes first, so that it doesn't scroll the beat's other news off the screen.
+  for name in @watchers.keys() { @tell(edit tx, name, wording.frame(@game, name)) }
+
+  for (name, event) in events {
     @tell(edit tx, name, wording.event(@game, name, event))
     if wording.event_for_marshals(@game, name, event) is some(news) {
       @tell_marshals(edit tx, news)
     }
+  }
+
+  if (@game.show.flaw is not none) != was_broken {
+    @tell_everyone(edit tx, wording.show_news(@game))
   }
 }
 

@@ -1,6 +1,6 @@
 // These tests run the real main on a simulated network and clock.
 import tasks
-import server/scenarios { checkpoint, close, send_sigterm, wait, write_bytes }
+import server/scenarios { checkpoint, close, send_sigterm, wait, write_bytes, write_bytes_until }
 import ./wording
 
 with scenarios
@@ -64,9 +64,10 @@ test "a shutdown says goodbye, and doesn't wait for an idle client" {
 test "the parade moves on with each beat" {
   with_server(() => {
     before = send("ann", "look\n")
-    expect before.contains("99999>") and before.ends_with("ok, beat 0\n")
+    expect before.contains("99999>")
+      and before.ends_with("ok, beat 0: the show is unbroken for 0 beats\n")
     wait(beat * 3)
-    expect send("ann", "look\n").ends_with("ok, beat 3\n")
+    expect send("ann", "look\n").ends_with("ok, beat 3: the show is unbroken for 3 beats\n")
   })
 }
 
@@ -176,8 +177,11 @@ test "whatever is sent at the same time, the gap isn't closed on someone in the 
     expect replies[1] == "no, that would close the gap on ann at B\n"
 
     wait(beat * 2)
-    expect receive("ann") == "* beat 10: you are across B\n"
-    expect send("max", "go\n").starts_with("ok")
+    expect receive("ann").lines() == [
+      "* beat 10: you are across B",
+      "* beat 10: the show is broken by a hole in front of unit 9 (fiddles)",
+    ]
+    expect send("max", "go\n").ends_with("ok, unit 9 (fiddles) marches on\n")
     expect send("max", "cross a\n") == "no, only a resident runs errands\n"
   })
 }
@@ -240,5 +244,67 @@ test "a resident fetches a cake, and a marshal who hears of their wait opens a g
     expect receive("ann")
       .contains("the cake is at the library, for 20 points! Next, bring a grandp")
     expect receive("max").ends_with("ann has brought a cake to the library\n")
+    expect send("max", "scores\n").lines() == [
+      "  player           role      errands     show    total",
+      "  ann              resident       20       20       40",
+      "  max              marshal        10       20       30",
+      "ok, beat 64: the show is unbroken for 64 beats",
+    ]
+  })
+}
+
+test "everyone hears when the show breaks, and when it's whole again" {
+  with_server(() => {
+    _ = join("marshal", "max", "dragon")
+    _ = send("max", "halt 5\n")
+    _ = join("resident", "ann")
+    wait(beat * 10)
+    for name in ["ann", "max"] {
+      expect receive(name).lines() == [
+        "* beat 5: the show is broken by a hole in front of unit 2 (dragon)",
+        "* beat 6: the show is whole again",
+      ]
+    }
+  })
+}
+
+test "a player who watches gets the map on every beat, until they stop or leave" {
+  with_server(() => {
+    _ = join("resident", "ann")
+    _ = join("resident", "bob")
+    _ = send("bob", "watch\nquit\n")
+    expect send("ann", "watch\n") == "ok\n"
+    wait(beat * 3)
+    frames = receive("ann")
+    expect frames.count("@square") == 3
+    expect frames.ends_with("* beat 3: the show is unbroken for 3 beats\n")
+
+    expect send("ann", "watch off\n") == "ok\n"
+    wait(beat * 3)
+    expect receive("ann") == ""
+  })
+}
+
+test "a flood of commands is slowed down, and none is lost" {
+  with_server(() => {
+    _ = join("resident", "ann")
+    since = checkpoint()
+    expected = "ok, you stop\n".repeat(80)
+    replies = write_bytes_until("ann", "stop\n".repeat(80), 1m, reply => reply.bytes() == expected)
+    expect replies.bytes() == expected
+    expect 5000 <= checkpoint().at - since.at < 6000
+  })
+}
+
+test "a silent visitor is sent away after five minutes, and a silent player after an hour" {
+  with_server(() => {
+    _ = receive("visitor")
+    _ = join("marshal", "max")
+    wait(6m)
+    expect receive("visitor") == "* Goodbye: you were silent for too long.\n"
+    expect receive("max") == ""
+    wait(55m)
+    expect receive("max") == "* Goodbye: you were silent for too long.\n"
+    expect join("marshal", "meg").starts_with("ok, you lead unit 0")
   })
 }

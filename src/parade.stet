@@ -67,12 +67,14 @@ pub fn Unit.blocks(self, crossing: Crossing) -> Bool {
 }
 
 // The number of empty paces between this unit and the one ahead of it.
-fn Unit.gap_to(self, ahead: Unit) -> Int { paces_between(@front, ahead.front) - ahead.act.length }
+pub fn Unit.gap_to(self, ahead: Unit) -> Int {
+  paces_between(@front, ahead.front) - ahead.act.length
+}
 
-type Stride = Int where 0 <= it <= 2
+pub type Stride = Int where 0 <= it <= 2
 
 // How far the unit moves on the next beat.
-fn Unit.stride(self, ahead: Unit) -> Stride {
+pub fn Unit.stride(self, ahead: Unit) -> Stride {
   gap = @gap_to(ahead)
   if gap <= 1 { return 0 }
   wanted: Stride = if gap > usual_gap and @act != :mayor { 2 } else { 1 }
@@ -163,7 +165,7 @@ pub fn Parade.new() -> Parade {
 pub fn Parade.unit(self, act: Act) -> Unit { @units[Int(act)] }
 
 // The mayor follows the last unit.
-fn Parade.ahead_of(self, act: Act) -> Unit { @units[(Int(act) + unit_count - 1) % unit_count] }
+pub fn Parade.ahead_of(self, act: Act) -> Unit { @units[(Int(act) + unit_count - 1) % unit_count] }
 
 pub fn Parade.is_clear(self, crossing: Crossing) -> Bool {
   not @units.any(unit => unit.blocks(crossing))

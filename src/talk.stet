@@ -1,5 +1,6 @@
 // Handles one connection: it reads each line, parses it, and sends the reply.
 import net
+import rate_limit { Bucket, BucketLimit }
 import shared_state
 import tasks
 import server/listener
@@ -10,9 +11,14 @@ import ./wording
 const max_line_size = 256
 const player_idle_timeout = 1h
 
+// Faster than anyone types, and slow enough that no client can hold up the beat.
+const line_rate = BucketLimit { n: 10, per: 1s, burst: 30 }
+
 pub const options: listener.Options = listener.Options {
   idle_timeout: 5m,
   shutdown_timeout: 4s,
+  files_per_connection: 0,
+  memory_per_connection: 128 << 10,
   limits: tasks.Limits { cpu: :per_slice(10s), memory: 4 << 20 },
 }
 
@@ -22,9 +28,10 @@ unique type Member { name: Text } cleanup leave(name)
 fn leave(name: Str) { shared_state.change(Hub, (state, _) => state.leave(name)) }
 
 pub fn handle_connection(edit connection: listener.Connection) {
-  var member: Member? = none
+  var member: Member? = none, allowance = Bucket.full(line_rate, Clock.monotonic())
   connection.send(wording.welcome)
   loop {
+    wait_for_turn(edit connection, edit allowance)
     line = next_line(edit connection, member?.name)
     parsed = command.parse(line) catch mistake {
       connection.send(wording.mistake(mistake))
@@ -38,6 +45,13 @@ pub fn handle_connection(edit connection: listener.Connection) {
     connection.send(run(request, edit member) catch refusal { wording.refusal(refusal) })
     if request is :quit { return }
     if member is not none { connection.idle_timeout = player_idle_timeout }
+  }
+}
+
+fn wait_for_turn(edit connection: listener.Connection, edit allowance: Bucket) {
+  while allowance.try_take(line_rate, Clock.monotonic()) is :wait(delay) {
+    connection.flush()
+    if tasks.sleep(delay) is not :woke { fail listener.EndReason.draining }
   }
 }
 

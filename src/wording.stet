@@ -14,6 +14,10 @@ pub const welcome = "* Welcome to Across the Parade. Type `help` for the command
 pub const join_first = "no, join first with `resident NAME` or `marshal NAME`\n"
 pub const missed_news = "* You fell behind, and missed some news.\n"
 
+const legend: List<Text> = [
+  "@ you   & a resident   + a place   A|A a crossing   33333> unit 3   3! halted",
+]
+
 fn message(details: [Text], last_line: Str) -> Text {
   details.map(line => "  {line}\n").join("") + "{last_line}\n"
 }
@@ -21,15 +25,50 @@ fn message(details: [Text], last_line: Str) -> Text {
 pub fn answer(game: Game, viewer: Str?, question: Question) -> Text {
   match question {
     :help => message(Verb.all.map(verb => "{verb.usage.pad_end(24)}{verb.purpose}"), "ok")
-    :look => message(picture.draw(game.neighborhood, viewer), "ok, beat {game.beat}")
-    :gaps => message(gap_table(Forecast(game.parade())), "ok, beat {game.beat}")
+    :look => message(picture.draw(game.neighborhood, viewer) + legend, "ok, {status(game)}")
+    :gaps => message(gap_table(Forecast(game.parade())), "ok, {status(game)}")
     :errand => {
       name = viewer else return join_first
       "ok, {task(game.errand_of(name), game.walker_of(name).load)}\n"
     }
     :route(place) => suggestion(game, game.route_for(viewer else return join_first, place))
-    :units => message(game.parade().units.map(unit => unit_row(game, unit)), "ok, beat {game.beat}")
+    :scores => message(score_table(game), "ok, {status(game)}")
+    :units => message(game.parade().units.map(unit => unit_row(game, unit)), "ok, {status(game)}")
   }
+}
+
+fn status(game: Game) -> Text { "beat {game.beat}: {verdict(game)}" }
+
+fn verdict(game: Game) -> Text {
+  show = game.show
+  flaw = show.flaw else return "the show is unbroken for {show.streak.with_noun("beat")}"
+  cause = match flaw {
+    :hole(act) => "a hole in front of {unit_name(act)}"
+    :split(act) => "{unit_name(act)} turning off"
+    :standstill => "a standstill"
+  }
+
+  "the show is broken by {cause}"
+}
+
+pub fn show_news(game: Game) -> Text {
+  if game.show.flaw is none { return "* beat {game.beat}: the show is whole again\n" }
+  "* {status(game)}\n"
+}
+
+fn score_table(game: Game) -> List<Text> {
+  var rows: List<Text> = [score_row("player", "role", ["errands", "show", "total"])]
+  for name in game.players.keys().sorted_by(name => (-game.player(name).score(), name[..])) {
+    player = game.player(name)
+    points = [player.errand_points, player.show_points, player.score()]
+    rows.push(score_row(name, player.role.name, points.map(count => "{count}")))
+  }
+
+  rows
+}
+
+fn score_row(name: Str, role: Str, points: [Text]) -> Text {
+  name.pad_end(17) + role.pad_end(8) + points.map(cell => cell.pad_start(9)).join("")
 }
 
 fn suggestion(game: Game, route: Route) -> Text {
@@ -58,6 +97,10 @@ fn directions(game: Game, route: Route) -> List<Text> {
   lines
 }
 
+pub fn frame(game: Game, viewer: Str) -> Text {
+  message(picture.draw(game.neighborhood, viewer), "* {status(game)}")
+}
+
 fn gap_table(forecast: Forecast) -> List<Text> {
   var rows: List<Text> = [gap_row("with", Load.all.map(load => "{load.name} ({load.beats})"))]
   for crossing in Crossing.all {
@@ -76,6 +119,8 @@ fn gap_table(forecast: Forecast) -> List<Text> {
 fn gap_row(heading: Str, cells: [Text]) -> Text {
   heading.pad_end(6) + cells.map(cell => cell.pad_end(14)).join("").trim_end()
 }
+
+fn unit_name(act: Act) -> Text { "unit {Int(act)} ({act.name})" }
 
 fn unit_row(game: Game, unit: Unit) -> Text {
   marshal = game.marshal_of(unit.act) else "-"
@@ -105,11 +150,11 @@ pub fn order_effect(unit: Unit, order: Order) -> Text {
     :turn(way) => turn_plan(unit, way)
   }
 
-  "unit {Int(unit.act)} ({unit.act.name}) {plan}"
+  "{unit_name(unit.act)} {plan}"
 }
 
 pub fn marshal_joined(act: Act) -> Text {
-  "ok, you lead unit {Int(act)} ({act.name}): try `look`, `halt 2 at B` or `turn outer`\n"
+  "ok, you lead {unit_name(act)}: try `look`, `halt 2 at B` or `turn outer`\n"
 }
 
 pub fn resident_joined(errand: Errand) -> Text {

@@ -1,0 +1,42 @@
+// Judges the show as the crowd sees it, and rewards a long run without a break.
+import ./parade { Act, Parade }
+import ./town
+
+// The gap in front of the mayor doesn't count, since that's where the parade begins.
+const widest_gap = 7
+const most_standing = 3
+
+const beats_per_cheer = 10
+const loudest_cheer = 5
+
+pub type Flaw = hole(before: Act) | split(before: Act) | standstill
+
+// Returns none while the show is unbroken.
+pub fn flaw(parade: Parade) -> Flaw? {
+  for unit in parade.units[1..] {
+    ahead = parade.ahead_of(unit.act)
+    if unit.gap_to(ahead) > widest_gap { return :hole(unit.act) }
+    if town.fork_at(unit.front) is some(fork) and unit.way_at(fork) != ahead.way_at(fork) {
+      return :split(unit.act)
+    }
+  }
+
+  standing = parade.units.count(unit => unit.stride(parade.ahead_of(unit.act)) == 0)
+  if standing > most_standing { :standstill } else { none }
+}
+
+// `streak` counts the beats since the show was last broken.
+pub type Show { pub readonly streak: Size = 0, pub readonly flaw: Flaw? = none }
+
+pub fn Show.new() -> Show { Show {} }
+
+// Judges one beat, and returns the points that every player gets for it.
+pub fn Show.judge(edit self, parade: Parade) -> Int {
+  claim 0 <= result <= loudest_cheer
+  claim @streak == if flaw(parade) is none { old @streak + 1 } else { 0 }
+  claim (result > 0) == (@streak > 0 and @streak % beats_per_cheer == 0)
+
+  @flaw = flaw(parade)
+  @streak = if @flaw is none { @streak + 1 } else { 0 }
+  if @streak % beats_per_cheer == 0 { min(@streak / beats_per_cheer, loudest_cheer) } else { 0 }
+}
