@@ -15,3 +15,29 @@
 5. Halts are brief, and the parade never jams for good.
 6. I can finish any errand, even with no marshal to help me.
 7. Each errand is paid once, and show points are paid only for an unbroken show.
+
+## Other rules
+- A unit has to march 10 paces between two halts, even if the first was called off partway.
+- A new `halt` replaces a planned one, but a unit that's standing has to `go` first. `go` doesn't
+  call off a turn.
+- `halt N at X` waits for the next lap if the unit's front has reached X. If the unit takes a fork's
+  other street, it halts there, level with X.
+- A marshal's orders stand after they leave, and a unit with no marshal just follows the one ahead.
+- `walk`, `cross`, `follow` and `stop` replace a resident's plans, but nobody turns back in the street.
+- After a new order, a resident keeps to the crossings that they set out for, and still waits for a
+  gap that lasts. Another `follow` plans afresh.
+- A load is picked up or handed over only where a walk ends, and not in passing.
+- A resident starts in the square. Cakes and grandparents take turns, and each errand's two ends are
+  on opposite sides of the streets that the mayor last took when it was dealt.
+- Pedestrians never get in each other's way.
+- Everyone hears of each order, and when the show breaks or mends. Marshals also hear who waits at a
+  curb with a load, and who finishes an errand.
+- A player keeps one role for their connection. A name is 1 to 16 ASCII letters or digits, and case
+  never matters.
+- The town holds 200 players, of whom 10 can be marshals.
+- A line may have 256 bytes, and a longer one ends the connection. So does an unknown command from
+  someone who hasn't joined.
+- After a burst of 30 lines, a client's lines are read at 10 a second.
+- A player who is 32 KB behind on news misses some, and is told so. One who reads nothing for a minute
+  once the network's buffers are full is disconnected.
+- A connection ends after 5 minutes without a line, or after an hour for a player.

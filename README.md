@@ -1,3 +1,110 @@
 # Across the Parade
 
-A game for a plain line-by-line TCP client, in a neighborhood that an endless parade divides.
+A game for a plain line-by-line TCP client. An endless parade laps the town, and the bakery is
+usually on the wrong side of it. Residents carry cakes and escort grandparents through the gaps, and
+marshals halt and turn the bands and floats to make those gaps, without breaking the show.
+
+    stet build
+    tmp/main --listen 127.0.0.1:9000
+
+Then each player runs `nc 127.0.0.1 9000`. The game moves one beat a second, which `--beat 500ms`
+changes, and `--seed 1` deals the same errands each time. There are no accounts, and nothing is saved.
+
+## Playing
+
+```
+resident ann
+ok, you are the @ in the square: bring a cake from the bakery to the library (try `look` and `route`)
+look
+                    +school
+                A             B             C
+        . . . 99999>. . . 88888>. . . . . . | . . . .
+        .       A             B     77      C       .
+        .                         E 77E           D - D
+        .           @square         7v    +bakery   .
+        .       L                   .       F       .
+        . . . . | . . . .           . . 66666>. . . 55
+        .       L       .         H         F       55
+      J - J           K - K   2222| . . 3^          5v
+        .   +library    .     22  H     33+chapel G - G
+        .       I       .     2v        33          .
+        <000. . | <1111111. . .         . . . <44444.
+                I
+                                +station        +park
+  @ you   & a resident   + a place   A|A a crossing   33333> unit 3   3! halted
+ok, beat 0: the show is unbroken for 0 beats
+follow
+  cross E: be at the curb on beat 8, and step out on beat 9
+  walk bakery: arrive on beat 14
+ok, you set out, to be at the bakery in 14 beats
+* beat 9: you step out at E
+* beat 11: you are across E
+* beat 14: you are at the bakery: now bring the cake to the library
+```
+
+| Who | Command | What it does |
+|-|-|-|
+| Anyone | `look`, `units`, `scores` | Show the map, the units with their orders, and the ranking |
+| | `gaps` | Predicts the next gap at each crossing, for each load |
+| | `help`, `quit` | |
+| | `resident NAME` | Joins, to run errands |
+| | `marshal NAME [UNIT]` | Joins, to lead a unit such as `dragon` |
+| Players | `watch [off]` | Draws the map on every beat |
+| Residents | `errand` | Recalls your errand |
+| | `route [PLACE]` | Suggests when and where to cross, for your errand or a place |
+| | `follow [PLACE]` | Takes that route |
+| | `cross B` | Walks to B, and crosses in the first gap that lasts |
+| | `walk PLACE`, `stop` | Walk within your block, or stand still |
+| Marshals | `halt 3`, `halt 3 at B` | Stand for 1 to 8 beats, here or just short of B |
+| | `go` | Calls off your halt |
+| | `turn inner`, `turn outer` | Choose your street at the next fork. Those behind follow you |
+
+A reply's last line begins with `ok` or `no`, and news begins with `*`. Indented lines belong to the
+next line that isn't indented.
+
+**Crossing** takes 2 beats empty-handed, 5 with a cake and 8 with a grandparent. The usual gap
+between units lasts 3, and `halt N at B` adds N to the gap at B. One wide gap goes round in front of
+the mayor, every 70 beats. A turn at the bakery or the library empties the other street, and so moves
+that block to the other side of the parade.
+
+**Errands** pay 20 points for a cake and 30 for a grandparent, and every marshal gets half as much.
+
+**The show** pays every player after each 10 unbroken beats: 1 point, then 2, and so on up to 5. A
+break starts that over. It's broken while a unit is more than 7 paces behind the one ahead or on a
+different street from it, or while four units stand still. The gap in front of the mayor doesn't
+count. So a halt for a cake is free, but a whole gap for a grandparent has its price.
+
+## What's proved
+
+- Units keep their order, and no two are ever at the same distance round the circuit.
+- A pedestrian steps out only if the crossing will be clear for as long as their load takes, and no
+  unit is ever on a crossing while someone is on it.
+- An order that a unit could obey is refused exactly when it would close a gap on someone.
+- A predicted gap is a real one under the standing orders, and is the first that's long enough.
+- At each crossing of a suggested route, the gap lasts for the whole crossing.
+- A halt runs down on every beat and can't be renewed while it lasts. Whenever no unit is halted,
+  some unit moves.
+- The show earns points only on each tenth beat of a run in which no flaw was found.
+
+## What's only tested
+
+- That distances and crossings match the cells on the map, so that "apart" and "clear" above mean
+  what you see. Every pair of street cells is tried, and so are generated games.
+- That there's always a route, that it's the quickest (against a cell-by-cell model), and that
+  following it keeps to the promised beats.
+- The jams, the turns, the march between two halts, and the return of the mayor's wide gap.
+- Finding the show's flaws, dealing errands and adding up scores.
+- The protocol, on a simulated network. test/full_town.py also plays the built server with 200
+  players at once, and needs Python 3.
+
+## The code
+
+| In src/ | |
+|-|-|
+| town, pavement | The fixed map, and walks within a block |
+| parade, forecast | How units move, and the gaps that they will leave |
+| walker, neighborhood | Pedestrians, and the rule that keeps the parade off them |
+| route | The search for the quickest route |
+| errand, show, game | Errands, the show, players and scores |
+| command, wording, picture | What players type and read |
+| hub, talk, main | The shared state and the beat, each connection, and the options |
