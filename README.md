@@ -16,21 +16,21 @@ changes, and `--seed 1` deals the same errands each time. There are no accounts,
 resident ann
 ok, you are the @ in the square: bring a cake from the bakery to the library (try `look` and `route`)
 look
-                    +school
-                A             B             C
-        . . . 99999>. . . 88888>. . . . . . | . . . .
-        .       A             B     77      C       .
-        .                         E 77E           D - D
-        .           @square         7v    +bakery   .
-        .       L                   .       F       .
-        . . . . | . . . .           . . 66666>. . . 55
-        .       L       .         H         F       55
-      J - J           K - K   2222| . . 3^          5v
-        .   +library    .     22  H     33+chapel G - G
-        .       I       .     2v        33          .
-        <000. . | <1111111. . .         . . . <44444.
-                I
-                                +station        +park
+                  +school
+              A             B             C
+      . . . 99999>. . . 88888>. . . . . . | . . . .
+      .       A             B     77      C       .
+      .                         E 77E           D - D
+      .           @square         7v    +bakery   .
+      .       L                   .       F       .
+      . . . . | . . . .           . . 66666>. . . 55
+      .       L       .         H         F       55
+    J - J           K - K   2222| . . 3^          5v
+      .   +library    .     22  H     33+chapel G - G
+      .       I       .     2v        33          .
+      <000. . | <1111111. . .         . . . <44444.
+              I
+                              +station        +park
   @ you   & a resident   + a place   A|A a crossing   33333> unit 3   3! halted
 ok, beat 0: the show is unbroken for 0 beats
 follow
@@ -82,8 +82,8 @@ count. So a halt for a cake is free, but a whole gap for a grandparent has its p
 - An order that a unit could obey is refused exactly when it would close a gap on someone.
 - A predicted gap is a real one under the standing orders, and is the first that's long enough.
 - At each crossing of a suggested route, the gap lasts for the whole crossing.
-- A halt runs down on every beat and can't be renewed while it lasts. Whenever no unit is halted,
-  some unit moves.
+- Once a halt has begun, it runs down on every beat, and another is refused while it lasts. Whenever
+  no unit is halted, some unit moves.
 - The show earns points only on each tenth beat of a run in which no flaw was found.
 
 ## What's only tested

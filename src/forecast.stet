@@ -55,7 +55,6 @@ pub fn Forecast.new(now: Parade) -> Forecast {
   var future = List<Parade>(), parade = now
   for time in 0..horizon {
     invariant future.size == time and parade == after(now, time)
-    invariant every earlier in 0..time { future[earlier] == after(now, earlier) }
 
     future.push(parade)
     parade = parade.next()
@@ -79,6 +78,8 @@ pub fn Forecast.first_gap(self, crossing: Crossing, earliest: Int, beats: Int) -
   for time in earliest..horizon {
     invariant earliest <= start <= time < start + beats
     invariant is_gap(@now, crossing, start, time - start)
+
+    // Every earlier start has run into a blocked beat.
     invariant every missed in earliest..start { not is_gap(@now, crossing, missed, beats) }
 
     if not @future[time].is_clear(crossing) { start = time + 1 }

@@ -175,17 +175,14 @@ pub fn Parade.is_clear(self, crossing: Crossing) -> Bool {
 pub fn Parade.next(self) -> Parade {
   claim never panics
 
+  // Each unit takes its own step, from what it saw before the beat.
+  claim every index, unit in @units { result.units[index] == unit.next(@ahead_of(unit.act)) }
+
   // No unit jumps.
   claim every index, unit in @units { paces_between(unit.front, result.units[index].front) <= 2 }
 
   var units = @units
-  for index, unit in @units {
-    invariant every done in 0..index {
-      units[done] == @units[done].next(@ahead_of(@units[done].act))
-    }
-
-    units[index] = unit.next(@ahead_of(unit.act))
-  }
+  for index, unit in @units { units[index] = unit.next(@ahead_of(unit.act)) }
 
   Parade { units }
 }

@@ -57,7 +57,6 @@ pub fn quickest(parade: Parade, walker: Walker, destination: Place) -> Route? {
   var settled = Set<Cell>(), best: Route? = none
   while trails.find_min_by(trail => (trail.time, trail.hops.size)) is some(index) {
     invariant every trail in trails { fits_the_parade(trail.hops, parade, walker.load) }
-    invariant if best is some(route) { fits_the_parade(route.hops, parade, walker.load) }
 
     trail = trails.remove(index)
     if best is some(route) and route.arrives <= trail.time { break }
@@ -69,8 +68,6 @@ pub fn quickest(parade: Parade, walker: Walker, destination: Place) -> Route? {
     }
 
     for crossing in Crossing.all {
-      invariant every other in trails { fits_the_parade(other.hops, parade, walker.load) }
-
       if trail.over(crossing, forecast, walker.load) is some(longer) { trails.push(longer) }
     }
   }
