@@ -44,6 +44,8 @@ pub type Unit {
   pub readonly turn: Way? = none,     // its order for the next fork
   ways: [Way; 2] = [:inner, :outer],  // the street that it last took at each fork
 }
+  // By the time that it reaches a planned halt, the unit will have marched what it owes.
+  claim if @halt is some(halt) and halt.after_paces > 0 { halt.after_paces >= @paces_owed }
 
 pub fn Unit.way_at(self, fork: Fork) -> Way { @ways[Int(fork)] }
 
@@ -88,6 +90,29 @@ fn Unit.next(self, ahead: Unit) -> Unit {
   // A halt counts down on each beat, and then the unit owes its paces.
   claim if @halt is some(halt) and halt.after_paces == 0 {
     (result.halt?.beats else 0) == halt.beats - 1 and result.paces_owed == paces_between_halts
+  }
+
+  claim if @is_halted() {
+    result.front == @front and (result.is_halted() or result.halt is none)
+  }
+
+  // Only marching pays off those paces, so a unit that's stuck in a jam earns nothing.
+  spec marched = paces_between(@front, result.front)
+  claim if not @is_halted() { result.paces_owed == max(@paces_owed - marched, 0) }
+
+  // A planned halt keeps its spot and its length, and none begins while paces are owed.
+  claim if @halt is some(halt) and halt.after_paces > 0 {
+    result.halt is some(nearer)
+      and nearer.beats == halt.beats
+      and nearer.after_paces == halt.after_paces - marched
+  }
+
+  claim if @halt is none { result.halt is none }
+  claim if result.is_halted() and not @is_halted() { result.paces_owed == 0 }
+
+  // No part of a unit hops to a fork's other street.
+  claim every pace: Pace {
+    if @spans(pace) and town.fork_at(pace) is some(fork) { result.way_at(fork) == @way_at(fork) }
   }
 
   stride = @stride(ahead)
@@ -197,6 +222,26 @@ pub fn Parade.with_order(self, act: Act, order: Order) -> Parade fails Refusal {
   // A halt can't be stretched, or repeated before the unit has marched what it owes.
   claim if succeeds and order is :halt(halt) {
     not @unit(act).is_halted() and halt.after_paces >= @unit(act).paces_owed
+  }
+
+  // Any other order is accepted, unless it calls off a halt that isn't there.
+  claim succeeds == match order {
+    :halt(halt) => not @unit(act).is_halted() and halt.after_paces >= @unit(act).paces_owed
+    :go => @unit(act).halt is not none
+    :turn(_) => true
+  }
+
+  // It changes that unit's plans as it says. It forgives no paces, and reaches no other unit.
+  claim if succeeds {
+    result.unit(act) == match order {
+      :halt(halt) => Unit { ..@unit(act), halt }
+      :go => Unit { ..@unit(act), halt: none }
+      :turn(way) => Unit { ..@unit(act), turn: way }
+    }
+  }
+
+  claim every other: Act {
+    if succeeds and other != act { result.unit(other) == @unit(other) }
   }
 
   var units = @units

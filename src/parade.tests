@@ -47,6 +47,44 @@ test "a unit has to march ten paces between halts, even if the first was cut sho
   expect released.later(10).with_order(:mayor, halt(1)).unit(:mayor).is_halted()
 }
 
+test "a unit that's stuck in a jam earns no halt by standing" {
+  var parade = Parade().with_order(:brass, halt(1)).with_order(:mayor, halt(8)).later(8)
+  expect parade.unit(:brass).front == 55 + 2
+  expect parade.with_order(:brass, halt(1)) fails :too_soon(8)
+}
+
+// This counts the paces itself, and never looks at `paces_owed`.
+test "marshals who halt whenever they may stand 8 beats at most, and march 10 paces in between" (
+  plans: [(Halt, Bool); unit_count],
+) {
+  var parade = Parade(), marched = [10; unit_count], stood = [0; unit_count]
+  for beat in 0..3 * lap {
+    for index, act in Act.all {
+      (plan, is_fickle) = plans[index]
+      if is_fickle and beat % 5 == 0 {
+        parade = parade.with_order(act, :go) catch _ { parade }
+      }
+
+      if parade.unit(act).halt is none {
+        stood[index] = 0
+        parade = parade.with_order(act, :halt(plan)) catch _ { parade }
+      }
+    }
+
+    next = parade.next()
+    for index, unit in parade.units {
+      marched[index] += paces_between(unit.front, next.units[index].front)
+      if not unit.is_halted() { continue }
+      expect marched[index] >= 10 or (stood[index] > 0 and marched[index] == 0)
+      marched[index] = 0
+      stood[index] += 1
+      expect stood[index] <= 8
+    }
+
+    parade = next
+  }
+}
+
 test "after any orders, the wide gap comes back in front of the mayor" (
   orders: List<(Act, Order, Stride)>,
 ) {
