@@ -2,7 +2,7 @@
 // module, which keeps the two apart.
 import ./forecast { stays_clear }
 import ./parade { Act, Order, Parade }
-import ./town { Crossing, Load, Place }
+import ./town { Crossing, Load, Pace, Place }
 import ./walker { Leg, Progress, Walker, is_safe }
 
 pub type Neighborhood {
@@ -11,6 +11,9 @@ pub type Neighborhood {
 }
   // Everyone in the street has a gap that lasts until they're across.
   claim every _, walker in @walkers { is_safe(walker, @parade) }
+
+  // Everyone else is on the pavement, and that's where each crossing ends.
+  claim every _, walker in @walkers { town.is_pavement(walker.footing().0) }
 
 pub type Refusal = unit(parade.Refusal) | closes_gap(walker: Text, crossing: Crossing) | other_block
 
@@ -77,4 +80,21 @@ pub proof fn nobody_is_run_over(neighborhood: Neighborhood, name: Text, act: Act
   }
 
   prove forecast.after(neighborhood.parade, 0) == neighborhood.parade
+}
+
+// The same on the map, and for those on the pavement too.
+pub proof fn nobody_shares_a_cell_with_a_unit(
+  neighborhood: Neighborhood,
+  name: Text,
+  act: Act,
+  pace: Pace,
+) {
+  require neighborhood.walkers.has(name), neighborhood.parade.unit(act).spans(pace)
+
+  claim neighborhood.walkers[name].cell() != neighborhood.parade.unit(act).cell_at(pace)
+
+  nobody_is_run_over(neighborhood, name, act)
+  if neighborhood.walkers[name].spot is :street(passage) {
+    town.cells_match_paces(pace, passage.crossing.pace)
+  }
 }

@@ -71,7 +71,9 @@ type Who = ann | bob | cat
 type Move = order(Act, Order) | cross(Who, Crossing, Load) | pass_time
 
 // This looks only at cells on the map, and not at the forecast.
-test "whatever anyone does, no walker shares a cell with the parade" (moves: List<Move>) {
+test "whatever anyone does, no walker skips a cell or shares one with the parade" (
+  moves: List<Move>,
+) {
   var neighborhood = Neighborhood()
   for who in Who.all { neighborhood.add_walker(who.name, :square) }
 
@@ -86,7 +88,13 @@ test "whatever anyone does, no walker shares a cell with the parade" (moves: Lis
     }
 
     for _ in 0..4 {
+      before = copy neighborhood.walkers
       _ = neighborhood.tick()
+      for name, walker in neighborhood.walkers {
+        (from, to) = (before[name].cell(), walker.cell())
+        expect (to.x - from.x).abs() + (to.y - from.y).abs() <= 1
+      }
+
       var taken = Set<Cell>()
       for unit in neighborhood.parade.units {
         for back in 0..unit.act.length {

@@ -255,6 +255,21 @@ pub proof fn units_never_overlap(parade: Parade, act: Act, other: Act, pace: Pac
   claim not (parade.unit(act).spans(pace) and parade.unit(other).spans(pace))
 }
 
+pub proof fn units_never_share_a_cell(
+  parade: Parade,
+  act: Act,
+  pace: Pace,
+  other: Act,
+  other_pace: Pace,
+) {
+  require act != other, parade.unit(act).spans(pace), parade.unit(other).spans(other_pace)
+
+  claim parade.unit(act).cell_at(pace) != parade.unit(other).cell_at(other_pace)
+
+  units_never_overlap(parade, act, other, pace)
+  town.cells_match_paces(pace, other_pace)
+}
+
 pub proof fn never_gridlocks(parade: Parade) {
   require every unit in parade.units { not unit.is_halted() }
 

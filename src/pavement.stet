@@ -3,7 +3,34 @@
 import ./town { Cell, Crossing, Place, Way }
 
 // For each door and curb, the steps to it from every cell of its block.
-const distances: Map<Cell, Map<Cell, Size>> = Map.of(landmarks(), cell => (cell, spread_from(cell)))
+const distances: Distances = Distances {
+  to: Map.of(landmarks(), cell => (cell, spread_from(cell))),
+}
+
+// The build checks these of the whole table, so that proofs can rely on them.
+type Distances { to: Map<Cell, Map<Cell, Size>> }
+  where every landmark, block in to {
+    block.get(landmark) == 0 and every cell, steps in block {
+      town.is_pavement(cell)
+        and (steps == 0) == (cell == landmark)
+        and neighbors(cell).all(next => block.has(next) or not town.is_pavement(next))
+    }
+  }
+
+pub spec fn are_adjacent(a: Cell, b: Cell) -> Bool { (a.x - b.x).abs() + (a.y - b.y).abs() == 1 }
+
+// Whether the same doors and curbs are within a walk of both cells.
+pub spec fn share_a_block(a: Cell, b: Cell) -> Bool {
+  every _, block in distances.to { block.has(a) == block.has(b) }
+}
+
+proof fn neighbors_share_a_block(a: Cell, b: Cell) {
+  require are_adjacent(a, b), town.is_pavement(a), town.is_pavement(b)
+
+  claim share_a_block(a, b)
+
+  prove neighbors(a).has(b) and neighbors(b).has(a)
+}
 
 fn landmarks() -> List<Cell> {
   curbs = Crossing.all.map(crossing => crossing.curbs())
@@ -37,10 +64,24 @@ fn spread_from(landmark: Cell) -> Map<Cell, Size> {
 }
 
 // The length of the walk to a door or a curb, or none if that's on another block.
-pub fn steps_to(landmark: Cell, from: Cell) -> Size? { distances[landmark].get(from) }
+pub fn steps_to(landmark: Cell, from: Cell) -> Size? { distances.to[landmark].get(from) }
 
 // The next cell on a shortest walk to a door or a curb on this block.
 pub fn step_toward(landmark: Cell, from: Cell) -> Cell {
+  claim if from == landmark {
+    result == from
+  } else {
+    are_adjacent(from, result) and town.is_pavement(result)
+  }
+
+  claim share_a_block(from, result) by {
+    if from != landmark { neighbors_share_a_block(from, result) }
+  }
+
+  claim if from != landmark {
+    steps_to(landmark, from) is some(steps) and steps_to(landmark, result) == steps - 1
+  }
+
   if from == landmark { return from }
   steps = steps_to(landmark, from) else panic("a walk stays on one block")
   neighbors(from).first_where(next => steps_to(landmark, next) == steps - 1)

@@ -94,11 +94,32 @@ pub fn street_cell(pace: Pace, way: Way) -> Cell {
   }
 }
 
+pub fn is_pavement(cell: Cell) -> Bool {
+  0 <= cell.x < width
+    and 0 <= cell.y < height
+    and not outer_street.has(cell)
+    and not inner_street.has(cell)
+}
+
+// The parade's rules speak of paces and ways. This carries them over to cells on the map.
+pub proof fn cells_match_paces(pace: Pace, other_pace: Pace) {
+  claim every way: Way {
+    every other_way: Way {
+      (street_cell(pace, way) == street_cell(other_pace, other_way))
+        == (pace == other_pace and (way == other_way or fork_at(pace) is none))
+    }
+  }
+}
+
 pub fn fork_at(pace: Pace) -> Fork? {
   Fork.all.first_where(fork => fork.first <= pace <= fork.last)
 }
 
-pub fn Place.door(self) -> Cell { Cell { x: @x, y: @y } }
+pub fn Place.door(self) -> Cell {
+  claim is_pavement(result)
+
+  Cell { x: @x, y: @y }
+}
 
 pub fn Crossing.letter(self) -> Text { @name.upper_ascii() }
 
@@ -106,6 +127,8 @@ pub fn Crossing.cell(self) -> Cell { street_cell(@pace, @way else :outer) }
 
 // The cells on each side of the street, where pedestrians wait.
 pub fn Crossing.curbs(self) -> (Cell, Cell) {
+  claim is_pavement(result.0) and is_pavement(result.1)
+
   Cell { x, y } = @cell()
   if street_cell(@pace + 1, @way else :outer).y == y {
     (Cell { x, y: y - 1 }, Cell { x, y: y + 1 })

@@ -72,6 +72,19 @@ pub fn Walker.step(edit self, parade: Parade) -> Progress? {
     passage.beats_left == old @load.beats and is_safe(self, parade)
   }
 
+  // Anyone else stands, or moves to the next cell of pavement, and so never passes over a street.
+  claim if old @spot is :pavement(from) and @spot is :pavement(to) {
+    to == from or (pavement.are_adjacent(from, to) and town.is_pavement(to))
+  }
+
+  // They step out only from one of a crossing's curbs, and head for the other.
+  claim if old @spot is :pavement(from) and @spot is :street(passage) {
+    passage.crossing.curbs() == (from, passage.far_curb)
+      or passage.crossing.curbs() == (passage.far_curb, from)
+  }
+
+  claim @load == old @load
+
   match @spot {
     :street(passage) if passage.beats_left > 1 => {
       @spot = :street(Passage { ..passage, beats_left: passage.beats_left - 1 })
