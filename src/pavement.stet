@@ -9,13 +9,20 @@ const distances: Distances = Distances {
 
 // The build checks these of the whole table, so that proofs can rely on them.
 type Distances { to: Map<Cell, Map<Cell, Size>> }
-  where every landmark, block in to {
-    block.get(landmark) == 0 and every cell, steps in block {
-      town.is_pavement(cell)
-        and (steps == 0) == (cell == landmark)
-        and neighbors(cell).all(next => block.has(next) or not town.is_pavement(next))
-    }
+  where has_every_curb(to), every landmark, block in to { is_a_whole_block(landmark, block) }
+
+fn has_every_curb(to: Map<Cell, Map<Cell, Size>>) -> Bool {
+  Crossing.all.all(crossing => to.has(crossing.curbs().0) and to.has(crossing.curbs().1))
+}
+
+// Whether it's all pavement, has no more pavement next to it, and has just the landmark at 0 steps.
+fn is_a_whole_block(landmark: Cell, block: Map<Cell, Size>) -> Bool {
+  block.get(landmark) == 0 and every cell, steps in block {
+    town.is_pavement(cell)
+      and (steps == 0) == (cell == landmark)
+      and neighbors(cell).all(next => block.has(next) or not town.is_pavement(next))
   }
+}
 
 pub spec fn are_adjacent(a: Cell, b: Cell) -> Bool { (a.x - b.x).abs() + (a.y - b.y).abs() == 1 }
 
@@ -93,6 +100,9 @@ pub data Approach { steps: Size, near: Cell, far: Cell }
 
 // Returns none if neither of the crossing's curbs is on this block.
 pub fn approach(crossing: Crossing, from: Cell) -> Approach? {
+  claim never panics
+
+  prove Crossing.all[Int(crossing)] == crossing
   (one, other) = crossing.curbs()
   if steps_to(one, from) is some(steps) { return Approach { steps, near: one, far: other } }
   Approach { steps: try steps_to(other, from), near: other, far: one }

@@ -23,12 +23,58 @@ spec fn fits_the_parade(hops: [Hop], parade: Parade, load: Load) -> Bool {
   }
 }
 
+// A cell of pavement, and when the walker can set out from it.
+pub spec data Footing { cell: Cell, time: Int }
+
+pub spec fn footing_of(walker: Walker) -> Footing {
+  Footing { cell: walker.footing().0, time: walker.footing().1 }
+}
+
+// Where the hop leaves someone who walks straight to its curb, and takes the first gap that lasts.
+// It's none if the crossing isn't on their block, or if those aren't the hop's times.
+pub spec fn after_hop(hop: Hop, start: Footing, parade: Parade, load: Load) -> Footing? {
+  approach = pavement.approach(hop.crossing, start.cell) else return none
+  is_timed_right = hop.reaches_curb == start.time + approach.steps
+    and hop.reaches_curb < hop.steps_out
+    and is_gap(parade, hop.crossing, hop.steps_out, load.beats)
+    and every missed in hop.reaches_curb + 1..hop.steps_out {
+      not is_gap(parade, hop.crossing, missed, load.beats)
+    }
+
+  if is_timed_right {
+    Footing { cell: approach.far, time: hop.steps_out + load.beats }
+  } else {
+    none
+  }
+}
+
+pub spec fn after_hops(hops: [Hop], start: Footing, parade: Parade, load: Load) -> Footing? {
+  hop = hops.first() else return start
+  next = after_hop(hop, start, parade, load) else return none
+  after_hops(hops[1..], next, parade, load)
+}
+
+// Whether the hops join up, and end on the destination's block with just enough time to walk there.
+pub spec fn leads_there(route: Route, start: Footing, parade: Parade, load: Load) -> Bool {
+  after_hops(route.hops, start, parade, load) is some(end)
+    and pavement.steps_to(route.destination.door(), end.cell) is some(steps)
+    and route.arrives == end.time + max(steps, 1)
+}
+
 // The first part of a route, which ends on the pavement.
 data Trail { hops: List<Hop>, cell: Cell, time: Int } where time >= 0
+
+spec fn Trail.end(self) -> Footing { Footing { cell: @cell, time: @time } }
 
 fn Trail.over(self, crossing: Crossing, forecast: Forecast, load: Load) -> Trail? {
   claim if result is some(longer) and fits_the_parade(@hops, forecast.now, load) {
     fits_the_parade(longer.hops, forecast.now, load)
+  }
+
+  claim if result is some(longer) {
+    longer.hops.last() is some(hop)
+      and longer.hops == @hops + [hop]
+      and after_hop(hop, @end(), forecast.now, load) == longer.end()
   }
 
   approach = try pavement.approach(crossing, @cell)
@@ -51,12 +97,25 @@ fn Trail.to(self, destination: Place) -> Route? {
 pub fn quickest(parade: Parade, walker: Walker, destination: Place) -> Route? {
   claim if result is some(route) { fits_the_parade(route.hops, parade, walker.load) }
 
+  // The hops join up from where the walker is to where they asked to go, and leave time to walk.
+  spec start = footing_of(walker)
+  claim if result is some(route) {
+    route.destination == destination and leads_there(route, start, parade, walker.load)
+  }
+
   forecast = Forecast(parade)
   (cell, time) = walker.footing()
   var trails: List<Trail> = [Trail { hops: [], cell, time }]
   var settled = Set<Cell>(), best: Route? = none
   while trails.find_min_by(trail => (trail.time, trail.hops.size)) is some(index) {
     invariant every trail in trails { fits_the_parade(trail.hops, parade, walker.load) }
+    invariant every trail in trails {
+      after_hops(trail.hops, start, parade, walker.load) == trail.end()
+    }
+
+    invariant if best is some(route) {
+      route.destination == destination and leads_there(route, start, parade, walker.load)
+    }
 
     trail = trails.remove(index)
     if best is some(route) and route.arrives <= trail.time { break }
@@ -68,9 +127,23 @@ pub fn quickest(parade: Parade, walker: Walker, destination: Place) -> Route? {
     }
 
     for crossing in Crossing.all {
-      if trail.over(crossing, forecast, walker.load) is some(longer) { trails.push(longer) }
+      if trail.over(crossing, forecast, walker.load) is some(longer) {
+        proof one_more_hop(trail.hops, longer.hops[trail.hops.size], start, parade, walker.load)
+        trails.push(longer)
+      }
     }
   }
 
   best
+}
+
+proof fn one_more_hop(hops: [Hop], hop: Hop, start: Footing, parade: Parade, load: Load) {
+  claim if after_hops(hops, start, parade, load) is some(end) {
+    after_hops(hops + [hop], start, parade, load) == after_hop(hop, end, parade, load)
+  }
+
+  if hops.first() is some(first) and after_hop(first, start, parade, load) is some(next) {
+    one_more_hop(hops[1..], hop, next, parade, load)
+    prove (hops + [hop])[1..] == hops[1..] + [hop]
+  }
 }

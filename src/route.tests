@@ -63,6 +63,13 @@ test "there's always a route, and following it goes exactly as promised" (
 
   var seen = List<(Int, Progress)>()
   for time in 1..=route.arrives {
+    for hop in route.hops {
+      if hop.reaches_curb <= time - 1 < hop.steps_out {
+        (one, other) = hop.crossing.curbs()
+        expect [one, other].has(neighborhood.walkers["ann"].cell())
+      }
+    }
+
     for (_, progress) in neighborhood.tick() {
       if progress is :stepped_out(_) | :arrived(_) { seen.push((time, progress)) }
     }
