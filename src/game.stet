@@ -127,7 +127,7 @@ pub fn Game.route_for(self, name: Str, place: Place?) -> Route {
 pub fn Game.tick(edit self) -> List<(Text, Event)> {
   @beat += 1
   var events = List<(Text, Event)>()
-  for (name, progress) in @neighborhood.tick() {
+  for name, progress in @neighborhood.tick() {
     event = if progress is :arrived(place) { @call_in(name, place) } else { none }
     events.push((name, event else :moved(progress)))
   }

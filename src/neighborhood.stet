@@ -3,7 +3,7 @@
 import ./forecast { stays_clear }
 import ./parade { Act, Order, Parade }
 import ./town { Crossing, Load, Pace, Place }
-import ./walker { Leg, Progress, Walker, is_safe }
+import ./walker { Leg, Progress, Walker, is_safe, is_step }
 
 pub type Neighborhood {
   pub readonly parade: Parade = Parade(),
@@ -27,6 +27,13 @@ pub fn Neighborhood.remove_walker(edit self, name: Str) { @walkers.swap_remove(n
 
 // Replaces the walker's plans. If they're in the street, they finish crossing first.
 pub fn Neighborhood.direct(edit self, name: Str, legs: [Leg]) fails Refusal {
+  claim succeeds == (old @walkers)[name].can_take(legs)
+  claim if succeeds {
+    @walkers[name] == Walker { ..(old @walkers)[name], legs: copy legs, is_waiting: false }
+  }
+
+  claim @parade == old @parade
+
   edit walker = @walkers[name]
   if not walker.can_take(legs) { fail Refusal.other_block }
   walker.legs = copy legs
@@ -59,15 +66,27 @@ pub fn Neighborhood.give_order(edit self, act: Act, order: Order) fails Refusal 
 }
 
 // Moves everything on by a beat, and returns what each walker achieved.
-pub fn Neighborhood.tick(edit self) -> List<(Text, Progress)> {
+pub fn Neighborhood.tick(edit self) -> Map<Text, Progress> {
   // The parade does just what the forecast said.
   claim @parade == (old @parade).next()
 
+  // Each walker takes exactly one step, and what came of it is reported.
+  claim every name: Text { @walkers.has(name) == (old @walkers).has(name) }
+  claim every name, _ in result { @walkers.has(name) }
+  claim every name, before in old @walkers {
+    is_step(before, @walkers[name], result.get(name), @parade)
+  }
+
   next = @parade.next()
   proof forecast.holds_a_beat_later(@parade)
-  var news = List<(Text, Progress)>()
+  var news = Map<Text, Progress>()
   for name, edit walker in @walkers {
-    if walker.step(next) is some(progress) { news.push((name, progress)) }
+    invariant every done, _ in news { not _rest.has(done) }
+    invariant every done, before in old @walkers {
+      if not _rest.has(done) { is_step(before, @walkers[done], news.get(done), next) }
+    }
+
+    if walker.step(next) is some(progress) { news[name] = progress }
   }
 
   @parade = next

@@ -13,7 +13,7 @@ fn with_ann(load: Load, legs: [Leg]) -> Neighborhood {
 fn Neighborhood.run(edit self, beats: Int) -> List<(Int, Progress)> {
   var history = List<(Int, Progress)>()
   for beat in 1..=beats {
-    for (_, progress) in @tick() { history.push((beat, progress)) }
+    for _, progress in @tick() { history.push((beat, progress)) }
   }
 
   history

@@ -70,23 +70,29 @@ fn spread_from(landmark: Cell) -> Map<Cell, Size> {
   steps
 }
 
+// The same as `steps_to`, but with a value for any cell, as a claim needs.
+pub spec fn distance(landmark: Cell, from: Cell) -> Int? {
+  block = distances.to.get(landmark) else return none
+  block.get(from)
+}
+
 // The length of the walk to a door or a curb, or none if that's on another block.
 pub fn steps_to(landmark: Cell, from: Cell) -> Size? { distances.to[landmark].get(from) }
 
+// Whether `to` is the next cell of pavement, and one step nearer, unless `from` was there already.
+pub spec fn is_step_toward(landmark: Cell, from: Cell, to: Cell) -> Bool {
+  if from == landmark { return to == from }
+  are_adjacent(from, to)
+    and town.is_pavement(to)
+    and share_a_block(from, to)
+    and distance(landmark, from) is some(steps)
+    and distance(landmark, to) == steps - 1
+}
+
 // The next cell on a shortest walk to a door or a curb on this block.
 pub fn step_toward(landmark: Cell, from: Cell) -> Cell {
-  claim if from == landmark {
-    result == from
-  } else {
-    are_adjacent(from, result) and town.is_pavement(result)
-  }
-
-  claim share_a_block(from, result) by {
+  claim is_step_toward(landmark, from, result) by {
     if from != landmark { neighbors_share_a_block(from, result) }
-  }
-
-  claim if from != landmark {
-    steps_to(landmark, from) is some(steps) and steps_to(landmark, result) == steps - 1
   }
 
   if from == landmark { return from }

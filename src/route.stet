@@ -57,7 +57,7 @@ pub spec fn after_hops(hops: [Hop], start: Footing, parade: Parade, load: Load) 
 // Whether the hops join up, and end on the destination's block with just enough time to walk there.
 pub spec fn leads_there(route: Route, start: Footing, parade: Parade, load: Load) -> Bool {
   after_hops(route.hops, start, parade, load) is some(end)
-    and pavement.steps_to(route.destination.door(), end.cell) is some(steps)
+    and pavement.distance(route.destination.door(), end.cell) is some(steps)
     and route.arrives == end.time + max(steps, 1)
 }
 

@@ -70,7 +70,7 @@ test "there's always a route, and following it goes exactly as promised" (
       }
     }
 
-    for (_, progress) in neighborhood.tick() {
+    for _, progress in neighborhood.tick() {
       if progress is :stepped_out(_) | :arrived(_) { seen.push((time, progress)) }
     }
   }

@@ -56,6 +56,67 @@ pub spec fn is_safe(walker: Walker, parade: Parade) -> Bool {
   if walker.spot is :street(passage) { is_gap(parade, passage.crossing, 0, passage.beats_left) }
 }
 
+// Whether a walker did just what their plans called for on one beat, and `progress` says so.
+pub spec fn is_step(before: Walker, after: Walker, progress: Progress?, parade: Parade) -> Bool {
+  opaque
+
+  is_leg_done = progress is some(:stepped_out(_)) or progress is some(:arrived(_))
+  after.load == before.load
+    and (if is_leg_done {
+      before.legs.size > 0 and after.legs == before.legs[1..]
+    } else {
+      after.legs == before.legs
+    })
+    and match before.spot {
+      :street(passage) => is_step_across(passage, after.spot, progress)
+      :pavement(cell) => match before.legs.first() {
+        none => after.spot == before.spot and progress is none
+        some(:walk(place)) => is_step_to_door(cell, place, after.spot, progress)
+        some(:cross(crossing)) =>
+          is_step_to_cross(cell, crossing, before.load, after.spot, progress, parade)
+      }
+    }
+}
+
+spec fn is_step_across(from: Passage, to: Spot, progress: Progress?) -> Bool {
+  if from.beats_left == 1 {
+    return to == :pavement(from.far_curb) and progress == :crossed(from.crossing)
+  }
+
+  to is :street(passage)
+    and passage.crossing == from.crossing
+    and passage.far_curb == from.far_curb
+    and passage.beats_left == from.beats_left - 1
+    and progress is none
+}
+
+spec fn is_step_to_door(from: Cell, place: Place, to: Spot, progress: Progress?) -> Bool {
+  to is :pavement(cell)
+    and pavement.is_step_toward(place.door(), from, cell)
+    and if cell == place.door() { progress == :arrived(place) } else { progress is none }
+}
+
+spec fn is_step_to_cross(
+  from: Cell,
+  crossing: Crossing,
+  load: Load,
+  to: Spot,
+  progress: Progress?,
+  parade: Parade,
+) -> Bool {
+  approach = pavement.approach(crossing, from) else return false
+  if from != approach.near {
+    to is :pavement(cell)
+      and pavement.is_step_toward(approach.near, from, cell)
+      and progress is none
+  } else if is_gap(parade, crossing, 0, load.beats) {
+    to == :street(Passage { crossing, far_curb: approach.far, beats_left: load.beats })
+      and progress == :stepped_out(crossing)
+  } else {
+    to == :pavement(from) and (progress is none or progress == :waiting(crossing))
+  }
+}
+
 // Moves the walker on by a beat. The parade has already made its move.
 pub fn Walker.step(edit self, parade: Parade) -> Progress? {
   // Someone in the street stays there for exactly the time that they had left.
@@ -83,7 +144,7 @@ pub fn Walker.step(edit self, parade: Parade) -> Progress? {
       or passage.crossing.curbs() == (passage.far_curb, from)
   }
 
-  claim @load == old @load
+  claim is_step(old self, self, result, parade)
 
   match @spot {
     :street(passage) if passage.beats_left > 1 => {
