@@ -3,7 +3,7 @@
 import ./forecast { stays_clear }
 import ./parade { Act, Order, Parade }
 import ./town { Crossing, Load, Pace, Place }
-import ./walker { Leg, Progress, Walker, is_safe, is_step }
+import ./walker { Leg, Progress, Walker, is_safe, is_step, legs_join }
 
 pub type Neighborhood {
   pub readonly parade: Parade = Parade(),
@@ -27,7 +27,7 @@ pub fn Neighborhood.remove_walker(edit self, name: Str) { @walkers.swap_remove(n
 
 // Replaces the walker's plans. If they're in the street, they finish crossing first.
 pub fn Neighborhood.direct(edit self, name: Str, legs: [Leg]) fails Refusal {
-  claim succeeds == (old @walkers)[name].can_take(legs)
+  claim succeeds == legs_join(legs, (old @walkers)[name].footing().0)
   claim if succeeds {
     @walkers[name] == Walker { ..(old @walkers)[name], legs: copy legs, is_waiting: false }
   }

@@ -72,6 +72,8 @@ fn spread_from(landmark: Cell) -> Map<Cell, Size> {
 
 // The same as `steps_to`, but with a value for any cell, as a claim needs.
 pub spec fn distance(landmark: Cell, from: Cell) -> Int? {
+  claim if result is some(steps) { steps >= 0 and (steps == 0) == (from == landmark) }
+
   block = distances.to.get(landmark) else return none
   block.get(from)
 }
@@ -107,11 +109,30 @@ pub data Approach { steps: Size, near: Cell, far: Cell }
 // Returns none if neither of the crossing's curbs is on this block.
 pub fn approach(crossing: Crossing, from: Cell) -> Approach? {
   claim never panics
+  claim if result is some(way) {
+    (way.steps == 0) == (from == way.near)
+      and distance(way.near, from) == way.steps
+      and (crossing.curbs() == (way.near, way.far) or crossing.curbs() == (way.far, way.near))
+  }
 
   prove Crossing.all[Int(crossing)] == crossing
   (one, other) = crossing.curbs()
   if steps_to(one, from) is some(steps) { return Approach { steps, near: one, far: other } }
   Approach { steps: try steps_to(other, from), near: other, far: one }
+}
+
+// Someone who is walking to a curb never changes their mind about which one it is.
+pub proof fn approach_goes_on(crossing: Crossing, from: Cell, to: Cell) {
+  claim if approach(crossing, from) is some(before)
+      and from != before.near
+      and is_step_toward(before.near, from, to) {
+    approach(crossing, to) is some(after)
+      and after.steps == before.steps - 1
+      and after.near == before.near
+      and after.far == before.far
+  }
+
+  prove Crossing.all[Int(crossing)] == crossing
 }
 
 test "a walk goes round a bend in the street, and never over it" {

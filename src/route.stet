@@ -10,7 +10,15 @@ pub data Hop { crossing: Crossing, reaches_curb: Int, steps_out: Int }
 
 pub data Route { hops: List<Hop>, destination: Place, arrives: Int }
 
+pub spec fn are_legs_of(legs: [Leg], route: Route) -> Bool {
+  legs.size == route.hops.size + 1
+    and legs[route.hops.size] == :walk(route.destination)
+    and every index, hop in route.hops { legs[index] == :cross(hop.crossing) }
+}
+
 pub fn Route.legs(self) -> List<Leg> {
+  claim are_legs_of(result, self)
+
   var legs = @hops.map(hop => Leg.cross(hop.crossing))
   legs.push(:walk(@destination))
   legs
@@ -49,6 +57,8 @@ pub spec fn after_hop(hop: Hop, start: Footing, parade: Parade, load: Load) -> F
 }
 
 pub spec fn after_hops(hops: [Hop], start: Footing, parade: Parade, load: Load) -> Footing? {
+  claim if result is some(end) { end.time >= start.time }
+
   hop = hops.first() else return start
   next = after_hop(hop, start, parade, load) else return none
   after_hops(hops[1..], next, parade, load)

@@ -39,9 +39,23 @@ pub fn Walker.footing(self) -> (Cell, Int) {
 }
 
 // Whether each leg begins on the block where the one before it ends.
+pub spec fn legs_join(legs: [Leg], from: Cell) -> Bool {
+  match legs.first() {
+    none => true
+    some(:cross(crossing)) =>
+      pavement.approach(crossing, from) is some(approach) and legs_join(legs[1..], approach.far)
+    some(:walk(place)) =>
+      pavement.distance(place.door(), from) is not none and legs_join(legs[1..], from)
+  }
+}
+
 pub fn Walker.can_take(self, legs: [Leg]) -> Bool {
+  claim result == legs_join(legs, @footing().0)
+
   var cell = @footing().0
-  for leg in legs {
+  for index, leg in legs {
+    invariant legs_join(legs, @footing().0) == legs_join(legs[index..], cell)
+
     match leg {
       :cross(crossing) => cell = pavement.approach(crossing, cell)?.far else return false
       :walk(place) => if pavement.steps_to(place.door(), cell) is none { return false }
