@@ -40,6 +40,36 @@ pub type Game {
   pub readonly show: Show = Show(),
   rng: Rng,
 }
+  // The walkers are the residents, and each has either no load or the one that their errand names.
+  claim every name, _ in @neighborhood.walkers { @players.get(name)?.role is some(:resident(_)) }
+  claim every name, player in @players {
+    if player.role is :resident(errand) {
+      @neighborhood.walkers.get(name) is some(walker)
+        and (walker.load == :nothing or walker.load == errand.kind.load)
+        and errand.from != errand.to
+    }
+  }
+
+  // Only a beat changes anyone's points, errand, load or spot, and a newcomer starts with nothing.
+  claim every method except [tick, call_in, pay_errand] { is_no_further(old self, self) }
+
+spec fn is_no_further(before: Game, after: Game) -> Bool {
+  after.show == before.show
+    and (every name, player in after.players {
+      if before.players.get(name) is some(was) {
+        player == was
+      } else {
+        player.errand_points == 0 and player.show_points == 0
+      }
+    })
+    and every name, walker in after.neighborhood.walkers {
+      if before.neighborhood.walkers.get(name) is some(was) {
+        walker.load == was.load and walker.spot == was.spot
+      } else {
+        walker.load == :nothing
+      }
+    }
+}
 
 pub fn Game.new(seed: Int) -> Game { Game { rng: random.new(seed) } }
 
@@ -57,10 +87,9 @@ pub fn Game.marshal_of(self, act: Act) -> Text? {
   none
 }
 
-fn Game.add_player(edit self, name: Name, role: Role) {
+fn Game.check_room_for(self, name: Name) {
   if @players.has(name) { fail Refusal.name_taken }
   if @players.size >= max_players { fail Refusal.town_full }
-  @players[name] = Player { role }
 }
 
 // Returns the unit that the player now leads, which is the first free one unless they chose.
@@ -70,13 +99,14 @@ pub fn Game.add_marshal(edit self, name: Name, choice: Act?) -> Act {
     else fail Refusal.no_free_unit
 
   if @marshal_of(act) is not none { fail Refusal.unit_taken }
-  @add_player(name, :marshal(act))
+  @check_room_for(name)
+  @players[name] = Player { role: :marshal(act) }
   act
 }
 
 pub fn Game.add_resident(edit self, name: Name) {
-  first = errand.deal(edit @rng, @neighborhood.parade, none)
-  @add_player(name, :resident(first))
+  @check_room_for(name)
+  @players[name] = Player { role: :resident(errand.deal(edit @rng, @neighborhood.parade, none)) }
   @neighborhood.add_walker(name, :square)
 }
 

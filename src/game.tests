@@ -56,6 +56,25 @@ test "an errand is paid only for bringing its load from one end to the other" {
   }
 }
 
+test "a cake takes 5 beats to cross, and a grandparent 8" (seed: u32) {
+  var game = Game(seed)
+  game.add_resident("ann")
+  for beats in [5, 8] {
+    errand = game.errand_of("ann")
+    game.visit("ann", errand.from)
+    route = game.route_for("ann", none)
+    game.direct("ann", route.legs())
+
+    var in_the_street = 0
+    for _ in 0..route.arrives {
+      _ = game.tick()
+      if game.walker_of("ann").spot is :street(_) { in_the_street += 1 }
+    }
+
+    expect route.hops.size > 0 and in_the_street == beats * route.hops.size
+  }
+}
+
 test "everyone gets the show's points for as long as they're in town" {
   var game = Game(1)
   game.add_resident("ann")
