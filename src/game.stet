@@ -5,7 +5,7 @@ import ./neighborhood { Neighborhood }
 import ./parade { Act, Halt, HaltBeats, Order, Parade }
 import ./route { Route }
 import ./show { Show }
-import ./town { Crossing, Place }
+import ./town { Crossing, Load, Place }
 import ./walker { Leg, Progress, Walker }
 
 pub const max_players = 200
@@ -51,7 +51,9 @@ pub type Game {
   }
 
   // Only a beat changes anyone's points, errand, load or spot, and a newcomer starts with nothing.
-  claim every method except [tick, call_in, pay_errand] { is_no_further(old self, self) }
+  claim every method except [tick, run_errands, call_in, pay_errand, pay_cheer] {
+    is_no_further(old self, self)
+  }
 
 spec fn is_no_further(before: Game, after: Game) -> Bool {
   after.show == before.show
@@ -155,21 +157,73 @@ pub fn Game.route_for(self, name: Str, place: Place?) -> Route {
 
 // Moves the game on by a beat, and returns what happened to whom.
 pub fn Game.tick(edit self) -> List<(Text, Event)> {
+  claim @parade() == (old self).parade().next()
+  claim every name: Text { @players.has(name) == (old @players).has(name) }
+
+  // A resident collects a load, or is paid for it, exactly when a walk ends at the right place.
+  claim every name, before in old @neighborhood.walkers {
+    @neighborhood.walkers.get(name) is some(after)
+      and is_fair(old self, self, name, end_of_walk(before, after))
+  }
+
+  claim marshals_got_half(old self, self)
+
+  // Everyone gets the same for the show, and nothing unless it's unbroken.
+  claim @show.streak == if show.flaw(@parade()) is none { old @show.streak + 1 } else { 0 }
+  claim every name, player in old @players {
+    @players[name].show_points == player.show_points + show.cheer_for(@show.streak)
+  }
+
   @beat += 1
+  news = @neighborhood.tick()
+  prove every name, before in old @neighborhood.walkers {
+    arrival(news.get(name)) == end_of_walk(before, @neighborhood.walkers[name])
+  }
+
+  events = @run_errands(news)
+  @pay_cheer(@show.judge(@neighborhood.parade))
+  events
+}
+
+fn Game.pay_cheer(edit self, cheer: Int) {
+  claim every name: Text { @players.has(name) == (old @players).has(name) }
+  claim every name, was in old @players {
+    @players[name].role == was.role
+      and @players[name].errand_points == was.errand_points
+      and @players[name].show_points == was.show_points + cheer
+  }
+
+  claim residents_points(self) == residents_points(old self)
+
+  for _, edit player in @players { player.show_points += cheer }
+}
+
+fn Game.run_errands(edit self, news: Map<Text, Progress>) -> List<(Text, Event)> {
+  claim every name, _ in old @players { is_fair(old self, self, name, arrival(news.get(name))) }
+  claim marshals_got_half(old self, self), only_errands_changed(old self, self)
+
   var events = List<(Text, Event)>()
-  for name, progress in @neighborhood.tick() {
+  for name, progress in news {
+    invariant marshals_got_half(old self, self) and only_errands_changed(old self, self)
+    invariant every other, _ in old @players {
+      is_fair(old self, self, other, if _rest.has(other) { none } else { arrival(news.get(other)) })
+    }
+
     event = if progress is :arrived(place) { @call_in(name, place) } else { none }
     events.push((name, event else :moved(progress)))
   }
-
-  cheer = @show.judge(@neighborhood.parade)
-  for _, edit player in @players { player.show_points += cheer }
 
   events
 }
 
 // Picks up or hands over the resident's load, if this is where their errand leads.
 fn Game.call_in(edit self, name: Str, place: Place) -> Event? {
+  claim every other, _ in old @players {
+    is_fair(old self, self, other, if other == name { place } else { none })
+  }
+
+  claim marshals_got_half(old self, self), only_errands_changed(old self, self)
+
   :resident(current) = @player(name).role else panic("only residents walk")
   load = @neighborhood.walkers[name].load
   if place != current.goal(load) { return none }
@@ -187,8 +241,77 @@ fn Game.call_in(edit self, name: Str, place: Place) -> Event? {
 
 // The marshals share in every errand, which is their reason to open gaps.
 fn Game.pay_errand(edit self, runner: Str, points: Int) {
+  claim if (old @players)[runner].role is :resident(_) {
+    residents_points(self) == residents_points(old self) + points
+  }
+
   @players[runner].errand_points += points
   for _, edit player in @players {
     if player.role is :marshal(_) { player.errand_points += points / 2 }
+  }
+}
+
+// The rest of this file defines the terms that the claims above use.
+
+// The place at whose door a walk ended on this beat. Passing a door doesn't count.
+spec fn end_of_walk(before: Walker, after: Walker) -> Place? {
+  if before.spot is :pavement(_)
+      and before.legs.first() is some(:walk(place))
+      and after.spot == :pavement(place.door()) {
+    place
+  } else {
+    none
+  }
+}
+
+spec fn arrival(progress: Progress?) -> Place? {
+  if progress is some(:arrived(place)) { place } else { none }
+}
+
+spec fn load_of(game: Game, name: Text) -> Load {
+  game.neighborhood.walkers.get(name)?.load else :nothing
+}
+
+// Whether a player's errand, load and pay changed as they should, given where they called in.
+spec fn is_fair(before: Game, after: Game, name: Text, place: Place?) -> Bool {
+  was = before.players.get(name) else return false
+  now = after.players.get(name) else return false
+  :resident(errand) = was.role else return now.role == was.role
+  had = load_of(before, name)
+  if had == errand.kind.load and place == errand.to {
+    now.errand_points == was.errand_points + errand.kind.points
+      and load_of(after, name) == :nothing
+      and now.role is :resident(next)
+      and next.kind != errand.kind
+  } else {
+    now.errand_points == was.errand_points
+      and now.role == was.role
+      and load_of(after, name)
+        == if had == :nothing and place == errand.from { errand.kind.load } else { had }
+  }
+}
+
+spec fn residents_points(game: Game) -> Int {
+  game.players.values()
+    .sum(player => if player.role is :resident(_) { player.errand_points } else { 0 })
+}
+
+// Whether each marshal gained half of what the residents did between them.
+spec fn marshals_got_half(before: Game, after: Game) -> Bool {
+  every name, was in before.players {
+    if was.role is :marshal(_) {
+      after.players.get(name) is some(now)
+        and now.role == was.role
+        and 2 * (now.errand_points - was.errand_points)
+          == residents_points(after) - residents_points(before)
+    }
+  }
+}
+
+// Whether the parade, the show, its points and everyone's spot are as they were.
+spec fn only_errands_changed(before: Game, after: Game) -> Bool {
+  after.show == before.show and after.parade() == before.parade() and every name: Text {
+    after.players.get(name)?.show_points == before.players.get(name)?.show_points
+      and after.neighborhood.walkers.get(name)?.spot == before.neighborhood.walkers.get(name)?.spot
   }
 }

@@ -56,6 +56,25 @@ test "an errand is paid only for bringing its load from one end to the other" {
   }
 }
 
+test "an escort is paid only for bringing the grandparent from one end to the other" (seed: u32) {
+  var game = Game(seed)
+  game.add_resident("ann")
+  _ = game.run_errand("ann")
+  errand = game.errand_of("ann")
+
+  game.visit("ann", errand.to)
+  expect game.errand_points("ann") == 20 and game.walker_of("ann").load == :nothing
+  for place in [errand.from, errand.from, Place.bakery, errand.from] {
+    game.visit("ann", place)
+    expect game.errand_points("ann") == 20 and game.walker_of("ann").load == :grandparent
+  }
+
+  for _ in 0..2 {
+    game.visit("ann", errand.to)
+    expect game.errand_points("ann") == 50 and game.walker_of("ann").load == :nothing
+  }
+}
+
 test "a cake takes 5 beats to cross, and a grandparent 8" (seed: u32) {
   var game = Game(seed)
   game.add_resident("ann")

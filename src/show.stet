@@ -30,11 +30,17 @@ pub type Show { pub readonly streak: Size = 0, pub readonly flaw: Flaw? = none }
 
 pub fn Show.new() -> Show { Show {} }
 
+// What the crowd pays on this beat of an unbroken run: 1 on the 10th, 2 on the 20th, and up to 5.
+pub spec fn cheer_for(streak: Int) -> Int {
+  if streak > 0 and streak % 10 == 0 { min(streak / 10, 5) } else { 0 }
+}
+
 // Judges one beat, and returns the points that every player gets for it.
 pub fn Show.judge(edit self, parade: Parade) -> Int {
   claim 0 <= result <= loudest_cheer
   claim @streak == if flaw(parade) is none { old @streak + 1 } else { 0 }
   claim (result > 0) == (@streak > 0 and @streak % beats_per_cheer == 0)
+  claim result == cheer_for(@streak)
 
   @flaw = flaw(parade)
   @streak = if @flaw is none { @streak + 1 } else { 0 }
