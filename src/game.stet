@@ -81,6 +81,18 @@ pub fn Game.player(self, name: Str) -> read Player {
   @players.get(name) else panic("only a player who has joined gives commands")
 }
 
+// The players' names, from the highest total down, and in alphabetical order where totals tie.
+pub fn Game.ranking(self) -> List<Text> {
+  claim is_permutation(result, @players.keys())
+  claim every lower in 0..result.size {
+    every higher in 0..lower {
+      total_of(self, result[higher]) >= total_of(self, result[lower])
+    }
+  }
+
+  @players.keys().sorted_by(name => (-@player(name).score(), name[..]))
+}
+
 pub fn Game.marshal_of(self, act: Act) -> Text? {
   for name, player in @players {
     if player.role == :marshal(act) { return name }
@@ -289,6 +301,11 @@ spec fn is_fair(before: Game, after: Game, name: Text, place: Place?) -> Bool {
       and load_of(after, name)
         == if had == :nothing and place == errand.from { errand.kind.load } else { had }
   }
+}
+
+spec fn total_of(game: Game, name: Text) -> Int {
+  player = game.players.get(name) else return 0
+  player.errand_points + player.show_points
 }
 
 spec fn residents_points(game: Game) -> Int {

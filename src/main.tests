@@ -253,6 +253,30 @@ test "a resident fetches a cake, and a marshal who hears of their wait opens a g
   })
 }
 
+test "scores ranks by the total, and not by either kind of points, and then by name" {
+  with_server(() => {
+    _ = join("resident", "zoe")
+    wait(beat * 60)
+    for name in ["cy", "bob"] { _ = join("resident", name) }
+    _ = join("marshal", "max")
+    wait(beat * 10)
+    _ = join("resident", "ann")
+    for beats in [30, 70] {
+      _ = send("ann", "follow\n")
+      wait(beat * beats)
+    }
+
+    expect send("other", "scores\n").lines()[2..] == [
+      "  zoe              resident        0       75       75",
+      "  ann              resident       20       50       70",
+      "  max              marshal        10       55       65",
+      "  bob              resident        0       55       55",
+      "  cy               resident        0       55       55",
+      "ok, beat 170: the show is unbroken for 170 beats",
+    ]
+  })
+}
+
 test "everyone hears when the show breaks, and when it's whole again" {
   with_server(() => {
     _ = join("marshal", "max", "dragon")

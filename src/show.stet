@@ -1,5 +1,5 @@
 // Judges the show as the crowd sees it, and rewards a long run without a break.
-import ./parade { Act, Parade }
+import ./parade { Act, Parade, Unit }
 import ./town
 
 // The gap in front of the mayor doesn't count, since that's where the parade begins.
@@ -11,8 +11,21 @@ const loudest_cheer = 5
 
 pub type Flaw = hole(before: Act) | split(before: Act) | standstill
 
+// Whether the unit is at most 7 paces behind the one ahead, and went the same way if it's in a
+// fork.
+spec fn keeps_up(unit: Unit, ahead: Unit) -> Bool {
+  town.paces_between(unit.front, ahead.front) - ahead.act.length <= 7
+    and if town.fork_at(unit.front) is some(fork) { unit.way_at(fork) == ahead.way_at(fork) }
+}
+
 // Returns none while the show is unbroken.
 pub fn flaw(parade: Parade) -> Flaw? {
+  // That's while every unit behind the mayor keeps up, and fewer than four fail to move on.
+  claim (result is none)
+    == ((every index in 1..parade.units.size {
+      keeps_up(parade.units[index], parade.units[index - 1])
+    }) and parade.units.count(unit => parade.next().unit(unit.act).front == unit.front) < 4)
+
   for unit in parade.units[1..] {
     ahead = parade.ahead_of(unit.act)
     if unit.gap_to(ahead) > widest_gap { return :hole(unit.act) }

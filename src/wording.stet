@@ -58,7 +58,7 @@ pub fn show_news(game: Game) -> Text {
 
 fn score_table(game: Game) -> List<Text> {
   var rows: List<Text> = [score_row("player", "role", ["errands", "show", "total"])]
-  for name in game.players.keys().sorted_by(name => (-game.player(name).score(), name[..])) {
+  for name in game.ranking() {
     player = game.player(name)
     points = [player.errand_points, player.show_points, player.score()]
     rows.push(score_row(name, player.role.name, points.map(count => "{count}")))
