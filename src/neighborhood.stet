@@ -15,6 +15,9 @@ pub type Neighborhood {
   // Everyone else is on the pavement, and that's where each crossing ends.
   claim every _, walker in @walkers { town.is_pavement(walker.footing().0) }
 
+  // Nobody has plans that they can't carry out.
+  claim every _, walker in @walkers { legs_join(walker.legs, walker.footing().0) }
+
 pub type Refusal = unit(parade.Refusal) | closes_gap(walker: Text, crossing: Crossing) | other_block
 
 pub fn Neighborhood.new() -> Neighborhood { Neighborhood {} }
@@ -67,6 +70,8 @@ pub fn Neighborhood.give_order(edit self, act: Act, order: Order) fails Refusal 
 
 // Moves everything on by a beat, and returns what each walker achieved.
 pub fn Neighborhood.tick(edit self) -> Map<Text, Progress> {
+  claim never panics
+
   // The parade does just what the forecast said.
   claim @parade == (old @parade).next()
 

@@ -15,12 +15,13 @@ fn has_every_curb(to: Map<Cell, Map<Cell, Size>>) -> Bool {
   Crossing.all.all(crossing => to.has(crossing.curbs().0) and to.has(crossing.curbs().1))
 }
 
-// Whether it's all pavement, has no more pavement next to it, and has just the landmark at 0 steps.
+// Whether it's all pavement, has no more pavement next to it, and counts down to the landmark.
 fn is_a_whole_block(landmark: Cell, block: Map<Cell, Size>) -> Bool {
   block.get(landmark) == 0 and every cell, steps in block {
     town.is_pavement(cell)
       and (steps == 0) == (cell == landmark)
       and neighbors(cell).all(next => block.has(next) or not town.is_pavement(next))
+      and (steps == 0 or neighbors(cell).any(next => block.get(next) == steps - 1))
   }
 }
 
@@ -93,11 +94,16 @@ pub spec fn is_step_toward(landmark: Cell, from: Cell, to: Cell) -> Bool {
 
 // The next cell on a shortest walk to a door or a curb on this block.
 pub fn step_toward(landmark: Cell, from: Cell) -> Cell {
+  proved require distance(landmark, from) is not none
+
+  claim never panics
   claim is_step_toward(landmark, from, result) by {
     if from != landmark { neighbors_share_a_block(from, result) }
   }
 
   if from == landmark { return from }
+  prove is_a_whole_block(landmark, distances.to[landmark]) and distances.to[landmark].has(from)
+  prove town.is_pavement(from)
   steps = steps_to(landmark, from) else panic("a walk stays on one block")
   neighbors(from).first_where(next => steps_to(landmark, next) == steps - 1)
     else panic("some neighbor is nearer")
@@ -131,6 +137,14 @@ pub proof fn approach_goes_on(crossing: Crossing, from: Cell, to: Cell) {
       and after.near == before.near
       and after.far == before.far
   }
+
+  prove Crossing.all[Int(crossing)] == crossing
+}
+
+pub proof fn same_far_curb(crossing: Crossing, a: Cell, b: Cell) {
+  require share_a_block(a, b)
+
+  claim approach(crossing, a)?.far == approach(crossing, b)?.far
 
   prove Crossing.all[Int(crossing)] == crossing
 }

@@ -160,6 +160,15 @@ pub fn Walker.step(edit self, parade: Parade) -> Progress? {
 
   claim is_step(old self, self, result, parade)
 
+  // Plans that join up still do, so the next step can be taken too.
+  proved require legs_join(@legs, @footing().0)
+  claim never panics
+  claim legs_join(@legs, @footing().0) by {
+    if old @spot is :pavement(from) and @spot is :pavement(to) {
+      legs_join_nearby(old @legs, from, to)
+    }
+  }
+
   match @spot {
     :street(passage) if passage.beats_left > 1 => {
       @spot = :street(Passage { ..passage, beats_left: passage.beats_left - 1 })
@@ -177,6 +186,8 @@ pub fn Walker.step(edit self, parade: Parade) -> Progress? {
 }
 
 fn Walker.walk(edit self, from: Cell, place: Place) -> Progress? {
+  proved require pavement.distance(place.door(), from) is not none
+
   cell = pavement.step_toward(place.door(), from)
   @spot = :pavement(cell)
   if cell != place.door() { return none }
@@ -200,4 +211,16 @@ fn Walker.cross(edit self, from: Cell, crossing: Crossing, parade: Parade) -> Pr
   @is_waiting = false
   @legs.remove(0)
   :stepped_out(crossing)
+}
+
+proof fn legs_join_nearby(legs: [Leg], from: Cell, to: Cell) {
+  require pavement.share_a_block(from, to)
+
+  claim legs_join(legs, from) == legs_join(legs, to)
+
+  match legs.first() {
+    some(:cross(crossing)) => pavement.same_far_curb(crossing, from, to)
+    some(:walk(_)) => legs_join_nearby(legs[1..], from, to)
+    none => {}
+  }
 }
