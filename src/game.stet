@@ -6,7 +6,7 @@ import ./parade { Act, Halt, HaltBeats, Order, Parade }
 import ./route { Route }
 import ./show { Show }
 import ./town { Crossing, Load, Place }
-import ./walker { Leg, Progress, Walker }
+import ./walker { Leg, Progress, Walker, is_step }
 
 pub const max_players = 200
 
@@ -55,24 +55,6 @@ pub type Game {
     is_no_further(old self, self)
   }
 
-spec fn is_no_further(before: Game, after: Game) -> Bool {
-  after.show == before.show
-    and (every name, player in after.players {
-      if before.players.get(name) is some(was) {
-        player == was
-      } else {
-        player.errand_points == 0 and player.show_points == 0
-      }
-    })
-    and every name, walker in after.neighborhood.walkers {
-      if before.neighborhood.walkers.get(name) is some(was) {
-        walker.load == was.load and walker.spot == was.spot
-      } else {
-        walker.load == :nothing
-      }
-    }
-}
-
 pub fn Game.new(seed: Int) -> Game { Game { rng: random.new(seed) } }
 
 pub fn Game.parade(self) -> Parade { @neighborhood.parade }
@@ -108,6 +90,8 @@ fn Game.check_room_for(self, name: Name) {
 
 // Returns the unit that the player now leads, which is the first free one unless they chose.
 pub fn Game.add_marshal(edit self, name: Name, choice: Act?) -> Act {
+  claim leaves_the_rest_alone(old self, self, name)
+
   act = choice
     else Act.all.first_where(act => @marshal_of(act) is none)
     else fail Refusal.no_free_unit
@@ -119,6 +103,8 @@ pub fn Game.add_marshal(edit self, name: Name, choice: Act?) -> Act {
 }
 
 pub fn Game.add_resident(edit self, name: Name) {
+  claim leaves_the_rest_alone(old self, self, name)
+
   @check_room_for(name)
   @players[name] = Player { role: :resident(errand.deal(edit @rng, @neighborhood.parade, none)) }
   @neighborhood.add_walker(name, :square)
@@ -126,6 +112,8 @@ pub fn Game.add_resident(edit self, name: Name) {
 
 // A marshal's orders stand after they leave, since someone may be crossing in the gap they made.
 pub fn Game.remove_player(edit self, name: Str) {
+  claim leaves_the_rest_alone(old self, self, name)
+
   @players.swap_remove(name)
   @neighborhood.remove_walker(name)
 }
@@ -146,6 +134,12 @@ pub fn Game.walker_of(self, name: Str) -> read Walker {
 
 // The order for a unit to halt just short of a crossing, or else where it is.
 pub fn Game.halt_order(self, act: Act, beats: HaltBeats, before: Crossing?) -> Order {
+  spec front = @parade().unit(act).front
+  claim result is :halt(halt) and halt.beats == beats and match before {
+    some(crossing) => (front + halt.after_paces + 1) % town.lap == crossing.pace
+    none => halt.after_paces == 0
+  }
+
   crossing = before else return :halt(Halt { after_paces: 0, beats })
   after_paces = town.paces_between(@parade().unit(act).front, crossing.pace - 1)
   :halt(Halt { after_paces, beats })
@@ -156,6 +150,8 @@ pub fn Game.give_order(edit self, act: Act, order: Order) {
 }
 
 pub fn Game.direct(edit self, name: Str, legs: [Leg]) {
+  claim leaves_the_rest_alone(old self, self, name)
+
   if not @neighborhood.walkers.has(name) { fail Refusal.not_a_resident }
   @neighborhood.direct(name, legs) catch refusal { fail Refusal.street(refusal) }
 }
@@ -171,6 +167,13 @@ pub fn Game.route_for(self, name: Str, place: Place?) -> Route {
 pub fn Game.tick(edit self) -> List<(Text, Event)> {
   claim @parade() == (old self).parade().next()
   claim every name: Text { @players.has(name) == (old @players).has(name) }
+
+  // Each walker takes one step, and calling in changes only their load.
+  claim every name, before in old @neighborhood.walkers {
+    any progress: Progress? {
+      is_step(before, with_load(@neighborhood.walkers[name], before.load), progress, @parade())
+    }
+  }
 
   // A resident collects a load, or is paid for it, exactly when a walk ends at the right place.
   claim every name, before in old @neighborhood.walkers {
@@ -194,6 +197,10 @@ pub fn Game.tick(edit self) -> List<(Text, Event)> {
 
   events = @run_errands(news)
   @pay_cheer(@show.judge(@neighborhood.parade))
+  prove every name, before in old @neighborhood.walkers {
+    is_step(before, with_load(@neighborhood.walkers[name], before.load), news.get(name), @parade())
+  }
+
   events
 }
 
@@ -280,6 +287,8 @@ spec fn arrival(progress: Progress?) -> Place? {
   if progress is some(:arrived(place)) { place } else { none }
 }
 
+spec fn with_load(walker: Walker, load: Load) -> Walker { Walker { ..walker, load } }
+
 spec fn load_of(game: Game, name: Text) -> Load {
   game.neighborhood.walkers.get(name)?.load else :nothing
 }
@@ -325,10 +334,39 @@ spec fn marshals_got_half(before: Game, after: Game) -> Bool {
   }
 }
 
-// Whether the parade, the show, its points and everyone's spot are as they were.
+// Whether the parade, the show, its points and everyone's spot and plans are as they were.
 spec fn only_errands_changed(before: Game, after: Game) -> Bool {
   after.show == before.show and after.parade() == before.parade() and every name: Text {
     after.players.get(name)?.show_points == before.players.get(name)?.show_points
       and after.neighborhood.walkers.get(name)?.spot == before.neighborhood.walkers.get(name)?.spot
+      and after.neighborhood.walkers.get(name)?.legs == before.neighborhood.walkers.get(name)?.legs
   }
+}
+
+// Whether the parade and everyone but this player are as they were.
+spec fn leaves_the_rest_alone(before: Game, after: Game, name: Str) -> Bool {
+  after.parade() == before.parade() and every other: Text {
+    other == name
+      or (after.players.get(other) == before.players.get(other)
+        and after.neighborhood.walkers.get(other) == before.neighborhood.walkers.get(other))
+  }
+}
+
+// Whether the show and everyone's points, errand, load and spot are as they were, or are new.
+spec fn is_no_further(before: Game, after: Game) -> Bool {
+  after.show == before.show
+    and (every name, player in after.players {
+      if before.players.get(name) is some(was) {
+        player == was
+      } else {
+        player.errand_points == 0 and player.show_points == 0
+      }
+    })
+    and every name, walker in after.neighborhood.walkers {
+      if before.neighborhood.walkers.get(name) is some(was) {
+        walker.load == was.load and walker.spot == was.spot
+      } else {
+        walker.load == :nothing
+      }
+    }
 }
