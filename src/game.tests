@@ -22,6 +22,46 @@ test "a resident with no help can finish errand after errand, and each is paid o
   }
 }
 
+type Pause = Int where 0 <= it <= 30
+type Orders = List<(Act, Order, Pause)> where it.size <= 12
+
+test "whatever orders the marshals left behind, a resident can finish both kinds of errand" (
+  seed: u32,
+  orders: Orders,
+) {
+  var game = Game(seed)
+  game.add_resident("ann")
+  for expected in [20, 50] {
+    game.direct("ann", game.route_for("ann", none).legs())
+    for (act, order, pause) in orders {
+      game.give_order(act, order) catch _ {}
+      for _ in 0..pause { _ = game.tick() }
+    }
+
+    _ = game.run_errand("ann")
+    expect game.errand_points("ann") == expected
+  }
+}
+
+test "residents who finish on the same beat are each paid, and a marshal shares in both" {
+  var game = Game(1)
+  _ = game.add_marshal("max", none)
+  for i in 0..8 { game.add_resident("r{i}") }
+
+  // With eight cakes and fewer places, some have the same errand.
+  var most_at_once = 0
+  for _ in 0..2 {
+    routes = List.filled_by(8, i => game.route_for("r{i}", none))
+    for i, route in routes { game.direct("r{i}", route.legs()) }
+    for _ in 0..3 * town.lap {
+      most_at_once = max(most_at_once, game.tick().count(((_, event)) => event is :finished(_, _)))
+    }
+  }
+
+  expect most_at_once >= 2 and game.errand_points("max") == 8 * 10
+  for i in 0..8 { expect game.errand_points("r{i}") == 20 }
+}
+
 test "marshals get half of an errand's points, and other residents get none" {
   var game = Game(1)
   game.add_resident("ann")

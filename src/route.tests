@@ -146,3 +146,19 @@ test "even when every unit has a long halt to come, a grandparent can get anywhe
     expect route.arrives < 3 * town.lap
   }
 }
+
+test "whichever streets the parade takes, a grandparent can get anywhere with no help" {
+  var parade = Parade()
+  for way in [each(town.Way.all), each(town.Way.all)] {
+    parade = parade.with_order(:mayor, :turn(way))
+    while parade.unit(:mayor).turn is not none { parade = parade.next() }
+  }
+
+  for _ in 0..each(town.lap, town.lap + 35) { parade = parade.next() }
+  for start in Place.all {
+    for destination in Place.all {
+      route = quickest(parade, at(start, :grandparent), destination) else panic("no route")
+      expect route.arrives < 3 * town.lap
+    }
+  }
+}
