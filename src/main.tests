@@ -100,6 +100,29 @@ test "only a player gives orders, a player joins once, and a typo doesn't end th
   })
 }
 
+test "only a resident has an errand or a route, and asking doesn't end a marshal's game" {
+  with_server(() => {
+    expect send("max", "errand\n") == wording.welcome + wording.join_first
+    _ = join("marshal", "max")
+    for line in ["errand", "route", "route park", "follow", "walk park", "stop"] {
+      expect send("max", "{line}\n") == "no, only a resident runs errands\n"
+    }
+  })
+}
+
+test "a name that's used again starts from nothing" {
+  with_server(() => {
+    _ = join("resident", "ann")
+    _ = send("ann", "follow\n")
+    wait(beat * 14)
+    expect send("ann", "errand\nquit\n").contains("ok, bring the cake to the library\n")
+
+    expect send("other", "resident ann\nerrand\n").contains("ok, bring a cake from the bakery")
+    expect send("other", "look\n").contains("@square")
+    expect send("other", "scores\n").lines()[1].words().list() == ["ann", "resident", "0", "0", "0"]
+  })
+}
+
 test "a name and a unit are held until their player's connection ends" {
   with_server(() => {
     _ = join("marshal", "max", "whale")
@@ -220,6 +243,28 @@ test "a resident who follows the suggested route does each thing on the promised
   })
 }
 
+// C is 3 steps from the bakery, a cake takes 5 beats to cross, and the school is 13 steps further.
+test "a route is timed for the load that the resident has" {
+  with_server(() => {
+    _ = join("resident", "ann")
+    _ = send("ann", "follow\n")
+    wait(beat * 14)
+    _ = receive("ann")
+    expect send("ann", "follow school\n").lines() == [
+      "  cross C: be at the curb on beat 17, and step out on beat 18",
+      "  walk school: arrive on beat 36",
+      "ok, you set out, to be at the school in 22 beats",
+    ]
+
+    wait(beat * 22)
+    expect receive("ann").lines() == [
+      "* beat 18: you step out at C",
+      "* beat 23: you are across C",
+      "* beat 36: you are at the school",
+    ]
+  })
+}
+
 test "a resident fetches a cake, and a marshal who hears of their wait opens a gap" {
   with_server(() => {
     expect join("resident", "ann").contains("bring a cake from the bakery to the library")
@@ -289,6 +334,19 @@ test "everyone hears when the show breaks, and when it's whole again" {
         "* beat 6: the show is whole again",
       ]
     }
+  })
+}
+
+test "a turn that splits the parade, or a standstill, breaks the show and loses its points" {
+  (unit, order, cause) =
+    each(("whale", "turn outer", "unit 8 (whale) turning off"), ("mayor", "halt 7", "a standstill"))
+
+  with_server(() => {
+    _ = join("marshal", "max", unit)
+    _ = send("max", "{order}\n")
+    wait(beat * 10)
+    expect receive("max").contains("the show is broken by {cause}\n")
+    expect send("max", "scores\n").lines()[1].words().list() == ["max", "marshal", "0", "0", "0"]
   })
 }
 
