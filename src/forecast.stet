@@ -31,14 +31,6 @@ pub proof fn holds_a_beat_later(parade: Parade) {
   }
 }
 
-proof fn after_after(parade: Parade, start: Int, time: Int) {
-  require start >= 0, time >= 0
-
-  claim after(after(parade, start), time) == after(parade, start + time)
-
-  if time > 0 { after_after(parade, start, time - 1) }
-}
-
 // A gap was predicted exactly if it's there when its time comes.
 pub proof fn gap_holds_later(parade: Parade, crossing: Crossing, start: Int, beats: Int) {
   require start >= 0
@@ -47,14 +39,6 @@ pub proof fn gap_holds_later(parade: Parade, crossing: Crossing, start: Int, bea
 
   prove every time in 0..beats {
     after(after(parade, start), time) == after(parade, start + time)
-  } by {
-    after_after(parade, start, time)
-  }
-
-  prove every time in start..start + beats {
-    after(after(parade, start), time - start) == after(parade, time)
-  } by {
-    after_after(parade, start, time - start)
   }
 }
 

@@ -137,8 +137,6 @@ pub proof fn approach_goes_on(crossing: Crossing, from: Cell, to: Cell) {
       and after.near == before.near
       and after.far == before.far
   }
-
-  prove Crossing.all[Int(crossing)] == crossing
 }
 
 pub proof fn same_far_curb(crossing: Crossing, a: Cell, b: Cell) {

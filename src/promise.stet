@@ -141,17 +141,15 @@ proof fn before_a_crossing(beat: Beat, cell: Cell, hop: Hop, origin: Parade) {
   forecast.gap_holds_later(origin, hop.crossing, beat.now + 1, load.beats)
   prove after_hop(hop, Footing { cell, time: min(beat.now, hop.reaches_curb) }, origin, load)
     is not none
-  prove hop.steps_out < beat.left.arrives
   if beat.now < hop.reaches_curb {
     prove beat.after.spot is :pavement(_) and beat.progress is none
     if beat.after.spot is :pavement(next) {
+      // A beat has passed and the curb is a step nearer, so the hop's times still hold.
       pavement.approach_goes_on(hop.crossing, cell, next)
       prove after_hop(hop, Footing { cell: next, time: beat.now + 1 }, origin, load)
         == after_hop(hop, Footing { cell, time: beat.now }, origin, load)
     }
-  } else if beat.now + 1 < hop.steps_out {
-    prove beat.after.spot == beat.before.spot
-  } else {
+  } else if beat.now + 1 >= hop.steps_out {
     prove beat.progress == :stepped_out(hop.crossing)
     prove route.are_legs_of(beat.after.legs, Route { ..beat.left, hops: beat.left.hops[1..] })
   }

@@ -154,6 +154,5 @@ proof fn one_more_hop(hops: [Hop], hop: Hop, start: Footing, parade: Parade, loa
 
   if hops.first() is some(first) and after_hop(first, start, parade, load) is some(next) {
     one_more_hop(hops[1..], hop, next, parade, load)
-    prove (hops + [hop])[1..] == hops[1..] + [hop]
   }
 }
