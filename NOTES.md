@@ -18,6 +18,8 @@
 
 ## Other rules
 - A unit has to march 10 paces between two halts, even if the first was called off partway.
+  A halt that's called off before the unit has stood for a beat doesn't count.
+- `scores` ranks by the total, and players who tie are in order of their names.
 - A new `halt` replaces a planned one, but a unit that's standing has to `go` first. `go` doesn't
   call off a turn.
 - `halt N at X` waits for the next lap if the unit's front has reached X. If the unit takes a fork's

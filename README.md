@@ -76,26 +76,58 @@ count. So a halt for a cake is free, but a whole gap for a grandparent has its p
 
 ## What's proved
 
-- Units keep their order, and no two are ever at the same distance round the circuit.
-- A pedestrian steps out only if the crossing will be clear for as long as their load takes, and no
-  unit is ever on a crossing while someone is on it.
-- An order that a unit could obey is refused exactly when it would close a gap on someone.
+The proofs are about the game's state. They stop short of the connections and the text that players
+type and read, and most are about calls that return.
+
+**The parade**
+- Units keep their order, and no two ever share a cell. A unit keeps to its street in a fork.
+- Once a halt has begun, it runs down on every beat, and another is refused while it lasts. A unit
+  that has stood for a halt has to march before the next begins, and standing in a jam doesn't count.
+- Whenever no unit is halted, some unit moves.
+- An order changes only its own unit's plans. One that the unit could obey is refused exactly when
+  it would close a gap on someone.
+
+**Pedestrians**
+- A pedestrian steps out only if the crossing will be clear for as long as their load takes, and
+  never shares a cell with a unit.
+- They move one cell of pavement at a time, and get over a street only by a crossing, from one of
+  its curbs to the other.
+- A resident has either no load or the one that their errand names.
+- Moving the parade and the pedestrians never panics. That leaves out scoring and sending the news.
+
+**Gaps and routes**
 - A predicted gap is a real one under the standing orders, and is the first that's long enough.
-- At each crossing of a suggested route, the gap lasts for the whole crossing.
-- Once a halt has begun, it runs down on every beat, and another is refused while it lasts. Whenever
-  no unit is halted, some unit moves.
-- The show earns points only on each tenth beat of a run in which no flaw was found.
+- A suggested route's crossings join up, from where you are to where you asked to go. It leaves time
+  to walk to each curb, and each gap lasts for the whole crossing.
+- If you follow it and no new order is given, you're at each curb, step out and arrive on the
+  promised beats. Others who join, leave or set out don't disturb you. That `follow` hands you this
+  route, and prints its times, is only tested.
+
+**Points**
+- A resident collects a load exactly when a walk ends at their errand's start and they have none.
+  They're paid exactly when a walk ends at its other end and they have that load, and then they get
+  a new errand. Each marshal gets half of what the residents do.
+- The show is judged as described above. It pays all players alike, on each tenth beat of an
+  unbroken run and on no other.
+- Only a beat changes anyone's points, and a newcomer has none.
+- The ranking has each player once, in order of their totals.
+
+## What's checked when it's built
+
+The table of walking distances is worked out by the build, which checks what the proofs take from
+it: that each block is all pavement, is complete, and has a step nearer from every cell.
 
 ## What's only tested
 
-- That distances and crossings match the cells on the map, so that "apart" and "clear" above mean
-  what you see. Every pair of street cells is tried, and so are generated games.
-- That there's always a route, that it's the quickest (against a cell-by-cell model), and that
-  following it keeps to the promised beats.
-- The jams, the turns, the march between two halts, and the return of the mayor's wide gap.
-- Finding the show's flaws, dealing errands and adding up scores.
-- The protocol, on a simulated network. test/full_town.py also plays the built server with 200
-  players at once, and needs Python 3.
+- That there's always a route, so that any errand can be finished with no help, and that it's the
+  quickest (against a cell-by-cell model).
+- The numbers that the claims take from the code: 8 beats for a halt, 10 paces between two, the
+  beats that each load takes and the points that each errand pays.
+- The jams, who follows a turn, and the return of the mayor's wide gap.
+- That an errand's ends are on opposite sides of the parade, against a flood fill of the map.
+- That the streets are unbroken, and each crossing's curbs are next to it.
+- The protocol and all its wording, on a simulated network. test/full_town.py also plays the built
+  server with 200 players at once, and needs Python 3.
 
 ## The code
 
@@ -104,7 +136,7 @@ count. So a halt for a cake is free, but a whole gap for a grandparent has its p
 | town, pavement | The fixed map, and walks within a block |
 | parade, forecast | How units move, and the gaps that they will leave |
 | walker, neighborhood | Pedestrians, and the rule that keeps the parade off them |
-| route | The search for the quickest route |
+| route, promise | The search for the quickest route, and the proof that following it goes as promised |
 | errand, show, game | Errands, the show, players and scores |
 | command, wording, picture | What players type and read |
 | hub, talk, main | The shared state and the beat, each connection, and the options |
