@@ -126,8 +126,8 @@ it: that each block is all pavement, is complete, and has a step nearer from eve
 - The jams, who follows a turn, and the return of the mayor's wide gap.
 - That an errand's ends are on opposite sides of the parade, against a flood fill of the map.
 - That the streets are unbroken, and each crossing's curbs are next to it.
-- The protocol and all its wording, on a simulated network. test/full_town.py also plays the built
-  server with 200 players at once, and needs Python 3.
+- The protocol, on a simulated network, including that a marshal's command reaches their own unit.
+  test/full_town.py also plays the built server with 200 players at once, and needs Python 3.
 
 ## The code
 
