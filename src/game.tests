@@ -149,6 +149,28 @@ test "everyone gets the show's points for as long as they're in town" {
   expect ["ann", "max", "late"].map(name => game.player(name).show_points) == [6, 6, 3]
 }
 
+test "a beat on which four units stand still breaks the show, however short their halts" {
+  standing = each(3, 4, 10)
+  var game = Game(1)
+  game.add_resident("ann")
+  for _ in 0..9 { _ = game.tick() }
+
+  for act in Act.all[..standing] { game.give_order(act, game.halt_order(act, 1, none)) }
+  _ = game.tick()
+  expect game.player("ann").show_points == if standing < 4 { 1 } else { 0 }
+}
+
+// The jam behind the mayor would reach a fourth unit on the seventh beat.
+test "a halt that's called off just before a standstill doesn't break the show" {
+  var game = Game(1)
+  game.give_order(:mayor, game.halt_order(:mayor, 8, none))
+  for _ in 0..6 { _ = game.tick() }
+
+  game.give_order(:mayor, :go)
+  for _ in 0..14 { _ = game.tick() }
+  expect game.show.streak == 20
+}
+
 test "the town has room for 200 players" {
   var game = Game(1)
   for i in 0..200 { game.add_resident("r{i}") }
