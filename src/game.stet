@@ -184,7 +184,8 @@ pub fn Game.tick(edit self) -> List<(Text, Event)> {
   claim marshals_got_half(old self, self)
 
   // Everyone gets the same for the show, and nothing unless it's unbroken.
-  claim @show.streak == if show.flaw(@parade()) is none { old @show.streak + 1 } else { 0 }
+  claim @show.streak
+    == if show.looks_unbroken((old self).parade(), @parade()) { old @show.streak + 1 } else { 0 }
   claim every name, player in old @players {
     @players[name].show_points == player.show_points + show.cheer_for(@show.streak)
   }

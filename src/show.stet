@@ -18,6 +18,13 @@ spec fn keeps_up(unit: Unit, ahead: Unit) -> Bool {
     and if town.fork_at(unit.front) is some(fork) { unit.way_at(fork) == ahead.way_at(fork) }
 }
 
+// Whether every unit behind the mayor has kept up over a beat, and fewer than four stood still.
+// It looks only at where the units were and are, since the crowd can't see their orders.
+pub spec fn looks_unbroken(before: Parade, after: Parade) -> Bool {
+  (every index in 1..after.units.size { keeps_up(after.units[index], after.units[index - 1]) })
+    and before.units.count(unit => after.unit(unit.act).front == unit.front) < 4
+}
+
 // Returns none while the show is unbroken.
 pub fn flaw(parade: Parade) -> Flaw? {
   // That's while every unit behind the mayor keeps up, and fewer than four fail to move on.
