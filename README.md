@@ -71,8 +71,8 @@ that block to the other side of the parade.
 
 **The show** pays every player after each 10 unbroken beats: 1 point, then 2, and so on up to 5. A
 break starts that over. It's broken while a unit is more than 7 paces behind the one ahead or on a
-different street from it, or while four units stand still. The gap in front of the mayor doesn't
-count. So a halt for a cake is free, but a whole gap for a grandparent has its price.
+different street from it, and on any beat when four units stand still. The gap in front of the mayor
+doesn't count. So a halt for a cake is free, but a whole gap for a grandparent has its price.
 
 ## What's proved
 

@@ -191,13 +191,14 @@ pub fn Game.tick(edit self) -> List<(Text, Event)> {
   }
 
   @beat += 1
+  parade_before = @parade()
   news = @neighborhood.tick()
   prove every name, before in old @neighborhood.walkers {
     arrival(news.get(name)) == end_of_walk(before, @neighborhood.walkers[name])
   }
 
   events = @run_errands(news)
-  @pay_cheer(@show.judge(@neighborhood.parade))
+  @pay_cheer(@show.judge(parade_before, @neighborhood.parade))
   prove every name, before in old @neighborhood.walkers {
     is_step(before, with_load(@neighborhood.walkers[name], before.load), news.get(name), @parade())
   }

@@ -25,23 +25,19 @@ pub spec fn looks_unbroken(before: Parade, after: Parade) -> Bool {
     and before.units.count(unit => after.unit(unit.act).front == unit.front) < 4
 }
 
-// Returns none while the show is unbroken.
-pub fn flaw(parade: Parade) -> Flaw? {
-  // That's while every unit behind the mayor keeps up, and fewer than four fail to move on.
-  claim (result is none)
-    == ((every index in 1..parade.units.size {
-      keeps_up(parade.units[index], parade.units[index - 1])
-    }) and parade.units.count(unit => parade.next().unit(unit.act).front == unit.front) < 4)
+// What broke the show on the beat between `before` and `after`, if anything did.
+pub fn flaw(before: Parade, after: Parade) -> Flaw? {
+  claim (result is none) == looks_unbroken(before, after)
 
-  for unit in parade.units[1..] {
-    ahead = parade.ahead_of(unit.act)
+  for unit in after.units[1..] {
+    ahead = after.ahead_of(unit.act)
     if unit.gap_to(ahead) > widest_gap { return :hole(unit.act) }
     if town.fork_at(unit.front) is some(fork) and unit.way_at(fork) != ahead.way_at(fork) {
       return :split(unit.act)
     }
   }
 
-  standing = parade.units.count(unit => unit.stride(parade.ahead_of(unit.act)) == 0)
+  standing = before.units.count(unit => after.unit(unit.act).front == unit.front)
   if standing > most_standing { :standstill } else { none }
 }
 
@@ -56,13 +52,14 @@ pub spec fn cheer_for(streak: Int) -> Int {
 }
 
 // Judges one beat, and returns the points that every player gets for it.
-pub fn Show.judge(edit self, parade: Parade) -> Int {
+pub fn Show.judge(edit self, before: Parade, after: Parade) -> Int {
   claim 0 <= result <= loudest_cheer
-  claim @streak == if flaw(parade) is none { old @streak + 1 } else { 0 }
+  claim @streak == if looks_unbroken(before, after) { old @streak + 1 } else { 0 }
+  claim (@flaw is none) == (@streak > 0)
   claim (result > 0) == (@streak > 0 and @streak % beats_per_cheer == 0)
   claim result == cheer_for(@streak)
 
-  @flaw = flaw(parade)
+  @flaw = flaw(before, after)
   @streak = if @flaw is none { @streak + 1 } else { 0 }
   if @streak % beats_per_cheer == 0 { min(@streak / beats_per_cheer, loudest_cheer) } else { 0 }
 }

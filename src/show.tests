@@ -6,8 +6,8 @@ fn halt(beats: HaltBeats) -> Order { :halt(Halt { after_paces: 0, beats }) }
 fn flaws_after(act: Act, order: Order) -> List<Flaw> {
   var parade = Parade().with_order(act, order), flaws = List<Flaw>()
   for _ in 0..2 * town.lap {
+    if flaw(parade, parade.next()) is some(found) { flaws.push_unique(found) }
     parade = parade.next()
-    if flaw(parade) is some(found) { flaws.push_unique(found) }
   }
 
   flaws
@@ -30,12 +30,13 @@ test "a turn splits the parade, unless the mayor leads it" {
 }
 
 test "the cheers grow louder every ten beats, and a break starts them over" {
-  var broken = Parade().with_order(:dragon, halt(5))
-  for _ in 0..5 { broken = broken.next() }
+  var breaking = Parade().with_order(:dragon, halt(5))
+  for _ in 0..4 { breaking = breaking.next() }
 
   var show = Show(), cheers = List<(Int, Int)>()
   for beat in 1..=90 {
-    points = show.judge(if beat == 70 { broken } else { Parade() })
+    parade = if beat == 70 { breaking } else { Parade() }
+    points = show.judge(parade, parade.next())
     if points > 0 { cheers.push((beat, points)) }
   }
 
