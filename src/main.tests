@@ -50,6 +50,14 @@ test "a client that speaks another protocol, or sends a huge line, is sent away"
   })
 }
 
+test "a visitor who is sent away for a typo is told to connect again" {
+  with_server(() => {
+    reply = write_bytes("ann", "residnet ann\n", 1s)
+    expect reply.is_closed()
+    expect reply.bytes().ends_with("* Goodbye: connect again, and try `help`.\n")
+  })
+}
+
 test "a shutdown says goodbye, and doesn't wait for an idle client" {
   with_server(() => {
     _ = send("ann", "look\n")
