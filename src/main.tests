@@ -1,6 +1,7 @@
 // These tests run the real main on a simulated network and clock.
 import tasks
 import server/scenarios { checkpoint, close, send_sigterm, wait, write_bytes, write_bytes_until }
+import ./command { Verb }
 import ./wording
 
 with scenarios
@@ -55,6 +56,21 @@ test "a visitor who is sent away for a typo is told to connect again" {
     reply = write_bytes("ann", "residnet ann\n", 1s)
     expect reply.is_closed()
     expect reply.bytes().ends_with("* Goodbye: connect again, and try `help`.\n")
+  })
+}
+
+test "a line ends the connection exactly when its reply says goodbye" {
+  opening = each("look", "resident ann", "marshal ann")
+  with_server(() => {
+    for word in Verb.all.map(verb => "{verb.name}") + ["", "hello", "?"] {
+      for rest in ["", "b", "-", "x".repeat(300)] {
+        expect send("ann", "{opening}\n").contains("\nok")
+        reply = write_bytes("ann", "{word} {rest}\n", 1s)
+        expect reply.is_closed() == reply.bytes().lower_ascii().contains("goodbye")
+        close("ann")
+        wait(1s)
+      }
+    }
   })
 }
 
