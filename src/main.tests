@@ -43,7 +43,8 @@ test "a visitor is welcomed, and can look round and leave" {
 test "a client that speaks another protocol, or sends a huge line, is sent away" {
   with_server(() => {
     stranger = write_bytes("stranger", "EHLO there\nlook\n", 1s)
-    expect stranger.bytes() == wording.welcome + "no such command: try `help`\n"
+    expect stranger.bytes()
+      == wording.welcome + "no such command\n* Goodbye: connect again, and try `help`.\n"
     expect stranger.is_closed()
 
     rambler = write_bytes("rambler", "a".repeat(1000), 1s)

@@ -34,10 +34,9 @@ pub fn handle_connection(edit connection: listener.Connection) {
     wait_for_turn(edit connection, edit allowance)
     line = next_line(edit connection, member?.name)
     parsed = command.parse(line) catch mistake {
-      connection.send(wording.mistake(mistake))
-
       // A player has made a typo, but a stranger may be speaking some other protocol.
-      if mistake is :unknown_verb and member is none { return }
+      if mistake is :unknown_verb and member is none { return connection.send(wording.sent_away) }
+      connection.send(wording.mistake(mistake))
       continue
     }
 

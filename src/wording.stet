@@ -12,6 +12,7 @@ import ./walker { Leg, Progress }
 
 pub const welcome = "* Welcome to Across the Parade. Type `help` for the commands.\n"
 pub const join_first = "no, join first with `resident NAME` or `marshal NAME`\n"
+pub const sent_away = "no such command\n* Goodbye: connect again, and try `help`.\n"
 pub const missed_news = "* You fell behind, and missed some news.\n"
 
 const legend: List<Text> = [
