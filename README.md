@@ -85,7 +85,7 @@ type and read, and most are about calls that return.
   that has stood for a halt has to march before the next begins, and standing in a jam doesn't count.
 - Whenever no unit is halted, some unit moves.
 - An order changes only its own unit's plans. One that the unit could obey is refused exactly when
-  it would close a gap on someone.
+  it would close a gap on someone. Any other is refused too, and a refusal changes no unit.
 
 **Pedestrians**
 - A pedestrian steps out only if the crossing will be clear for as long as their load takes, and
@@ -98,10 +98,14 @@ type and read, and most are about calls that return.
 **Gaps and routes**
 - A predicted gap is a real one under the standing orders, and is the first that's long enough.
 - A suggested route's crossings join up, from where you are to where you asked to go. It leaves time
-  to walk to each curb, and each gap lasts for the whole crossing.
+  to walk to each curb, and each gap lasts for the whole crossing with the load that you have.
 - If you follow it and no new order is given, you're at each curb, step out and arrive on the
   promised beats. Others who join, leave or set out don't disturb you. That `follow` hands you this
   route, and prints its times, is only tested.
+
+**Players**
+- Nobody can join under a name that's in use, or as a unit's second marshal.
+- A resident with a free name is let in exactly when there are fewer than 200 players.
 
 **Points**
 - A resident collects a load exactly when a walk ends at their errand's start and they have none.

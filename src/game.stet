@@ -6,7 +6,7 @@ import ./parade { Act, Halt, HaltBeats, Order, Parade }
 import ./route { Route }
 import ./show { Show }
 import ./town { Crossing, Load, Place }
-import ./walker { Leg, Progress, Walker, is_step }
+import ./walker { Leg, Progress, Walker, is_safe, is_step, legs_join }
 
 pub const max_players = 200
 
@@ -92,6 +92,13 @@ fn Game.check_room_for(self, name: Name) {
 pub fn Game.add_marshal(edit self, name: Name, choice: Act?) -> Act {
   claim leaves_the_rest_alone(old self, self, name)
 
+  // No unit gets a second marshal, and nobody takes over a name that's in use.
+  claim if succeeds {
+    @players.get(name)?.role == :marshal(result)
+      and result == (choice else result)
+      and every other, player in old @players { other != name and player.role != :marshal(result) }
+  }
+
   act = choice
     else Act.all.first_where(act => @marshal_of(act) is none)
     else fail Refusal.no_free_unit
@@ -104,6 +111,8 @@ pub fn Game.add_marshal(edit self, name: Name, choice: Act?) -> Act {
 
 pub fn Game.add_resident(edit self, name: Name) {
   claim leaves_the_rest_alone(old self, self, name)
+  claim succeeds == (not (old @players).has(name) and (old @players).size < 200)
+  claim if succeeds { @neighborhood.walkers.has(name) }
 
   @check_room_for(name)
   @players[name] = Player { role: :resident(errand.deal(edit @rng, @neighborhood.parade, none)) }
@@ -113,6 +122,7 @@ pub fn Game.add_resident(edit self, name: Name) {
 // A marshal's orders stand after they leave, since someone may be crossing in the gap they made.
 pub fn Game.remove_player(edit self, name: Str) {
   claim leaves_the_rest_alone(old self, self, name)
+  claim not @players.has(name)
 
   @players.swap_remove(name)
   @neighborhood.remove_walker(name)
@@ -146,11 +156,27 @@ pub fn Game.halt_order(self, act: Act, beats: HaltBeats, before: Crossing?) -> O
 }
 
 pub fn Game.give_order(edit self, act: Act, order: Order) {
+  // An order is carried out exactly when the unit can obey it, and it closes no gap on anyone.
+  claim if (old self).parade().with_order(act, order) returns ordered
+      and (every _, walker in old @neighborhood.walkers { is_safe(walker, ordered) }) {
+    succeeds and @parade() == ordered
+  } else {
+    fails and @parade() == (old self).parade()
+  }
+
+  claim identical(@neighborhood.walkers, old @neighborhood.walkers)
+
   @neighborhood.give_order(act, order) catch refusal { fail Refusal.street(refusal) }
 }
 
 pub fn Game.direct(edit self, name: Str, legs: [Leg]) {
   claim leaves_the_rest_alone(old self, self, name)
+
+  // Any plans that a resident can carry out become theirs.
+  claim succeeds
+    == ((old @neighborhood.walkers).get(name) is some(walker)
+      and legs_join(legs, walker.footing().0))
+  claim if succeeds { @neighborhood.walkers[name].legs == legs }
 
   if not @neighborhood.walkers.has(name) { fail Refusal.not_a_resident }
   @neighborhood.direct(name, legs) catch refusal { fail Refusal.street(refusal) }
@@ -158,6 +184,15 @@ pub fn Game.direct(edit self, name: Str, legs: [Leg]) {
 
 // The route leads to the place that's given, or else to where the resident's errand does.
 pub fn Game.route_for(self, name: Str, place: Place?) -> Route {
+  // It's planned for this resident's spot and load, and for the parade as it is.
+  claim if succeeds {
+    @neighborhood.walkers.get(name) is some(resident)
+      and route.leads_there(result, route.footing_of(resident), @parade(), resident.load)
+      and @players[name].role is :resident(errand)
+      and result.destination
+        == (place else if resident.load == :nothing { errand.from } else { errand.to })
+  }
+
   walker = @walker_of(name)
   destination = place else @errand_of(name).goal(walker.load)
   route.quickest(@parade(), walker, destination) else fail Refusal.no_route

@@ -55,6 +55,9 @@ pub fn Neighborhood.give_order(edit self, act: Act, order: Order) fails Refusal 
     }
   }
 
+  // Any other is refused too, and no order that's refused changes anything.
+  claim if succeeds { (old @parade).with_order(act, order) returns _ }
+  claim if fails { @parade == old @parade }
   claim identical(@walkers, old @walkers)
 
   ordered = @parade.with_order(act, order) catch refusal { fail Refusal.unit(refusal) }
