@@ -52,6 +52,14 @@ test "a client that speaks another protocol, or sends a huge line, is sent away"
   })
 }
 
+test "a line may have 256 bytes, not counting its ending, and no more" {
+  ending = each("\n", "\r\n")
+  with_server(() => {
+    expect send("ann", "go".pad_end(256) + ending) == wording.welcome + wording.join_first
+    expect send("ann", "go".pad_end(257) + ending) == "* Goodbye: that line was too long.\n"
+  })
+}
+
 test "a visitor who is sent away for a typo is told to connect again" {
   with_server(() => {
     reply = write_bytes("ann", "residnet ann\n", 1s)
@@ -389,6 +397,19 @@ test "a player who watches gets the map on every beat, until they stop or leave"
     expect send("ann", "watch off\n") == "ok\n"
     wait(beat * 3)
     expect receive("ann") == ""
+  })
+}
+
+// The network's 64 KB hold the maps of some 80 beats.
+test "a player who stops reading is disconnected, and the game goes on without them" {
+  with_server(() => {
+    _ = join("marshal", "max")
+    _ = send("max", "watch\n")
+    wait(beat * 50)
+    expect join("marshal", "meg").starts_with("ok, you lead unit 1")
+    wait(beat * 50)
+    expect join("marshal", "moe").starts_with("ok, you lead unit 0")
+    expect send("meg", "look\n").contains("ok, beat 100:")
   })
 }
 

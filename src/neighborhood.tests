@@ -45,6 +45,12 @@ test "a leg has to begin on the walker's block, which in the street is the one a
   expect neighborhood.run(20) == [(5, :crossed(:b))]
 }
 
+test "a walker is told of each wait, and not just the first" {
+  var neighborhood = with_ann(:grandparent, [:cross(:b), :cross(:b)])
+  expect neighborhood.run(40)
+    == [(8, :waiting(:b)), (9, :stepped_out(:b)), (17, :crossed(:b)), (18, :waiting(:b))]
+}
+
 // The fiddles are to halt just short of E, and ann steps out before they get there.
 fn crossing_in_front_of_the_fiddles() -> Neighborhood {
   var neighborhood = with_ann(:grandparent, [:cross(:e)])

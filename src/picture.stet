@@ -52,3 +52,14 @@ pub fn draw(neighborhood: Neighborhood, viewer: Str?) -> List<Text> {
 
   canvas.rows.map(row => row.trim_end().utf8_lossy())
 }
+
+test "a resident who is crossing is drawn in the street" {
+  var neighborhood = Neighborhood()
+  neighborhood.add_walker("ann", :square)
+  neighborhood.direct("ann", [:cross(:b)])
+  for _ in 0..9 { _ = neighborhood.tick() }
+
+  Cell { x, y } = Crossing.b.cell()
+  expect draw(neighborhood, "ann")[y][2 * x] == '@'
+  expect draw(neighborhood, none)[y][2 * x] == '&'
+}

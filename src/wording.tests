@@ -1,0 +1,30 @@
+import ./neighborhood { Neighborhood }
+
+// Ann walks from the square to the crossing's curb, and stands there until `beat`.
+fn at_the_curb(crossing: Crossing, load: Load, beat: Int) -> Neighborhood {
+  var neighborhood = Neighborhood()
+  neighborhood.add_walker("ann", :square)
+  neighborhood.set_load("ann", load)
+  neighborhood.direct("ann", [:cross(crossing)])
+  (one, other) = crossing.curbs()
+  for _ in 0..beat {
+    _ = neighborhood.tick()
+    if [one, other].has(neighborhood.walkers["ann"].cell()) { neighborhood.direct("ann", []) }
+  }
+
+  neighborhood
+}
+
+test "`gaps` and the news of a wait both give the beat on which someone at the curb steps out" {
+  (load, beat) = (each(Load.all), each(10..10 + town.lap))
+  var neighborhood = at_the_curb(:b, load, beat), wait = 1
+  neighborhood.direct("ann", [:cross(:b)])
+  while neighborhood.tick().get("ann") != :stepped_out(:b) { wait += 1 }
+
+  var game = Game(1)
+  for _ in 0..beat { _ = game.tick() }
+  row = answer(game, none, :gaps).lines()[2]
+  cells = row.split_text("  ").filter(cell => not cell.is_blank())
+  expect cells[1 + Int(load)].trim() == if wait == 1 { "now" } else { "in {wait}" }
+  expect movement(game, :waiting(:b), load).contains("due in {wait} beat")
+}
