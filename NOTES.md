@@ -5,6 +5,18 @@
   and its score last for one connection, and the name is then free for anyone.
 - **Should the parade be able to take any street?** Here it laps a circuit with two forks, whose
   streets are equally long. That keeps it endless and in order whatever the marshals choose.
+- **Should a marshal be able to keep someone at the curb for good?** Only those in the street are
+  protected. If the fiddles halt for 6 beats on B every lap, a grandparent who waits there never
+  crosses, and has to try elsewhere. The alternative is to refuse an order that delays someone who
+  has waited for a lap.
+- **Should the parade spread out again after the mayor's halt?** Each beat of it narrows one more gap
+  from 3 paces to 2, and only another unit's halt widens that again. A cake then needs `halt 3`, and
+  not `halt 2`. The alternative is for units to drop back, which would make jams last longer.
+- **Should one person be able to crowd the others out?** Every limit is per connection, so that
+  friends can share an address. One person can take all 200 places, or slow the replies with
+  thousands of visitors, and 200 residents leave no place for a marshal. A marshal can also repeat an
+  order, or `halt` and `go`, for free, which sends everyone 10 lines a second. The alternatives are
+  limits per address, 10 places kept for marshals, and one order a beat.
 
 ## Rules that must always hold
 1. Parade units keep their order and never overlap.
@@ -42,4 +54,4 @@
 - After a burst of 30 lines, a client's lines are read at 10 a second.
 - A player who is 32 KB behind on news misses some, and is told so. One who reads nothing for a minute
   once the network's buffers are full is disconnected.
-- A connection ends after 5 minutes without a line, or after an hour for a player.
+- A connection ends after 5 minutes of silence, or after an hour for a player.

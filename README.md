@@ -63,9 +63,9 @@ A reply's last line begins with `ok` or `no`, and news begins with `*`. Indented
 next line that isn't indented.
 
 **Crossing** takes 2 beats empty-handed, 5 with a cake and 8 with a grandparent. The usual gap
-between units lasts 3, and `halt N at B` adds N to the gap at B. One wide gap goes round in front of
-the mayor, every 70 beats. A turn at the bakery or the library empties the other street, and so moves
-that block to the other side of the parade.
+between units lasts 3, or 2 once they have closed up behind a halted mayor, and `halt N at B` adds N
+to the gap at B. One wide gap goes round in front of the mayor, every 70 beats. A turn at the bakery
+or the library empties the other street, and so moves that block to the other side of the parade.
 
 **Errands** pay 20 points for a cake and 30 for a grandparent, and every marshal gets half as much.
 

@@ -25,6 +25,13 @@ test "a halt opens a gap ahead and sends a jam backward, and then the parade clo
   expect parade.later(40).gaps() == usual_gaps
 }
 
+test "each beat of the mayor's halt leaves one more unit marching 2 paces behind the one ahead" {
+  beats = each(1..=8)
+  parade = Parade().with_order(:mayor, halt(beats)).later(3 * lap)
+  expect parade.gaps() == [12 + beats] + List.filled(beats, 2) + List.filled(9 - beats, 3)
+  expect parade.with_order(:brass, halt(1)).later(lap).gaps()[1] == 3
+}
+
 test "a planned halt is made on the spot, even by a unit that's hurrying" {
   after_paces = each(10..14)
   hurrying = Parade().with_order(:dragon, halt(8)).later(8)

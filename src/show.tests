@@ -23,6 +23,18 @@ test "the mayor's halt leaves no hole, but a long one brings the parade to a sta
   expect flaws_after(:mayor, halt(7)) == [:standstill]
 }
 
+test "a halt for a cake is free, even where the mayor's halt has narrowed the gaps" {
+  (act, is_narrow) = (each(Act.all), each(false, true))
+  var parade = if is_narrow { Parade().with_order(:mayor, halt(8)) } else { Parade() }
+  for _ in 0..town.lap { parade = parade.next() }
+
+  parade = parade.with_order(act, halt(if is_narrow { 3 } else { 2 }))
+  for _ in 0..town.lap {
+    expect flaw(parade, parade.next()) is none
+    parade = parade.next()
+  }
+}
+
 test "a turn splits the parade, unless the mayor leads it" {
   expect flaws_after(:mayor, :turn(:outer)) == []
   expect flaws_after(:whale, :turn(:outer)) == [:split(:whale)]

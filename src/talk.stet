@@ -11,7 +11,7 @@ import ./wording
 const max_line_size = 256
 const player_idle_timeout = 1h
 
-// Faster than anyone types, and slow enough that no client can hold up the beat.
+// Faster than anyone types, and slow enough that no one connection can hold up the beat.
 const line_rate = BucketLimit { n: 10, per: 1s, burst: 30 }
 
 pub const options: listener.Options = listener.Options {
