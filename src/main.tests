@@ -29,6 +29,9 @@ fn join(role: Str, name: Str, unit: Str = "") -> Text {
   send(name, "{role} {name} {unit}\n").trim_prefix(wording.welcome)
 }
 
+// Waits until just after this beat has fallen.
+fn wait_for_beat(number: Int) { wait(beat * number + 1s - Duration.from_ms(checkpoint().at)) }
+
 test "a visitor is welcomed, and can look round and leave" {
   with_server(() => {
     expect receive("ann") == wording.welcome
@@ -120,6 +123,56 @@ test "a marshal's orders are carried out, and the other players hear of them" {
     expect send("max", "halt 1\n") == "no, your unit is already halted\n"
     expect send("max", "go\n") == "ok, unit 9 (fiddles) marches on\n"
     expect send("max", "halt 1\n") == "no, your unit has to march 10 more paces first\n"
+  })
+}
+
+fn join_ann_and_max(unit: Str) {
+  expect join("resident", "ann").starts_with("ok")
+  expect join("marshal", "max", unit).starts_with("ok")
+}
+
+test "an order that's repeated is answered each time, and announced once, when the beat ends" {
+  with_server(() => {
+    join_ann_and_max("dragon")
+    turn = "unit 2 (dragon) takes the inner street at the library\n"
+    expect send("max", "turn inner\n".repeat(20)) == "ok, {turn}".repeat(20)
+    expect receive("ann") == ""
+
+    wait_for_beat(1)
+    expect receive("ann") == "* max: {turn}"
+    expect send("max", "turn inner\n") == "ok, {turn}"
+    wait_for_beat(3)
+    expect receive("ann") == ""
+  })
+}
+
+test "orders that change nothing in the end aren't announced" {
+  with_server(() => {
+    join_ann_and_max("dragon")
+    expect send("max", "halt 3\ngo\nhalt 2 at B\ngo\n").lines() == [
+      "ok, unit 2 (dragon) halts for 3 beats",
+      "ok, unit 2 (dragon) marches on",
+      "ok, unit 2 (dragon) halts for 2 beats at B, 32 paces from here",
+      "ok, unit 2 (dragon) marches on",
+    ]
+
+    wait_for_beat(2)
+    expect receive("ann") == ""
+  })
+}
+
+test "each unit's orders make one line, in marching order, even if its marshal has left" {
+  with_server(() => {
+    join_ann_and_max("dragon")
+    _ = send("max", "turn inner\nhalt 2 at B\nhalt 3 at B\nquit\n")
+    _ = join("marshal", "zed", "brass")
+    _ = send("zed", "halt 1\n")
+
+    wait_for_beat(1)
+    dragon = "* max: unit 2 (dragon) halts for 3 beats at B, 32 paces from here, and takes the "
+      + "inner street at the library\n"
+    expect receive("ann") == "* zed: unit 1 (brass) halts for 1 beat\n{dragon}"
+    expect receive("zed") == dragon
   })
 }
 
