@@ -14,9 +14,8 @@
   not `halt 2`. The alternative is for units to drop back, which would make jams last longer.
 - **Should one person be able to crowd the others out?** Every limit is per connection, so that
   friends can share an address. One person can take all 200 places, or slow the replies with
-  thousands of visitors, and 200 residents leave no place for a marshal. A marshal can also repeat an
-  order, or `halt` and `go`, for free, which sends everyone 10 lines a second. The alternatives are
-  limits per address, 10 places kept for marshals, and one order a beat.
+  thousands of visitors, and 200 residents leave no place for a marshal. The alternatives are
+  limits per address, and 10 places kept for marshals.
 
 ## Rules that must always hold
 1. Parade units keep their order and never overlap.
@@ -27,6 +26,8 @@
 5. Halts are brief, and the parade never jams for good.
 6. I can finish any errand, even with no marshal to help me.
 7. Each errand is paid once, and show points are paid only for an unbroken show.
+8. I hear one line at most about each unit's orders for each beat, and no order that leaves a unit's
+   plans changed goes unannounced.
 
 ## Other rules
 - A unit has to march 10 paces between two halts, even if the first was called off partway.
@@ -44,8 +45,13 @@
 - A resident starts in the square. Cakes and grandparents take turns, and each errand's two ends are
   on opposite sides of the streets that the mayor last took when it was dealt.
 - Pedestrians never get in each other's way.
-- Everyone hears of each order, and when the show breaks or mends. Marshals also hear who waits at a
-  curb with a load, and who finishes an errand.
+- An order is obeyed and answered at once, but announced when the beat ends, ahead of the next map and
+  news. There's a line for each unit whose halt or turn then differs from before that beat's orders,
+  in marching order. It gives what differs as it stood before the parade moved, with the halt first.
+- That line names the marshal whose order was accepted last, even if they have left, and every other
+  player hears it. Someone who has since joined under the same name is another player.
+- Everyone hears when the show breaks or mends. Marshals also hear who waits at a curb with a load,
+  and who finishes an errand.
 - A player keeps one role for their connection. A name is 1 to 16 ASCII letters or digits, and case
   never matters.
 - The town holds 200 players, of whom 10 can be marshals.

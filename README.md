@@ -60,7 +60,8 @@ ok, you set out, to be at the bakery in 14 beats
 | | `turn inner`, `turn outer` | Choose your street at the next fork. Those behind follow you |
 
 A reply's last line begins with `ok` or `no`, and news begins with `*`. Indented lines belong to the
-next line that isn't indented.
+next line that isn't indented. The other players hear of a marshal's orders when the beat ends, in
+one line for each unit whose plans have changed.
 
 **Crossing** takes 2 beats empty-handed, 5 with a cake and 8 with a grandparent. The usual gap
 between units lasts 3, or 2 once they have closed up behind a halted mayor, and `halt N at B` adds N
@@ -130,6 +131,7 @@ it: that each block is all pavement, is complete, and has a step nearer from eve
 - The jams, who follows a turn, and the return of the mayor's wide gap.
 - That an errand's ends are on opposite sides of the parade, against a flood fill of the map.
 - That the streets are unbroken, and each crossing's curbs are next to it.
+- Who hears of orders, and when, against a model of the rule.
 - The protocol, on a simulated network, including that a marshal's command reaches their own unit.
   test/full_town.py also plays the built server with 200 players at once, and needs Python 3.
 

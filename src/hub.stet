@@ -4,7 +4,7 @@ import shared_state { SharedState, Table, Tx, Visitor }
 import tasks
 import ./command { Action, Part }
 import ./game { Game, Name }
-import ./parade { Act, Order }
+import ./parade { Act, Order, Unit }
 import ./wording
 
 const max_outbox_size = 32 << 10
@@ -14,11 +14,16 @@ pub shared port Hub = SharedState<State>
 
 data Outbox { text: Text = "", has_overflowed: Bool = false }
 
+// A unit as it was before this beat's orders, and who gave the last of them. Once that marshal has
+// left, anyone with their name is another player.
+data Ordered { before: Unit, marshal: Text, has_left: Bool = false }
+
 // Each change copies the game, which takes some 15 microseconds when the town is full.
 pub type State {
   pub readonly game: Game,
   outboxes: Table<Text, Outbox> = Table(),
   watchers: Set<Text> = Set(),
+  ordered: Map<Act, Ordered> = Map(),
 }
 
 fn State.visit_tables(edit self, edit visitor: Visitor) { @outboxes.visit(edit visitor) }
@@ -75,14 +80,16 @@ pub fn State.leave(edit self, name: Str) {
   @game.remove_player(name)
   @outboxes.remove(name)
   @watchers.swap_remove(name)
+  for _, edit ordered in @ordered {
+    if ordered.marshal == name { ordered.has_left = true }
+  }
 }
 
-pub fn State.act(edit self, edit tx: Tx, name: Str, action: Action) -> Text {
+pub fn State.act(edit self, name: Str, action: Action) -> Text {
   match action {
-    :halt(beats, before) =>
-      @order(edit tx, name, @game.halt_order(@game.act_of(name), beats, before))
-    :go => @order(edit tx, name, :go)
-    :turn(way) => @order(edit tx, name, :turn(way))
+    :halt(beats, before) => @order(name, @game.halt_order(@game.act_of(name), beats, before))
+    :go => @order(name, :go)
+    :turn(way) => @order(name, :turn(way))
     :follow(place) => {
       route = @game.route_for(name, place)
       @game.direct(name, route.legs())
@@ -103,19 +110,31 @@ pub fn State.act(edit self, edit tx: Tx, name: Str, action: Action) -> Text {
   }
 }
 
-fn State.order(edit self, edit tx: Tx, name: Str, order: Order) -> Text {
+fn State.order(edit self, name: Str, order: Order) -> Text {
   act = @game.act_of(name)
+  before = @ordered.get(act)?.before else @game.parade().unit(act)
   @game.give_order(act, order)
-  effect = wording.order_effect(@game.parade().unit(act), order)
-  @tell_everyone(edit tx, "* {name}: {effect}\n", except: name)
-  "ok, {effect}\n"
+  @ordered[act] = Ordered { before, marshal: name }
+  "ok, {wording.order_effect(@game.parade().unit(act), [order])}\n"
+}
+
+fn State.announce_orders(edit self, edit tx: Tx) {
+  for act in Act.all {
+    Ordered { before, marshal, has_left } = @ordered.swap_remove(act) else continue
+    unit = @game.parade().unit(act)
+    orders = unit.orders_since(before)
+    if orders.is_empty() { continue }
+    news = "* {marshal}: {wording.order_effect(unit, orders)}\n"
+    @tell_everyone(edit tx, news, except: if has_left { none } else { marshal })
+  }
 }
 
 fn State.tick(edit self, edit tx: Tx) {
+  @announce_orders(edit tx)
   was_broken = @game.show.flaw is not none
   events = @game.tick()
 
-  // The map goes first, so that it doesn't scroll the beat's other news off the screen.
+  // The map goes next, so that it doesn't scroll the beat's other news off the screen.
   for name in @watchers.keys() { @tell(edit tx, name, wording.frame(@game, name)) }
 
   for (name, event) in events {

@@ -5,13 +5,17 @@ test "a player who doesn't read is told once that they missed news, and stays in
   var state = State { game: Game(1) }, tx = Tx.for_test()
   _ = state.join("max", :marshal(none))
   _ = state.join("slow", :marshal(none))
-  for _ in 0..1000 { _ = state.act(edit tx, "max", :turn(:inner)) }
+  for beat in 0..1000 {
+    _ = state.act("max", :turn(Way.all[beat % 2]))
+    state.tick(edit tx)
+  }
 
   news = state.take_news("slow")
   expect (31 << 10) < news.size <= (32 << 10) + wording.missed_news.size
   expect news.ends_with(wording.missed_news) and news.count(wording.missed_news) == 1
 
-  _ = state.act(edit tx, "max", :turn(:outer))
+  _ = state.act("max", :turn(:outer))
+  state.tick(edit tx)
   expect state.take_news("slow") == "* max: unit 0 (mayor) takes the outer street at the bakery\n"
 }
 
@@ -19,9 +23,9 @@ test "every marshal hears who waits with a load, and no other resident does" {
   var state = State { game: Game(1) }, tx = Tx.for_test()
   for name in ["max", "meg"] { _ = state.join(name, :marshal(none)) }
   for name in ["ann", "bob"] { _ = state.join(name, :resident) }
-  _ = state.act(edit tx, "ann", :follow(none))
+  _ = state.act("ann", :follow(none))
   for _ in 0..24 { state.tick(edit tx) }
-  _ = state.act(edit tx, "ann", :set_out(:cross(:e)))
+  _ = state.act("ann", :set_out(:cross(:e)))
   for _ in 0..10 { state.tick(edit tx) }
 
   news = "* beat 28: ann waits at E with a cake, for a gap of 5 beats\n"
@@ -30,10 +34,21 @@ test "every marshal hears who waits with a load, and no other resident does" {
   expect state.take_news("bob") == ""
 }
 
+test "a newcomer hears of the orders of a marshal who had their name" {
+  var state = State { game: Game(1) }, tx = Tx.for_test()
+  _ = state.join("max", :marshal(:dragon))
+  _ = state.act("max", :halt(3, none))
+  state.leave("max")
+  _ = state.join("max", :marshal(:brass))
+  _ = state.act("max", :halt(1, none))
+  state.tick(edit tx)
+  expect state.take_news("max") == "* max: unit 2 (dragon) halts for 3 beats\n"
+}
+
 test "a player who leaves takes up no room" {
   var state = State { game: Game(1) }, tx = Tx.for_test()
   _ = state.join("ann", :resident)
-  _ = state.act(edit tx, "ann", :watch(true))
+  _ = state.act("ann", :watch(true))
   state.tick(edit tx)
   state.leave("ann")
   expect not state.outboxes.has("ann") and state.watchers.is_empty()
@@ -87,14 +102,14 @@ test "whatever is ordered, each unit's changes are told once, ahead of the next 
   var state = State { game: Game(1) }, tx = Tx.for_test()
   for who in Who.all {
     _ = state.join(who.name, parts[Int(who)])
-    _ = state.act(edit tx, who.name, :watch(true))
+    _ = state.act(who.name, :watch(true))
   }
 
   var connections = [0, 1, 2], accepted = List<Accepted>(), before = state.game
   for index, step in steps + [Step.end_beat] {
     match step {
       :order(who, instruction) => {
-        reply = state.act(edit tx, who.name, instruction.action()) catch _ { continue }
+        reply = state.act(who.name, instruction.action()) catch _ { continue }
         accepted.push(Accepted {
           act: state.game.act_of(who.name),
           is_turn: instruction is :turn(_),

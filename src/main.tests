@@ -30,7 +30,9 @@ fn join(role: Str, name: Str, unit: Str = "") -> Text {
 }
 
 // Waits until just after this beat has fallen.
-fn wait_for_beat(number: Int) { wait(beat * number + 1s - Duration.from_ms(checkpoint().at)) }
+fn wait_for_beat(number: Int) {
+  wait(beat * number + 1s - Duration.from_ms(checkpoint().since))
+}
 
 test "a visitor is welcomed, and can look round and leave" {
   with_server(() => {
@@ -115,9 +117,10 @@ test "a marshal's orders are carried out, and the other players hear of them" {
     halt = "unit 9 (fiddles) halts for 2 beats at B, 5 paces from here\n"
     turn = "unit 9 (fiddles) takes the outer street at the bakery\n"
     expect send("max", "halt 2 at b\nturn outer\n") == "ok, {halt}ok, {turn}"
-    expect receive("meg") == "* max: {halt}* max: {turn}"
+    wait_for_beat(1)
+    expect receive("meg") == "* max: {halt.trim_end()}, and takes the outer street at the bakery\n"
 
-    wait(beat * 6)
+    wait_for_beat(6)
     expect send("meg", "look\n").contains("99999!|")
     expect send("meg", "units\n").contains("max              halts for 1 beat, takes the outer")
     expect send("max", "halt 1\n") == "no, your unit is already halted\n"
@@ -173,6 +176,29 @@ test "each unit's orders make one line, in marching order, even if its marshal h
       + "inner street at the library\n"
     expect receive("ann") == "* zed: unit 1 (brass) halts for 1 beat\n{dragon}"
     expect receive("zed") == dragon
+  })
+}
+
+test "marshals who all repeat an order while a beat falls are each announced once" {
+  with_server(() => {
+    units = ["mayor", "brass", "dragon"]
+    _ = join("resident", "ann")
+    for unit in units { _ = join("marshal", unit, unit) }
+
+    wait(beat - 2s)
+    simulate(only: [], () => {
+      _ = tasks.map(units, unit => {
+        for _ in 0..20 { expect send(unit, "turn inner\n").contains("ok, unit") }
+      })
+    })
+
+    expect send("visitor", "units\n").contains("ok, beat 1:")
+    wait_for_beat(2)
+    expect receive("ann").lines() == [
+      "* mayor: unit 0 (mayor) takes the inner street at the bakery",
+      "* brass: unit 1 (brass) takes the inner street at the bakery",
+      "* dragon: unit 2 (dragon) takes the inner street at the library",
+    ]
   })
 }
 
@@ -275,7 +301,10 @@ fn step_out_in_front_of_the_fiddles() {
   _ = send("max", "halt 8 at b\n")
   _ = send("ann", "cross b\n")
   wait(beat * 8)
-  expect receive("ann") == "* beat 8: you step out at B\n"
+  expect receive("ann").lines() == [
+    "* max: unit 9 (fiddles) halts for 8 beats at B, 5 paces from here",
+    "* beat 8: you step out at B",
+  ]
 }
 
 test "whatever is sent at the same time, the gap isn't closed on someone in the street" {
@@ -414,12 +443,10 @@ test "everyone hears when the show breaks, and when it's whole again" {
     _ = send("max", "halt 5\n")
     _ = join("resident", "ann")
     wait(beat * 10)
-    for name in ["ann", "max"] {
-      expect receive(name).lines() == [
-        "* beat 5: the show is broken by a hole in front of unit 2 (dragon)",
-        "* beat 6: the show is whole again",
-      ]
-    }
+    news = "* beat 5: the show is broken by a hole in front of unit 2 (dragon)\n"
+      + "* beat 6: the show is whole again\n"
+    expect receive("max") == news
+    expect receive("ann") == "* max: unit 2 (dragon) halts for 5 beats\n{news}"
   })
 }
 

@@ -155,6 +155,18 @@ fn Unit.obey(edit self, order: Order) fails Refusal {
   }
 }
 
+// The orders that sum up how the unit's plans have changed, with any halt or `go` first. The unit
+// mustn't have moved meanwhile, since marching changes them too.
+pub fn Unit.orders_since(self, before: Unit) -> List<Order> {
+  var orders = List<Order>()
+  if @halt != before.halt {
+    orders.push(if @halt is some(halt) { :halt(halt) } else { :go })
+  }
+
+  if @turn is some(way) and way != before.turn { orders.push(:turn(way)) }
+  orders
+}
+
 // How far behind the mayor's front a unit's front is.
 spec fn depth(units: [Unit; unit_count], index: Int) -> Int {
   require 0 <= index < unit_count

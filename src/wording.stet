@@ -144,14 +144,14 @@ fn turn_plan(unit: Unit, way: Way) -> Text {
   "takes the {way.name} street at the {unit.next_fork().name}"
 }
 
-pub fn order_effect(unit: Unit, order: Order) -> Text {
-  plan = match order {
+pub fn order_effect(unit: Unit, orders: [Order]) -> Text {
+  plans = orders.map(order => match order {
     :halt(halt) => halt_plan(unit, halt)
     :go => "marches on"
     :turn(way) => turn_plan(unit, way)
-  }
+  })
 
-  "{unit_name(unit.act)} {plan}"
+  "{unit_name(unit.act)} {plans.join(", and ")}"
 }
 
 pub fn marshal_joined(act: Act) -> Text {
