@@ -413,6 +413,62 @@ test "a resident fetches a cake, and a marshal who hears of their wait opens a g
   })
 }
 
+// Ann has a cake, and max has heard that she waits. It ends on beat 18.
+fn wait_at_f(unit: Str) {
+  join_ann_and_max(unit)
+  _ = send("ann", "follow\n")
+  wait_for_beat(14)
+  _ = send("ann", "cross F\n")
+  wait_for_beat(18)
+  expect receive("ann") == "* beat 17: you wait at F, where your gap is due in 4 beats\n"
+  expect receive("max") == "* beat 17: ann waits at F with a cake, for a gap of 5 beats\n"
+}
+
+fn news_apart_from_the_show(name: Str) -> List<Text> {
+  receive(name).lines().filter(line => not line.contains("the show is")).map(line => "{line}")
+}
+
+test "a resident at the curb hears that an order has delayed her gap, and marshals don't" {
+  with_server(() => {
+    wait_at_f("fiddles")
+    _ = send("max", "halt 8\n")
+    wait_for_beat(28)
+    expect news_apart_from_the_show("ann") == [
+      "* max: unit 9 (fiddles) halts for 8 beats",
+      "* beat 19: you wait at F, where your gap is due in 9 beats",
+      "* beat 28: you step out at F",
+    ]
+    expect news_apart_from_the_show("max").is_empty()
+  })
+}
+
+test "a resident at the curb hears that an order has brought her gap forward" {
+  with_server(() => {
+    wait_at_f("fiddles")
+    _ = send("max", "halt 8\n")
+    wait_for_beat(20)
+    _ = send("max", "go\n")
+    wait_for_beat(22)
+    expect news_apart_from_the_show("ann") == [
+      "* max: unit 9 (fiddles) halts for 8 beats",
+      "* beat 19: you wait at F, where your gap is due in 9 beats",
+      "* max: unit 9 (fiddles) marches on",
+      "* beat 21: you wait at F, where your gap is due in 1 beat",
+      "* beat 22: you step out at F",
+    ]
+  })
+}
+
+test "a resident at the curb hears no more of her wait if an order leaves her gap alone" {
+  with_server(() => {
+    wait_at_f("dragon")
+    _ = send("max", "halt 3\n")
+    wait_for_beat(21)
+    expect news_apart_from_the_show("ann")
+      == ["* max: unit 2 (dragon) halts for 3 beats", "* beat 21: you step out at F"]
+  })
+}
+
 test "scores ranks by the total, and not by either kind of points, and then by name" {
   with_server(() => {
     _ = join("resident", "zoe")
