@@ -1,5 +1,5 @@
 import ./parade { HaltBeats }
-import ./town { Crossing, Way }
+import ./town { Crossing, Load, Way }
 
 test "a player who doesn't read is told once that they missed news, and stays in the game" {
   var state = State { game: Game(1) }, tx = Tx.for_test()
@@ -138,5 +138,96 @@ test "whatever is ordered, each unit's changes are told once, ahead of the next 
     }
 
     expect Who.all.all(who => not state.has_news(who.name))
+  }
+}
+
+// Each unit has a marshal and each load has a resident, who is named after it.
+fn with_every_unit_and_load(edit tx: Tx) -> State {
+  var state = State { game: Game(1) }
+  for act in Act.all { _ = state.join(act.name, :marshal(act)) }
+  for load in Load.all {
+    _ = state.join(load.name, :resident)
+    while state.game.walker_of(load.name).load != load {
+      _ = state.act(load.name, :follow(none))
+      while not state.game.walker_of(load.name).legs.is_empty() { state.tick(edit tx) }
+    }
+  }
+
+  for name in state.game.players.keys() { _ = state.take_news(name) }
+  state
+}
+
+// Sends a resident to the first crossing on their block, counting from this one.
+fn State.send_across(edit self, name: Str, first: Crossing) {
+  for offset in 0..Crossing.all.size {
+    crossing = Crossing.all[(Int(first) + offset) % Crossing.all.size]
+    _ = @act(name, :set_out(:cross(crossing))) catch _ { continue }
+    return
+  }
+}
+
+// Plays on with no new orders, to see where and in how many beats the resident steps out.
+fn play_until_step_out(game: Game, name: Str) -> (Crossing, Int) {
+  var future = copy game.neighborhood, beats = 1
+  loop {
+    if future.tick().get(name) is some(:stepped_out(crossing)) { return (crossing, beats) }
+    beats += 1
+  }
+}
+
+// `told` has the beat that each resident who waits was last given.
+fn State.tick_and_check_waits(edit self, edit tx: Tx, edit told: Map<Load, Int>) {
+  told.retain((load, _) => @game.walker_of(load.name).is_waiting)
+  @tick(edit tx)
+
+  var new_waits_with_loads = 0
+  for load in Load.all {
+    news = @take_news(load.name)
+    if not @game.walker_of(load.name).is_waiting {
+      expect not news.contains("you wait")
+      continue
+    }
+
+    (crossing, wait) = play_until_step_out(@game, load.name)
+    line = "* beat {@game.beat}: you wait at {crossing.letter()}, "
+      + "where your gap is due in {wait.with_noun("beat")}\n"
+    times = if told.get(load) == @game.beat + wait { 0 } else { 1 }
+    expect news.count(line) == times and news.count("you wait") == times
+
+    if not told.has(load) and load != :nothing { new_waits_with_loads += 1 }
+    told[load] = @game.beat + wait
+  }
+
+  for act in Act.all {
+    expect @take_news(act.name).count("waits at") == new_waits_with_loads
+  }
+}
+
+type Beats = Int where 0 <= it <= 6
+type Plans = keep | cross(Load, Crossing) | stop(Load)
+type Rounds = List<(Act, Instruction, Plans, Beats)> where it.size <= 24
+
+test "whatever is ordered, whoever waits has last been told the true time, and not twice" (
+  first: Crossing,
+  rounds: Rounds,
+) {
+  var tx = Tx.for_test(), told = Map<Load, Int>()
+  var state = with_every_unit_and_load(edit tx)
+  for load in Load.all { state.send_across(load.name, first) }
+  for _ in 0..8 { state.tick_and_check_waits(edit tx, edit told) }
+
+  for (act, instruction, plans, beats) in rounds {
+    _ = state.act(act.name, instruction.action()) catch _ { "" }
+    for load in Load.all {
+      if state.game.walker_of(load.name).legs.is_empty() { state.send_across(load.name, first) }
+    }
+
+    match plans {
+      :keep => {}
+      :cross(load, crossing) => state.send_across(load.name, crossing)
+      :stop(load) => _ = state.act(load.name, :stop)
+    }
+
+    for _ in 0..beats { state.tick_and_check_waits(edit tx, edit told) }
   }
 }
