@@ -28,6 +28,8 @@
 7. Each errand is paid once, and show points are paid only for an unbroken show.
 8. I hear one line at most about each unit's orders for each beat, and no order that leaves a unit's
    plans changed goes unannounced.
+9. While I wait at a curb, the last time that I was given for my gap is right, for every order given
+   before the current beat.
 
 ## Other rules
 - A unit has to march 10 paces between two halts, even if the first was called off partway.
@@ -41,6 +43,11 @@
 - `walk`, `cross`, `follow` and `stop` replace a resident's plans, but nobody turns back in the street.
 - After a new order, a resident keeps to the crossings that they set out for, and still waits for a
   gap that lasts. Another `follow` plans afresh.
+- When orders have moved the gap of someone who waits, earlier or later, they hear the "you wait at"
+  line again on the next beat, and marshals don't. There's no line if they step out on that beat, or
+  if the gap is still due on the beat that the last such line gave.
+- A wait begins on the first beat that a resident could have stepped out and didn't. `cross` or
+  `follow` at the curb begins a new one.
 - A load is picked up or handed over only where a walk ends, and not in passing.
 - A resident starts in the square. Cakes and grandparents take turns, and each errand's two ends are
   on opposite sides of the streets that the mayor last took when it was dealt.
@@ -58,6 +65,7 @@
 - A line may have 256 bytes, and a longer one ends the connection. So does an unknown command from
   someone who hasn't joined.
 - After a burst of 30 lines, a client's lines are read at 10 a second.
-- A player who is 32 KB behind on news misses some, and is told so. One who reads nothing for a minute
-  once the network's buffers are full is disconnected.
+- A player who is 32 KB behind on news misses some, and is told so. If that included the time of a
+  gap that they still wait for, they get it on the beat after they catch up. One who reads nothing for
+  a minute once the network's buffers are full is disconnected.
 - A connection ends after 5 minutes of silence, or after an hour for a player.

@@ -67,6 +67,7 @@ one line for each unit whose plans have changed.
 between units lasts 3, or 2 once they have closed up behind a halted mayor, and `halt N at B` adds N
 to the gap at B. One wide gap goes round in front of the mayor, every 70 beats. A turn at the bakery
 or the library empties the other street, and so moves that block to the other side of the parade.
+While you wait at a curb, you're told when your gap is due, and again whenever orders move it.
 
 **Errands** pay 20 points for a cake and 30 for a grandparent, and every marshal gets half as much.
 
@@ -98,6 +99,8 @@ type and read, and most are about calls that return.
 
 **Gaps and routes**
 - A predicted gap is a real one under the standing orders, and is the first that's long enough.
+- Everyone who waits at a curb has a time worked out, which is that of the first such gap for their
+  crossing and load. Telling them of it is only tested.
 - A suggested route's crossings join up, from where you are to where you asked to go. It leaves time
   to walk to each curb, and each gap lasts for the whole crossing with the load that you have.
 - If you follow it and no new order is given, you're at each curb, step out and arrive on the
@@ -132,6 +135,7 @@ it: that each block is all pavement, is complete, and has a step nearer from eve
 - That an errand's ends are on opposite sides of the parade, against a flood fill of the map.
 - That the streets are unbroken, and each crossing's curbs are next to it.
 - Who hears of orders, and when, against a model of the rule.
+- That someone who waits has last been told the beat on which they will step out, and hears it once.
 - The protocol, on a simulated network, including that a marshal's command reaches their own unit.
   test/full_town.py also plays the built server with 200 players at once, and needs Python 3.
 

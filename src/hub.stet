@@ -4,6 +4,7 @@ import shared_state { SharedState, Table, Tx, Visitor }
 import tasks
 import ./command { Action, Part }
 import ./game { Game, Name }
+import ./neighborhood { Wait }
 import ./parade { Act, Order, Unit }
 import ./wording
 
@@ -24,9 +25,13 @@ pub type State {
   outboxes: Table<Text, Outbox> = Table(),
   watchers: Set<Text> = Set(),
   ordered: Map<Act, Ordered> = Map(),
+  waits_told: Table<Text, Wait> = Table(),  // what each resident was last told of their latest wait
 }
 
-fn State.visit_tables(edit self, edit visitor: Visitor) { @outboxes.visit(edit visitor) }
+fn State.visit_tables(edit self, edit visitor: Visitor) {
+  @outboxes.visit(edit visitor)
+  @waits_told.visit(edit visitor)
+}
 
 pub fn new(seed: Int) -> SharedState<State> {
   shared_state.new(State { game: Game(seed) }, State.visit_tables)
@@ -80,6 +85,7 @@ pub fn State.leave(edit self, name: Str) {
   @game.remove_player(name)
   @outboxes.remove(name)
   @watchers.swap_remove(name)
+  @waits_told.remove(name)
   for _, edit ordered in @ordered {
     if ordered.marshal == name { ordered.has_left = true }
   }
@@ -129,6 +135,16 @@ fn State.announce_orders(edit self, edit tx: Tx) {
   }
 }
 
+fn State.announce_waits(edit self, edit tx: Tx) {
+  for name, wait in @game.neighborhood.waits(@game.beat) {
+    if @waits_told.get(name) == wait { continue }
+    @tell(edit tx, name, wording.wait_news(@game.beat, wait))
+
+    // A slow reader who missed the line gets one when they have caught up.
+    if not @outboxes.at(name).has_overflowed { @waits_told.put(name, wait) }
+  }
+}
+
 fn State.tick(edit self, edit tx: Tx) {
   @announce_orders(edit tx)
   was_broken = @game.show.flaw is not none
@@ -138,12 +154,14 @@ fn State.tick(edit self, edit tx: Tx) {
   for name in @watchers.keys() { @tell(edit tx, name, wording.frame(@game, name)) }
 
   for (name, event) in events {
-    @tell(edit tx, name, wording.event(@game, name, event))
+    if event is :moved(:waiting(_)) { @waits_told.remove(name) }
+    if wording.event(@game, name, event) is some(news) { @tell(edit tx, name, news) }
     if wording.event_for_marshals(@game, name, event) is some(news) {
       @tell_marshals(edit tx, news)
     }
   }
 
+  @announce_waits(edit tx)
   if (@game.show.flaw is not none) != was_broken {
     @tell_everyone(edit tx, wording.show_news(@game))
   }

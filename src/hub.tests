@@ -34,6 +34,24 @@ test "every marshal hears who waits with a load, and no other resident does" {
   expect state.take_news("bob") == ""
 }
 
+test "a slow reader who missed the new time of her gap gets it when she has caught up" {
+  var state = State { game: Game(1) }, tx = Tx.for_test()
+  _ = state.join("ann", :resident)
+  _ = state.join("max", :marshal(:fiddles))
+  _ = state.act("ann", :follow(none))
+  for _ in 0..14 { state.tick(edit tx) }
+  _ = state.act("ann", :set_out(:cross(:f)))
+  for _ in 0..4 { state.tick(edit tx) }
+
+  state.tell(edit tx, "ann", "x".repeat(max_outbox_size))
+  _ = state.act("max", :halt(8, none))
+  state.tick(edit tx)
+  expect state.take_news("ann").ends_with("due in 4 beats\n{wording.missed_news}")
+
+  state.tick(edit tx)
+  expect state.take_news("ann") == "* beat 20: you wait at F, where your gap is due in 8 beats\n"
+}
+
 test "a newcomer hears of the orders of a marshal who had their name" {
   var state = State { game: Game(1) }, tx = Tx.for_test()
   _ = state.join("max", :marshal(:dragon))
@@ -49,9 +67,11 @@ test "a player who leaves takes up no room" {
   var state = State { game: Game(1) }, tx = Tx.for_test()
   _ = state.join("ann", :resident)
   _ = state.act("ann", :watch(true))
-  state.tick(edit tx)
+  _ = state.act("ann", :set_out(:cross(:b)))
+  for _ in 0..8 { state.tick(edit tx) }
+  expect state.waits_told.has("ann")
   state.leave("ann")
-  expect not state.outboxes.has("ann") and state.watchers.is_empty()
+  expect not state.outboxes.has("ann") and state.watchers.is_empty() and state.waits_told.is_empty()
 }
 
 type Who = ann | max | zed
@@ -207,10 +227,7 @@ type Beats = Int where 0 <= it <= 6
 type Plans = keep | cross(Load, Crossing) | stop(Load)
 type Rounds = List<(Act, Instruction, Plans, Beats)> where it.size <= 24
 
-test "whatever is ordered, whoever waits has last been told the true time, and not twice" (
-  first: Crossing,
-  rounds: Rounds,
-) {
+fn check_waits(first: Crossing, rounds: Rounds) {
   var tx = Tx.for_test(), told = Map<Load, Int>()
   var state = with_every_unit_and_load(edit tx)
   for load in Load.all { state.send_across(load.name, first) }
@@ -230,4 +247,15 @@ test "whatever is ordered, whoever waits has last been told the true time, and n
 
     for _ in 0..beats { state.tick_and_check_waits(edit tx, edit told) }
   }
+}
+
+test "whatever is ordered, whoever waits has last been told the true time, and not twice" (
+  first: Crossing,
+  rounds: Rounds,
+) {
+  check_waits(first, rounds)
+}
+
+test "someone who waits is told when a turn moves their gap" {
+  check_waits(:e, [(:fiddles, :turn(:outer), :keep, 1)])
 }

@@ -1,6 +1,6 @@
 // The parade and the pedestrians together. Everything that moves either of them goes through this
 // module, which keeps the two apart.
-import ./forecast { stays_clear }
+import ./forecast { Forecast, horizon, is_gap, stays_clear }
 import ./parade { Act, Order, Parade }
 import ./town { Crossing, Load, Pace, Place }
 import ./walker { Leg, Progress, Walker, is_safe, is_step, legs_join }
@@ -19,6 +19,9 @@ pub type Neighborhood {
   claim every _, walker in @walkers { legs_join(walker.legs, walker.footing().0) }
 
 pub type Refusal = unit(parade.Refusal) | closes_gap(walker: Text, crossing: Crossing) | other_block
+
+// `due` is the beat on which the walker's gap begins, if one is in sight.
+pub data Wait { crossing: Crossing, due: Int? }
 
 pub fn Neighborhood.new() -> Neighborhood { Neighborhood {} }
 
@@ -69,6 +72,30 @@ pub fn Neighborhood.give_order(edit self, act: Act, order: Order) fails Refusal 
   }
 
   @parade = ordered
+}
+
+// Who waits at a curb, and until when under the standing orders. `beat` is the present one.
+pub fn Neighborhood.waits(self, beat: Int) -> Map<Text, Wait> {
+  claim every name: Text { result.get(name)?.crossing == @walkers.get(name)?.waits_at() }
+  claim every name, wait in result { is_first_gap(wait, @walkers[name].load, @parade, beat) }
+
+  var waits = Map<Text, Wait>()
+  if @walkers.all((_, walker) => walker.waits_at() is none) { return waits }
+  outlook = Forecast(@parade)
+  for name, walker in @walkers {
+    crossing = walker.waits_at() else continue
+    start = outlook.first_gap(crossing, 1, walker.load.beats)
+    waits[name] = Wait { crossing, due: start.map(beats => beat + beats) }
+  }
+
+  waits
+}
+
+// Whether a wait ends at a gap that lasts for this load, and no sooner one is overlooked.
+spec fn is_first_gap(wait: Wait, load: Load, parade: Parade, beat: Int) -> Bool {
+  end = if wait.due is some(due) { due - beat } else { horizon - load.beats + 1 }
+  (wait.due is none or (end >= 1 and is_gap(parade, wait.crossing, end, load.beats)))
+    and every start in 1..end { not is_gap(parade, wait.crossing, start, load.beats) }
 }
 
 // Moves everything on by a beat, and returns what each walker achieved.

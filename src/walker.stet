@@ -28,6 +28,10 @@ pub fn Walker.cell(self) -> Cell {
   }
 }
 
+pub fn Walker.waits_at(self) -> Crossing? {
+  if @is_waiting and @legs.first() is some(:cross(crossing)) { crossing } else { none }
+}
+
 // Where the walker can set out from, and in how many beats, since nobody turns back in the street.
 pub fn Walker.footing(self) -> (Cell, Int) {
   claim result.1 >= 0

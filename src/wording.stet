@@ -4,11 +4,12 @@ import ./command { Mistake, Question, Verb }
 import ./errand { Errand }
 import ./forecast { Forecast }
 import ./game { Event, Game, Refusal }
+import ./neighborhood { Wait }
 import ./parade { Act, Halt, Order, Unit }
 import ./picture
 import ./route { Route }
 import ./town { Crossing, Load, Way }
-import ./walker { Leg, Progress }
+import ./walker { Leg }
 
 pub const welcome = "* Welcome to Across the Parade. Type `help` for the commands.\n"
 pub const join_first = "no, join first with `resident NAME` or `marshal NAME`\n"
@@ -176,10 +177,14 @@ pub fn setting_out(leg: Leg) -> Text {
   }
 }
 
-pub fn event(game: Game, name: Str, event: Event) -> Text {
+// The start of a wait has no line here, since `wait_news` gives it along with its time.
+pub fn event(game: Game, name: Str, event: Event) -> Text? {
   load = game.neighborhood.walkers[name].load
   news = match event {
-    :moved(progress) => movement(game, progress, load)
+    :moved(:waiting(_)) => return none
+    :moved(:stepped_out(crossing)) => "you step out at {crossing.letter()}"
+    :moved(:crossed(crossing)) => "you are across {crossing.letter()}"
+    :moved(:arrived(place)) => "you are at the {place.name}"
     :collected(errand) => "you are at the {errand.from.name}: now {task(errand, load)}"
     :finished(done, next) => {
       earned = "the {done.kind.load.name} is at the {done.to.name}, for {done.kind.points} points"
@@ -190,17 +195,9 @@ pub fn event(game: Game, name: Str, event: Event) -> Text {
   "* beat {game.beat}: {news}\n"
 }
 
-fn movement(game: Game, progress: Progress, load: Load) -> Text {
-  match progress {
-    :waiting(crossing) => {
-      gap = Forecast(game.parade()).first_gap(crossing, 1, load.beats)
-      outlook = if gap is some(start) { "due in {start.with_noun("beat")}" } else { "not in sight" }
-      "you wait at {crossing.letter()}, where your gap is {outlook}"
-    }
-    :stepped_out(crossing) => "you step out at {crossing.letter()}"
-    :crossed(crossing) => "you are across {crossing.letter()}"
-    :arrived(place) => "you are at the {place.name}"
-  }
+pub fn wait_news(beat: Int, wait: Wait) -> Text {
+  outlook = wait.due.map(due => "due in {(due - beat).with_noun("beat")}") else "not in sight"
+  "* beat {beat}: you wait at {wait.crossing.letter()}, where your gap is {outlook}\n"
 }
 
 // Marshals hear who could use a gap, and what came of it. The empty-handed need no help.

@@ -17,14 +17,22 @@ fn at_the_curb(crossing: Crossing, load: Load, beat: Int) -> Neighborhood {
 
 test "`gaps` and the news of a wait both give the beat on which someone at the curb steps out" {
   (load, beat) = (each(Load.all), each(10..10 + town.lap))
-  var neighborhood = at_the_curb(:b, load, beat), wait = 1
+  var neighborhood = at_the_curb(:b, load, beat), wait = 1, news = ""
   neighborhood.direct("ann", [:cross(:b)])
-  while neighborhood.tick().get("ann") != :stepped_out(:b) { wait += 1 }
+  while neighborhood.tick().get("ann") != :stepped_out(:b) {
+    if wait == 1 {
+      news = wait_news(beat + 1, neighborhood.waits(beat + 1)["ann"])
+    }
+
+    wait += 1
+  }
 
   var game = Game(1)
   for _ in 0..beat { _ = game.tick() }
   row = answer(game, none, :gaps).lines()[2]
   cells = row.split_text("  ").filter(cell => not cell.is_blank())
   expect cells[1 + Int(load)].trim() == if wait == 1 { "now" } else { "in {wait}" }
-  expect movement(game, :waiting(:b), load).contains("due in {wait} beat")
+
+  // The news comes a beat after `gaps`, to someone who couldn't step out then.
+  if wait > 1 { expect news.contains("due in {wait - 1} beat") }
 }
