@@ -264,6 +264,25 @@ test "there are no more marshals than units" {
   })
 }
 
+test "residents can't take the ten places that are kept for marshals" {
+  with_server(() => {
+    expect join("resident", "ann").starts_with("ok")
+    for i in 1..190 { expect join("resident", "r{i}").starts_with("ok") }
+    expect join("resident", "bob") == "no, the town is full\n"
+
+    for i in 0..10 {
+      expect join("marshal", "m{i}").starts_with("ok, you lead unit {i}")
+    }
+
+    expect join("marshal", "late") == "no, every unit has a marshal\n"
+
+    expect send("m3", "quit\n") == "ok, goodbye\n"
+    expect join("resident", "bob") == "no, the town is full\n"
+    expect send("r7", "quit\n") == "ok, goodbye\n"
+    expect join("resident", "bob").starts_with("ok")
+  })
+}
+
 test "the predicted gaps change with a marshal's order" {
   with_server(() => {
     _ = join("marshal", "max", "fiddles")
