@@ -92,6 +92,12 @@ fn Game.check_room_for(self, name: Name) {
 pub fn Game.add_marshal(edit self, name: Name, choice: Act?) -> Act {
   claim leaves_the_rest_alone(old self, self, name)
 
+  // A free name and a free unit are all that it takes, whoever else is in town.
+  claim succeeds
+    == (not (old @players).has(name) and any unit: Act {
+      unit == (choice else unit) and has_no_marshal(old self, unit)
+    })
+
   // No unit gets a second marshal, and nobody takes over a name that's in use.
   claim if succeeds {
     @players.get(name)?.role == :marshal(result)
@@ -111,7 +117,7 @@ pub fn Game.add_marshal(edit self, name: Name, choice: Act?) -> Act {
 
 pub fn Game.add_resident(edit self, name: Name) {
   claim leaves_the_rest_alone(old self, self, name)
-  claim succeeds == (not (old @players).has(name) and (old @players).size < 200)
+  claim succeeds == (not (old @players).has(name) and resident_count(old self) < 190)
   claim if succeeds { @neighborhood.walkers.has(name) }
 
   @check_room_for(name)
@@ -347,6 +353,14 @@ spec fn is_fair(before: Game, after: Game, name: Text, place: Place?) -> Bool {
       and load_of(after, name)
         == if had == :nothing and place == errand.from { errand.kind.load } else { had }
   }
+}
+
+spec fn has_no_marshal(game: Game, act: Act) -> Bool {
+  every _, player in game.players { player.role != :marshal(act) }
+}
+
+spec fn resident_count(game: Game) -> Int {
+  game.players.values().count(player => player.role is :resident(_))
 }
 
 spec fn total_of(game: Game, name: Text) -> Int {
