@@ -14,8 +14,7 @@
   not `halt 2`. The alternative is for units to drop back, which would make jams last longer.
 - **Should one person be able to crowd the others out?** Every limit is per connection, so that
   friends can share an address. One person can take all 200 places, or slow the replies with
-  thousands of visitors, and 200 residents leave no place for a marshal. The alternatives are
-  limits per address, and 10 places kept for marshals.
+  thousands of visitors. The alternative is limits per address.
 
 ## Rules that must always hold
 1. Parade units keep their order and never overlap.
@@ -30,6 +29,7 @@
    plans changed goes unannounced.
 9. While I wait at a curb, the last time that I was given for my gap is right, for every order given
    before the current beat.
+10. However many residents there are, a marshal with a free name can take a free unit.
 
 ## Other rules
 - A unit has to march 10 paces between two halts, even if the first was called off partway.
@@ -61,7 +61,8 @@
   and who finishes an errand.
 - A player keeps one role for their connection. A name is 1 to 16 ASCII letters or digits, and case
   never matters.
-- The town holds 200 players, of whom 10 can be marshals.
+- The town holds 190 residents, however many marshals there are. Its other 10 places are kept for
+  marshals.
 - A line may have 256 bytes, and a longer one ends the connection. So does an unknown command from
   someone who hasn't joined.
 - After a burst of 30 lines, a client's lines are read at 10 a second.

@@ -109,7 +109,9 @@ type and read, and most are about calls that return.
 
 **Players**
 - Nobody can join under a name that's in use, or as a unit's second marshal.
-- A resident with a free name is let in exactly when there are fewer than 200 players.
+- A resident with a free name is let in exactly when there are fewer than 190 residents.
+- A marshal with a free name is let in exactly when the unit that they ask for is free, or any unit
+  if they don't choose.
 
 **Points**
 - A resident collects a load exactly when a walk ends at their errand's start and they have none.

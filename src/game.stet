@@ -8,7 +8,8 @@ import ./show { Show }
 import ./town { Crossing, Load, Place }
 import ./walker { Leg, Progress, Walker, is_safe, is_step, legs_join }
 
-pub const max_players = 200
+// The town's other 10 places are kept for the marshals, who are limited by the number of units.
+const max_residents = 190
 
 // Other players see a name, so it mustn't be able to pass for part of a message.
 pub type Name = Text
@@ -83,9 +84,8 @@ pub fn Game.marshal_of(self, act: Act) -> Text? {
   none
 }
 
-fn Game.check_room_for(self, name: Name) {
+fn Game.check_name_is_free(self, name: Name) {
   if @players.has(name) { fail Refusal.name_taken }
-  if @players.size >= max_players { fail Refusal.town_full }
 }
 
 // Returns the unit that the player now leads, which is the first free one unless they chose.
@@ -110,7 +110,7 @@ pub fn Game.add_marshal(edit self, name: Name, choice: Act?) -> Act {
     else fail Refusal.no_free_unit
 
   if @marshal_of(act) is not none { fail Refusal.unit_taken }
-  @check_room_for(name)
+  @check_name_is_free(name)
   @players[name] = Player { role: :marshal(act) }
   act
 }
@@ -120,7 +120,9 @@ pub fn Game.add_resident(edit self, name: Name) {
   claim succeeds == (not (old @players).has(name) and resident_count(old self) < 190)
   claim if succeeds { @neighborhood.walkers.has(name) }
 
-  @check_room_for(name)
+  @check_name_is_free(name)
+  residents = @players.count((_, player) => player.role is :resident(_))
+  if residents >= max_residents { fail Refusal.town_full }
   @players[name] = Player { role: :resident(errand.deal(edit @rng, @neighborhood.parade, none)) }
   @neighborhood.add_walker(name, :square)
 }

@@ -171,11 +171,16 @@ test "a halt that's called off just before a standstill doesn't break the show" 
   expect game.show.streak == 20
 }
 
-test "the town has room for 200 players" {
+test "the town has room for 190 residents and 10 marshals, whoever comes first" {
+  early = each(0, 1, 10)
   var game = Game(1)
-  for i in 0..200 { game.add_resident("r{i}") }
+  for i in 0..early { _ = game.add_marshal("m{i}", none) }
+  for i in 0..190 { game.add_resident("r{i}") }
   expect game.add_resident("late") fails :town_full
-  expect game.add_marshal("late", none) fails :town_full
+  expect game.add_resident("r0") fails :name_taken
+
+  for i in early..10 { _ = game.add_marshal("m{i}", none) }
+  expect game.add_marshal("late", none) fails :no_free_unit
   game.remove_player("r7")
   game.add_resident("late")
 }
