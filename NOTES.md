@@ -1,20 +1,9 @@
 # Notes
 
 ## Open questions
-- **Should a score outlast its connection?** The spec has no accounts and nothing to save. So a name
-  and its score last for one connection, and the name is then free for anyone.
-- **Should the parade be able to take any street?** Here it laps a circuit with two forks, whose
-  streets are equally long. That keeps it endless and in order whatever the marshals choose.
-- **Should a marshal be able to keep someone at the curb for good?** Only those in the street are
-  protected. If the fiddles halt for 6 beats on B every lap, a grandparent who waits there never
-  crosses, and has to try elsewhere. The alternative is to refuse an order that delays someone who
-  has waited for a lap.
-- **Should the parade spread out again after the mayor's halt?** Each beat of it narrows one more gap
-  from 3 paces to 2, and only another unit's halt widens that again. A cake then needs `halt 3`, and
-  not `halt 2`. The alternative is for units to drop back, which would make jams last longer.
-- **Should one person be able to crowd the others out?** Every limit is per connection, so that
-  friends can share an address. One person can take all 200 places, or slow the replies with
-  thousands of visitors. The alternative is limits per address.
+- **Should a player who is 32 KB behind on news still hear of every order?** Rule 8 has no exception,
+  but such a player misses order lines like any other news, and is told so. `units` shows the plans.
+  The alternative is to send them each unit's plans when they catch up.
 
 ## Rules that must always hold
 1. Parade units keep their order and never overlap.
@@ -32,6 +21,12 @@
 10. However many residents there are, a marshal with a free name can take a free unit.
 
 ## Other rules
+- A name and its score last for one connection, and the name is then free for anyone.
+- The parade laps one circuit with two forks, whose streets are equally long.
+- A marshal may delay someone at a curb, even on every lap. Only those in the street are protected.
+- The parade doesn't spread out again after the mayor's halt. Each beat of it narrows one more gap
+  from 3 paces to 2, and only another unit's halt widens that again.
+- Every limit is per connection, with none per address.
 - A unit has to march 10 paces between two halts, even if the first was called off partway.
   A halt that's called off before the unit has stood for a beat doesn't count.
 - `scores` ranks by the total, and players who tie are in order of their names.
