@@ -2,7 +2,8 @@
 """Fills the built server with 200 players, who all act at once over real sockets.
 
 Every resident has to finish a cake and a grandparent while ten marshals give random orders, and
-no map that's drawn may show a resident on top of the parade.
+no map that's drawn may show a resident on top of the parade. The marshals join last, and nobody
+may wait past the beat that they were last told.
 """
 import asyncio
 import os
@@ -46,8 +47,13 @@ class Client:
         return details
 
     async def hear(self, words):
-        while words not in (await self.read())[0]:
-            pass
+        due = None
+        while words not in (line := (await self.read())[0]):
+            if news := re.match(r"\* beat (\d+): you (wait at|step out)", line):
+                beat = int(news[1])
+                assert due is None or beat <= due, (line, due)
+                wait = re.search(r"due in (\d+)", line)
+                due = beat + int(wait[1]) if wait else None
 
 
 async def run_errands(client):
@@ -74,11 +80,11 @@ async def meddle(client, rng):
 async def play():
     marshals = [await Client.connect() for _ in UNITS]
     residents = [await Client.connect() for _ in range(RESIDENTS)]
-    await asyncio.gather(*[client.do(f"marshal {unit} {unit}") for client, unit in zip(marshals, UNITS)])
     await asyncio.gather(*[client.do(f"resident r{i}") for i, client in enumerate(residents)])
 
     visitor = await Client.connect()
     assert (await visitor.ask("resident late"))[0] == "no, the town is full\n"
+    await asyncio.gather(*[client.do(f"marshal {unit} {unit}") for client, unit in zip(marshals, UNITS)])
 
     errands = asyncio.gather(*map(run_errands, residents))
     orders = asyncio.gather(*[meddle(client, random.Random(i)) for i, client in enumerate(marshals)])
