@@ -4,6 +4,9 @@
 - **Should a player who is 32 KB behind on news still hear of every order?** Rule 8 has no exception,
   but such a player misses order lines like any other news, and is told so. `units` shows the plans.
   The alternative is to send them each unit's plans when they catch up.
+- **Should the listener's own limit per address go too?** The game has none. But once three quarters
+  of all the connections that fit are taken, the listener by default lets an Internet address hold
+  only half of them. That stays, since without it one address could shut everyone else out.
 
 ## Rules that must always hold
 1. Parade units keep their order and never overlap.
@@ -26,7 +29,7 @@
 - A marshal may delay someone at a curb, even on every lap. Only those in the street are protected.
 - The parade doesn't spread out again after the mayor's halt. Each beat of it narrows one more gap
   from 3 paces to 2, and only another unit's halt widens that again.
-- Every limit is per connection, with none per address.
+- The game's limits are per connection, with none per address.
 - A unit has to march 10 paces between two halts, even if the first was called off partway.
   A halt that's called off before the unit has stood for a beat doesn't count.
 - `scores` ranks by the total, and players who tie are in order of their names.

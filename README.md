@@ -99,8 +99,8 @@ type and read, and most are about calls that return.
 
 **Gaps and routes**
 - A predicted gap is a real one under the standing orders, and is the first that's long enough.
-- Everyone who waits at a curb has a time worked out, which is that of the first such gap for their
-  crossing and load. Telling them of it is only tested.
+- The time that's worked out for someone who waits at a curb is that of the first such gap for their
+  crossing and load. Finding who waits, and telling them, is only tested.
 - A suggested route's crossings join up, from where you are to where you asked to go. It leaves time
   to walk to each curb, and each gap lasts for the whole crossing with the load that you have.
 - If you follow it and no new order is given, you're at each curb, step out and arrive on the
