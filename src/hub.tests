@@ -192,6 +192,7 @@ fn play_until_step_out(game: Game, name: Str) -> (Crossing, Int) {
   loop {
     if future.tick().get(name) is some(:stepped_out(crossing)) { return (crossing, beats) }
     beats += 1
+    expect beats < 5 * town.lap
   }
 }
 
