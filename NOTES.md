@@ -1,12 +1,12 @@
 # Notes
 
 ## Open questions
-- **Should a player who is 32 KB behind on news still hear of every order?** Rule 8 has no exception,
-  but such a player misses order lines like any other news, and is told so. `units` shows the plans.
-  The alternative is to send them each unit's plans when they catch up.
-- **Should the listener's own limit per address go too?** The game has none. But once three quarters
-  of all the connections that fit are taken, the listener by default lets an Internet address hold
-  only half of them. That stays, since without it one address could shut everyone else out.
+- **Should `walk` to the errand's end keep a promise?** I read the ticket's "elsewhere" as being about
+  `follow` alone. So any accepted `walk` or `cross` gives the promise up, even one that is the next
+  leg of her directions.
+- **Should a marshal be paid for undoing a delay that marshals made?** A saving is measured against
+  the standing orders, so a marshal can plan a halt that holds her up, and earn more by granting one
+  that replaces it. That's allowed, up to the errand's 20 or 30.
 
 ## Rules that must always hold
 1. Parade units keep their order and never overlap.
@@ -18,18 +18,24 @@
 6. I can finish any errand, even with no marshal to help me.
 7. Each errand is paid once, and show points are paid only for an unbroken show.
 8. I hear one line at most about each unit's orders for each beat, and no order that leaves a unit's
-   plans changed goes unannounced.
+   plans changed goes unannounced, unless I have fallen behind on news and am told so.
 9. While I wait at a curb, the last time that I was given for my gap is right, for every order given
    before the current beat.
 10. However many residents there are, a marshal with a free name can take a free unit.
+11. Unless I give up my promise, I arrive by its beat, whatever anyone orders or grants.
+12. If nothing changes between `offers` and `grant`, I get that halt and that saving.
+13. A marshal earns extra only for their own promise, once, when it's kept.
+14. In a full town, the beat keeps time however often marshals send `offers` and `grant`.
 
 ## Other rules
 - A name and its score last for one connection, and the name is then free for anyone.
 - The parade laps one circuit with two forks, whose streets are equally long.
-- A marshal may delay someone at a curb, even on every lap. Only those in the street are protected.
+- A marshal may delay someone at a curb, even on every lap. Only those in the street, and those with
+  a promise, are protected.
 - The parade doesn't spread out again after the mayor's halt. Each beat of it narrows one more gap
   from 3 paces to 2, and only another unit's halt widens that again.
-- The game's limits are per connection, with none per address.
+- The game's limits are per connection, with none per address. But once three quarters of all the
+  connections that fit are taken, the listener lets an Internet address hold only half of them.
 - A unit has to march 10 paces between two halts, even if the first was called off partway.
   A halt that's called off before the unit has stood for a beat doesn't count.
 - `scores` ranks by the total, and players who tie are in order of their names.
@@ -44,8 +50,14 @@
 - When orders have moved the gap of someone who waits, earlier or later, they hear the "you wait at"
   line again on the next beat, and marshals don't. There's no line if they step out on that beat, or
   if the gap is still due on the beat that the last such line gave.
-- A wait begins on the first beat that a resident could have stepped out and didn't. `cross` or
-  `follow` at the curb begins a new one.
+- A wait begins on the first beat that a resident could have stepped out and didn't. `cross`, `follow`
+  or a grant at the curb begins a new one.
+- A grant replaces the resident's plans, and any halt that the unit had planned. If she is in the
+  street, she finishes crossing first.
+- A promise stays at the beat that was given, and pays the saving that was offered, however early
+  she then arrives. A command that's refused never gives it up.
+- A marshal who joins later isn't told of earlier requests, but `offers` has them.
+- Where an order would break several promises, "alphabetically" puts digits before letters.
 - A load is picked up or handed over only where a walk ends, and not in passing.
 - A resident starts in the square. Cakes and grandparents take turns, and each errand's two ends are
   on opposite sides of the streets that the mayor last took when it was dealt.
@@ -64,7 +76,7 @@
 - A line may have 256 bytes, and a longer one ends the connection. So does an unknown command from
   someone who hasn't joined.
 - After a burst of 30 lines, a client's lines are read at 10 a second.
-- A player who is 32 KB behind on news misses some, and is told so. If that included the time of a
-  gap that they still wait for, they get it on the beat after they catch up. One who reads nothing for
-  a minute once the network's buffers are full is disconnected.
+- A player who is 32 KB behind on news misses some, even of orders, requests and promises, and is told
+  so. If that included the time of a gap that they still wait for, they get it on the beat after they
+  catch up. One who reads nothing for a minute once the network's buffers are full is disconnected.
 - A connection ends after 5 minutes of silence, or after an hour for a player.
