@@ -20,6 +20,7 @@ pub type Action =
   | follow(Place?)
   | set_out(Leg)
   | stop
+  | ask_for_gap
   | watch(is_on: Bool)
 
 pub table Verb | usage: Str               | purpose: Str {
@@ -30,6 +31,7 @@ pub table Verb | usage: Str               | purpose: Str {
   walk         | "walk PLACE"             | "walk to a place on your block"
   cross        | "cross CROSSING"         | "walk to a crossing, and cross in the first gap that lasts"
   stop         | "stop"                   | "stand still, once you're out of the street"
+  ask          | "ask"                    | "ask the marshals for a gap, once you have a load"
   marshal      | "marshal NAME [UNIT]"    | "join, and lead a band or a float"
   halt         | "halt 1-8 [at CROSSING]" | "stand for some beats, here or just short of a crossing"
   go           | "go"                     | "call off your halt"
@@ -64,6 +66,7 @@ fn parse_arguments(verb: Verb, words: [Str]) -> Command? fails Mistake {
     (:walk, [place]) => :act(:set_out(:walk(try Place.from_name(place))))
     (:cross, [letter]) => :act(:set_out(:cross(try Crossing.from_name(letter))))
     (:stop, []) => :act(:stop)
+    (:ask, []) => :act(:ask_for_gap)
     (:marshal, [name]) => :join(parse_name(name), :marshal(none))
     (:marshal, [name, unit]) => :join(parse_name(name), :marshal(try Act.from_name(unit)))
     (:halt, [beats]) => :act(:halt(try parse_beats(beats), none))

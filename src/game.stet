@@ -32,6 +32,8 @@ pub type Refusal =
   | not_a_marshal
   | not_a_resident
   | no_route
+  | no_load
+  | already_asked
   | street(neighborhood.Refusal)
 
 pub type Game {
@@ -39,6 +41,7 @@ pub type Game {
   pub readonly neighborhood: Neighborhood = Neighborhood(),
   pub readonly players: Map<Text, Player> = Map(),
   pub readonly show: Show = Show(),
+  pub readonly requests: List<Text> = [],  // who has asked for a gap, oldest first
   rng: Rng,
 }
   // The walkers are the residents, and each has either no load or the one that their errand names.
@@ -134,6 +137,7 @@ pub fn Game.remove_player(edit self, name: Str) {
 
   @players.swap_remove(name)
   @neighborhood.remove_walker(name)
+  @requests.retain(asker => asker != name)
 }
 
 pub fn Game.act_of(self, name: Str) -> Act {
@@ -204,6 +208,12 @@ pub fn Game.route_for(self, name: Str, place: Place?) -> Route {
   walker = @walker_of(name)
   destination = place else @errand_of(name).goal(walker.load)
   route.quickest(@parade(), walker, destination) else fail Refusal.no_route
+}
+
+pub fn Game.ask(edit self, name: Str) {
+  if @walker_of(name).load == :nothing { fail Refusal.no_load }
+  if @requests.has(name) { fail Refusal.already_asked }
+  @requests.push(name)
 }
 
 // Moves the game on by a beat, and returns what happened to whom.
@@ -298,6 +308,7 @@ fn Game.call_in(edit self, name: Str, place: Place) -> Event? {
 
   next = errand.deal(edit @rng, @neighborhood.parade, current)
   @neighborhood.set_load(name, :nothing)
+  @requests.retain(asker => asker != name)
   @players[name].role = :resident(next)
   @pay_errand(name, current.kind.points)
   :finished(current, next)

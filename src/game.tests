@@ -184,3 +184,22 @@ test "the town has room for 190 residents and 10 marshals, whoever comes first" 
   game.remove_player("r7")
   game.add_resident("late")
 }
+
+test "a request stays open whatever her plans, until she hands over the load or leaves" {
+  var game = Game(1)
+  for name in ["ann", "bob", "cy"] {
+    game.add_resident(name)
+    game.visit(name, :bakery)
+    game.ask(name)
+  }
+
+  game.direct("ann", [])
+  game.visit("ann", :park)
+  expect game.requests == ["ann", "bob", "cy"]
+
+  _ = game.run_errand("ann")
+  expect game.requests == ["bob", "cy"]
+  expect game.ask("ann") fails :no_load
+  game.remove_player("bob")
+  expect game.requests == ["cy"]
+}

@@ -91,7 +91,7 @@ pub fn State.leave(edit self, name: Str) {
   }
 }
 
-pub fn State.act(edit self, name: Str, action: Action) -> Text {
+pub fn State.act(edit self, edit tx: Tx, name: Str, action: Action) -> Text {
   match action {
     :halt(beats, before) => @order(name, @game.halt_order(@game.act_of(name), beats, before))
     :go => @order(name, :go)
@@ -108,6 +108,11 @@ pub fn State.act(edit self, name: Str, action: Action) -> Text {
     :stop => {
       @game.direct(name, [])
       "ok, you stop\n"
+    }
+    :ask_for_gap => {
+      @game.ask(name)
+      @tell_marshals(edit tx, wording.request_news(name, @game.errand_of(name)))
+      "ok, you ask the marshals for a gap\n"
     }
     :watch(is_on) => {
       if is_on { @watchers.add(name) } else { @watchers.swap_remove(name) }

@@ -6,7 +6,7 @@ test "a player who doesn't read is told once that they missed news, and stays in
   _ = state.join("max", :marshal(none))
   _ = state.join("slow", :marshal(none))
   for beat in 0..1000 {
-    _ = state.act("max", :turn(Way.all[beat % 2]))
+    _ = state.act(edit tx, "max", :turn(Way.all[beat % 2]))
     state.tick(edit tx)
   }
 
@@ -14,7 +14,7 @@ test "a player who doesn't read is told once that they missed news, and stays in
   expect (31 << 10) < news.size <= (32 << 10) + wording.missed_news.size
   expect news.ends_with(wording.missed_news) and news.count(wording.missed_news) == 1
 
-  _ = state.act("max", :turn(:outer))
+  _ = state.act(edit tx, "max", :turn(:outer))
   state.tick(edit tx)
   expect state.take_news("slow") == "* max: unit 0 (mayor) takes the outer street at the bakery\n"
 }
@@ -23,9 +23,9 @@ test "every marshal hears who waits with a load, and no other resident does" {
   var state = State { game: Game(1) }, tx = Tx.for_test()
   for name in ["max", "meg"] { _ = state.join(name, :marshal(none)) }
   for name in ["ann", "bob"] { _ = state.join(name, :resident) }
-  _ = state.act("ann", :follow(none))
+  _ = state.act(edit tx, "ann", :follow(none))
   for _ in 0..24 { state.tick(edit tx) }
-  _ = state.act("ann", :set_out(:cross(:e)))
+  _ = state.act(edit tx, "ann", :set_out(:cross(:e)))
   for _ in 0..10 { state.tick(edit tx) }
 
   news = "* beat 28: ann waits at E with a cake, for a gap of 5 beats\n"
@@ -38,13 +38,13 @@ test "a slow reader who missed the new time of her gap gets it when she has caug
   var state = State { game: Game(1) }, tx = Tx.for_test()
   _ = state.join("ann", :resident)
   _ = state.join("max", :marshal(:fiddles))
-  _ = state.act("ann", :follow(none))
+  _ = state.act(edit tx, "ann", :follow(none))
   for _ in 0..14 { state.tick(edit tx) }
-  _ = state.act("ann", :set_out(:cross(:f)))
+  _ = state.act(edit tx, "ann", :set_out(:cross(:f)))
   for _ in 0..4 { state.tick(edit tx) }
 
   state.tell(edit tx, "ann", "x".repeat(max_outbox_size))
-  _ = state.act("max", :halt(8, none))
+  _ = state.act(edit tx, "max", :halt(8, none))
   state.tick(edit tx)
   expect state.take_news("ann").ends_with("due in 4 beats\n{wording.missed_news}")
 
@@ -55,10 +55,10 @@ test "a slow reader who missed the new time of her gap gets it when she has caug
 test "a newcomer hears of the orders of a marshal who had their name" {
   var state = State { game: Game(1) }, tx = Tx.for_test()
   _ = state.join("max", :marshal(:dragon))
-  _ = state.act("max", :halt(3, none))
+  _ = state.act(edit tx, "max", :halt(3, none))
   state.leave("max")
   _ = state.join("max", :marshal(:brass))
-  _ = state.act("max", :halt(1, none))
+  _ = state.act(edit tx, "max", :halt(1, none))
   state.tick(edit tx)
   expect state.take_news("max") == "* max: unit 2 (dragon) halts for 3 beats\n"
 }
@@ -66,8 +66,8 @@ test "a newcomer hears of the orders of a marshal who had their name" {
 test "a player who leaves takes up no room" {
   var state = State { game: Game(1) }, tx = Tx.for_test()
   _ = state.join("ann", :resident)
-  _ = state.act("ann", :watch(true))
-  _ = state.act("ann", :set_out(:cross(:b)))
+  _ = state.act(edit tx, "ann", :watch(true))
+  _ = state.act(edit tx, "ann", :set_out(:cross(:b)))
   for _ in 0..8 { state.tick(edit tx) }
   expect state.waits_told.has("ann")
   state.leave("ann")
@@ -122,14 +122,14 @@ test "whatever is ordered, each unit's changes are told once, ahead of the next 
   var state = State { game: Game(1) }, tx = Tx.for_test()
   for who in Who.all {
     _ = state.join(who.name, parts[Int(who)])
-    _ = state.act(who.name, :watch(true))
+    _ = state.act(edit tx, who.name, :watch(true))
   }
 
   var connections = [0, 1, 2], accepted = List<Accepted>(), before = state.game
   for index, step in steps + [Step.end_beat] {
     match step {
       :order(who, instruction) => {
-        reply = state.act(who.name, instruction.action()) catch _ { continue }
+        reply = state.act(edit tx, who.name, instruction.action()) catch _ { continue }
         accepted.push(Accepted {
           act: state.game.act_of(who.name),
           is_turn: instruction is :turn(_),
@@ -168,7 +168,7 @@ fn with_every_unit_and_load(edit tx: Tx) -> State {
   for load in Load.all {
     _ = state.join(load.name, :resident)
     while state.game.walker_of(load.name).load != load {
-      _ = state.act(load.name, :follow(none))
+      _ = state.act(edit tx, load.name, :follow(none))
       while not state.game.walker_of(load.name).legs.is_empty() { state.tick(edit tx) }
     }
   }
@@ -178,10 +178,10 @@ fn with_every_unit_and_load(edit tx: Tx) -> State {
 }
 
 // Sends a resident to the first crossing on their block, counting from this one.
-fn State.send_across(edit self, name: Str, first: Crossing) {
+fn State.send_across(edit self, edit tx: Tx, name: Str, first: Crossing) {
   for offset in 0..Crossing.all.size {
     crossing = Crossing.all[(Int(first) + offset) % Crossing.all.size]
-    _ = @act(name, :set_out(:cross(crossing))) catch _ { continue }
+    _ = @act(edit tx, name, :set_out(:cross(crossing))) catch _ { continue }
     return
   }
 }
@@ -231,19 +231,21 @@ type Rounds = List<(Act, Instruction, Plans, Beats)> where it.size <= 24
 fn check_waits(first: Crossing, rounds: Rounds) {
   var tx = Tx.for_test(), told = Map<Load, Int>()
   var state = with_every_unit_and_load(edit tx)
-  for load in Load.all { state.send_across(load.name, first) }
+  for load in Load.all { state.send_across(edit tx, load.name, first) }
   for _ in 0..8 { state.tick_and_check_waits(edit tx, edit told) }
 
   for (act, instruction, plans, beats) in rounds {
-    _ = state.act(act.name, instruction.action()) catch _ { "" }
+    _ = state.act(edit tx, act.name, instruction.action()) catch _ { "" }
     for load in Load.all {
-      if state.game.walker_of(load.name).legs.is_empty() { state.send_across(load.name, first) }
+      if state.game.walker_of(load.name).legs.is_empty() {
+        state.send_across(edit tx, load.name, first)
+      }
     }
 
     match plans {
       :keep => {}
-      :cross(load, crossing) => state.send_across(load.name, crossing)
-      :stop(load) => _ = state.act(load.name, :stop)
+      :cross(load, crossing) => state.send_across(edit tx, load.name, crossing)
+      :stop(load) => _ = state.act(edit tx, load.name, :stop)
     }
 
     for _ in 0..beats { state.tick_and_check_waits(edit tx, edit told) }

@@ -216,7 +216,7 @@ test "only a resident has an errand or a route, and asking doesn't end a marshal
   with_server(() => {
     expect send("max", "errand\n") == wording.welcome + wording.join_first
     _ = join("marshal", "max")
-    for line in ["errand", "route", "route park", "follow", "walk park", "stop"] {
+    for line in ["errand", "route", "route park", "follow", "walk park", "stop", "ask"] {
       expect send("max", "{line}\n") == "no, only a resident runs errands\n"
     }
   })
@@ -589,5 +589,36 @@ test "a silent visitor is sent away after five minutes, and a silent player afte
     wait(55m)
     expect receive("max") == "* Goodbye: you were silent for too long.\n"
     expect join("marshal", "meg").starts_with("ok, you lead unit 0")
+  })
+}
+
+const marshals: List<(Text, Text)> = [("max", "dragon"), ("zed", "brass"), ("kim", "fiddles")]
+
+// Ann sets out on beat 0, and so stands at the bakery from beat 14, with a cake for the library.
+fn send_ann_for_a_cake() {
+  expect join("resident", "ann").starts_with("ok")
+  for (name, unit) in marshals { expect join("marshal", name, unit).starts_with("ok") }
+  _ = send("ann", "follow\n")
+}
+
+// Ann asks on the beat that has just fallen.
+fn ask_for_a_gap() {
+  expect send("ann", "ask\n").ends_with("ok, you ask the marshals for a gap\n")
+  for (name, _) in marshals {
+    expect receive(name) == "* ann asks for a gap, with a cake for the library\n"
+  }
+}
+
+test "a resident with a load asks for a gap once, and every marshal hears at once" {
+  with_server(() => {
+    expect send("visitor", "ask\n") == wording.welcome + wording.join_first
+    send_ann_for_a_cake()
+    _ = join("resident", "bob")
+    expect send("ann", "ask\n") == "no, you have no load\n"
+
+    wait_for_beat(14)
+    ask_for_a_gap()
+    expect send("ann", "ask\n") == "no, you have already asked\n"
+    expect receive("max") == "" and receive("bob") == ""
   })
 }

@@ -85,7 +85,7 @@ fn run(request: Command, edit member: Member?) -> Text {
     }
     :act(action) => {
       name = member?.name else return wording.join_first
-      shared_state.change(Hub, (state, _) => state.act(name, action))
+      shared_state.change(Hub, (state, tx) => state.act(edit tx, name, action))
     }
     :quit => "ok, goodbye\n"
   }

@@ -214,6 +214,10 @@ pub fn event_for_marshals(game: Game, name: Str, event: Event) -> Text? {
   "* beat {game.beat}: {name} {news}\n"
 }
 
+pub fn request_news(name: Str, errand: Errand) -> Text {
+  "* {name} asks for a gap, with a {errand.kind.load.name} for the {errand.to.name}\n"
+}
+
 pub fn refusal(refusal: Refusal) -> Text {
   reason = match refusal {
     :name_taken => "that name is taken"
@@ -221,6 +225,8 @@ pub fn refusal(refusal: Refusal) -> Text {
     :unit_taken => "that unit has a marshal: see `units`"
     :no_free_unit => "every unit has a marshal"
     :no_route => "no gap is in sight: try again later"
+    :no_load => "you have no load"
+    :already_asked => "you have already asked"
     :not_a_marshal => "only a marshal gives orders"
     :not_a_resident => "only a resident runs errands"
     :street(:unit(:already_halted)) => "your unit is already halted"
