@@ -10,7 +10,7 @@ pub type Command = ask(Question) | join(Name, Part) | act(Action) | quit
 pub type Part = resident | marshal(Act?)
 
 // These change nothing.
-pub type Question = help | look | gaps | errand | route(Place?) | units | scores
+pub type Question = help | look | gaps | errand | route(Place?) | units | scores | offers
 
 // These are for players who have joined.
 pub type Action =
@@ -36,6 +36,7 @@ pub table Verb | usage: Str               | purpose: Str {
   halt         | "halt 1-8 [at CROSSING]" | "stand for some beats, here or just short of a crossing"
   go           | "go"                     | "call off your halt"
   turn         | "turn inner|outer"       | "choose your street at the next fork"
+  offers       | "offers"                 | "find the halt of yours that best helps each resident who asked"
   look         | "look"                   | "draw the town"
   watch        | "watch [off]"            | "draw it again on every beat"
   gaps         | "gaps"                   | "predict the next gap at each crossing"
@@ -75,6 +76,7 @@ fn parse_arguments(verb: Verb, words: [Str]) -> Command? fails Mistake {
     }
     (:go, []) => :act(:go)
     (:turn, [way]) => :act(:turn(try Way.from_name(way)))
+    (:offers, []) => :ask(:offers)
     (:look, []) => :ask(:look)
     (:watch, []) => :act(:watch(true))
     (:watch, ["off"]) => :act(:watch(false))

@@ -167,6 +167,11 @@ pub fn Game.halt_order(self, act: Act, beats: HaltBeats, before: Crossing?) -> O
   :halt(Halt { after_paces, beats })
 }
 
+// The parade as the order would leave it. This fails just as giving the order would.
+pub fn Game.parade_after(self, act: Act, order: Order) -> Parade {
+  @neighborhood.parade_after(act, order) catch refusal { fail Refusal.street(refusal) }
+}
+
 pub fn Game.give_order(edit self, act: Act, order: Order) {
   // An order is carried out exactly when the unit can obey it, and it closes no gap on anyone.
   claim if (old self).parade().with_order(act, order) returns ordered

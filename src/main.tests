@@ -622,3 +622,70 @@ test "a resident with a load asks for a gap once, and every marshal hears at onc
     expect receive("max") == "" and receive("bob") == ""
   })
 }
+
+fn errand_points(names: [Str]) -> List<Int> {
+  rows = send("scorer", "scores\n")
+  names.map(name => {
+    row = rows.lines().first_where(row => row.starts_with("  {name} ")) else panic("no such player")
+    row.words().list()[2].to_int() else panic("not a number")
+  })
+}
+
+test "a request that no halt helps is listed until the load is handed over" {
+  with_server(() => {
+    send_ann_for_a_cake()
+    expect send("max", "offers\n") == "ok, 0 requests\n"
+
+    wait_for_beat(14)
+    ask_for_a_gap()
+    expect send("max", "offers\n") == "  ann: no halt helps\nok, 1 request\n"
+
+    _ = send("ann", "follow\n")
+    wait_for_beat(44)
+    expect send("max", "offers\n")
+      .ends_with("* beat 44: ann has brought a cake to the library\nok, 0 requests\n")
+    expect errand_points(["max", "zed", "kim"]) == [10, 10, 10]
+  })
+}
+
+fn ask_on_beat_28() {
+  send_ann_for_a_cake()
+  wait_for_beat(28)
+  ask_for_a_gap()
+}
+
+test "each marshal is offered their own unit's best halt, and nothing changes" {
+  with_server(() => {
+    ask_on_beat_28()
+    expect send("ann", "route\n").contains("walk library: arrive on beat 72\n")
+    expect send("max", "offers\n") == "  ann: halt 2 at E saves 11 beats\nok, 1 request\n"
+    expect send("zed", "offers\n")
+      == "  ann: halt 6 at E saves 14 beats, and breaks the show\nok, 1 request\n"
+    expect send("kim", "offers\n") == "  ann: no halt helps\nok, 1 request\n"
+
+    units = send("max", "units\n")
+    expect units.contains("ok, beat 28:") and not units.contains("halts")
+  })
+}
+
+test "offers lists the five newest requests, newest first, and counts them all" {
+  with_server(() => {
+    names = ["r3", "r6", "r0", "r5", "r1", "r4", "r2"]
+    for name in names.sorted() { _ = send(name, "resident {name}\nfollow\n") }
+    wait_for_beat(14)
+    for name in names { _ = send(name, "ask\n") }
+    _ = send("r4", "quit\n")
+
+    _ = join("marshal", "max")
+    expect send("max", "offers\n").lines().map(line => line.cut(':').0)
+      == ["  r2", "  r1", "  r5", "  r0", "  r6", "ok, 6 requests"]
+  })
+}
+
+test "only a marshal has offers" {
+  with_server(() => {
+    expect send("ann", "offers\n") == wording.welcome + wording.join_first
+    _ = join("resident", "ann")
+    expect send("ann", "offers\n") == "no, only a marshal gives orders\n"
+  })
+}

@@ -63,6 +63,11 @@ pub fn Neighborhood.give_order(edit self, act: Act, order: Order) fails Refusal 
   claim if fails { @parade == old @parade }
   claim identical(@walkers, old @walkers)
 
+  @parade = @parade_after(act, order)
+}
+
+// The parade as the order would leave it.
+pub fn Neighborhood.parade_after(self, act: Act, order: Order) -> Parade fails Refusal {
   ordered = @parade.with_order(act, order) catch refusal { fail Refusal.unit(refusal) }
   for name, walker in @walkers {
     :street(passage) = walker.spot else continue
@@ -71,7 +76,7 @@ pub fn Neighborhood.give_order(edit self, act: Act, order: Order) fails Refusal 
     }
   }
 
-  @parade = ordered
+  ordered
 }
 
 // Who waits at a curb, and until when under the standing orders. `beat` is the present one.

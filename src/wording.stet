@@ -5,6 +5,7 @@ import ./errand { Errand }
 import ./forecast { Forecast }
 import ./game { Event, Game, Refusal }
 import ./neighborhood { Wait }
+import ./offer { Offer }
 import ./parade { Act, Halt, Order, Unit }
 import ./picture
 import ./route { Route }
@@ -34,6 +35,11 @@ pub fn answer(game: Game, viewer: Str?, question: Question) -> Text {
       "ok, {task(game.errand_of(name), game.walker_of(name).load)}\n"
     }
     :route(place) => suggestion(game, game.route_for(viewer else return join_first, place))
+    :offers => {
+      offers = offer.list(game, game.act_of(viewer else return join_first))
+      rows = offers.map(((name, offer)) => "{name}: {offer_terms(offer)}")
+      message(rows, "ok, {game.requests.size.with_noun("request")}")
+    }
     :scores => message(score_table(game), "ok, {status(game)}")
     :units => message(game.parade().units.map(unit => unit_row(game, unit)), "ok, {status(game)}")
   }
@@ -97,6 +103,12 @@ fn directions(game: Game, route: Route) -> List<Text> {
 
   lines.push("walk {route.destination.name}: arrive on beat {game.beat + route.arrives}")
   lines
+}
+
+fn offer_terms(offer: Offer?) -> Text {
+  Offer { beats, before, saving, breaks_show, .. } = offer else return "no halt helps"
+  terms = "halt {beats} at {before.letter()} saves {saving.with_noun("beat")}"
+  if breaks_show { "{terms}, and breaks the show" } else { terms }
 }
 
 pub fn frame(game: Game, viewer: Str) -> Text {

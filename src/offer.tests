@@ -1,0 +1,80 @@
+import ./parade { Order }
+import ./town { Load, Place }
+
+type Pause = Int where 0 <= it <= 12
+type Instruction = halt(HaltBeats, Crossing?) | go | turn(town.Way)
+type Orders = List<(Act, Instruction, Pause)> where it.size <= 8
+
+fn order_for(game: Game, act: Act, instruction: Instruction) -> Order {
+  match instruction {
+    :halt(beats, before) => game.halt_order(act, beats, before)
+    :go => :go
+    :turn(way) => :turn(way)
+  }
+}
+
+// Each load has a resident, who is named after it and has asked for a gap. They both set out for
+// `detour` while the orders are given, so they may be anywhere, even in the street.
+fn muddle(seed: u32, detour: Place, orders: Orders) -> Game {
+  var game = Game(seed)
+  for load in [Load.grandparent, Load.cake] {
+    game.add_resident(load.name)
+    while game.walker_of(load.name).load != load {
+      game.direct(load.name, game.route_for(load.name, none).legs())
+      while not game.walker_of(load.name).legs.is_empty() { _ = game.tick() }
+    }
+
+    game.ask(load.name)
+  }
+
+  for name in copy game.requests { game.direct(name, game.route_for(name, detour).legs()) }
+  for (act, instruction, pause) in orders {
+    game.give_order(act, order_for(game, act, instruction)) catch _ {}
+    for _ in 0..pause { _ = game.tick() }
+  }
+
+  game
+}
+
+// Whether the show is whole on each of the next 100 beats.
+fn verdicts(take game: Game) -> List<Bool> {
+  List.filled_by(100, _ => {
+    _ = game.tick()
+    game.show.flaw is none
+  })
+}
+
+// A slow model, from the ticket's words. It gives each halt in a copy of the game, and asks for her
+// route there.
+fn model_offer(game: Game, act: Act, name: Str) -> Offer? {
+  var tries = List<(HaltBeats, Crossing, Game)>()
+  for before in Crossing.all {
+    for beats in 1..=8 {
+      var trial = game
+      trial.give_order(act, game.halt_order(act, beats, before)) catch _ { continue }
+      tries.push((beats, before, trial))
+    }
+  }
+
+  (beats, before, trial) = try tries.min_by(((beats, before, trial)) => {
+    ((trial.route_for(name, none) catch _ { panic("no route") }).arrives, beats, before.letter())
+  })
+
+  route = trial.route_for(name, none)
+  saving = game.route_for(name, none).arrives - route.arrives
+  if saving < 1 { return none }
+  (without, with_halt) = (verdicts(game), verdicts(trial))
+  breaks_show = any beat in 0..100 { without[beat] and not with_halt[beat] }
+  Offer { beats, before, route, saving, breaks_show }
+}
+
+test "whatever has been ordered, each offer is the best halt that would be accepted" (
+  seed: u32,
+  detour: Place,
+  orders: Orders,
+  act: Act,
+) {
+  game = muddle(seed, detour, orders)
+  expect list(game, act)
+    == game.requests.reversed().map(name => (name, model_offer(game, act, name)))
+}
