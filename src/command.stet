@@ -17,6 +17,7 @@ pub type Action =
   | halt(beats: HaltBeats, before: Crossing?)
   | go
   | turn(Way)
+  | grant(Name)
   | follow(Place?)
   | set_out(Leg)
   | stop
@@ -37,6 +38,7 @@ pub table Verb | usage: Str               | purpose: Str {
   go           | "go"                     | "call off your halt"
   turn         | "turn inner|outer"       | "choose your street at the next fork"
   offers       | "offers"                 | "find the halt of yours that best helps each resident who asked"
+  grant        | "grant NAME"             | "order that halt, and promise them a beat of arrival"
   look         | "look"                   | "draw the town"
   watch        | "watch [off]"            | "draw it again on every beat"
   gaps         | "gaps"                   | "predict the next gap at each crossing"
@@ -77,6 +79,7 @@ fn parse_arguments(verb: Verb, words: [Str]) -> Command? fails Mistake {
     (:go, []) => :act(:go)
     (:turn, [way]) => :act(:turn(try Way.from_name(way)))
     (:offers, []) => :ask(:offers)
+    (:grant, [name]) => :act(:grant(parse_name(name)))
     (:look, []) => :ask(:look)
     (:watch, []) => :act(:watch(true))
     (:watch, ["off"]) => :act(:watch(false))
@@ -100,6 +103,8 @@ expect parse([0xff]) fails :unknown_verb
 expect parse("marshal Max whale") == :join("max", :marshal(:whale))
 expect parse("marshal m\u{1b}x") fails :bad_name
 expect parse("marshal abcdefghijklmnopq") fails :bad_name
+expect parse("grant Ann") == :act(:grant("ann"))
+expect parse("grant a\u{1b}x") fails :bad_name
 expect parse("cross m") fails :bad_arguments(:cross)
 expect parse("halt 8 at C") == :act(:halt(8, :c))
 

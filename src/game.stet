@@ -2,6 +2,7 @@
 import random { Rng }
 import ./errand { Errand }
 import ./neighborhood { Neighborhood }
+import ./offer { Offer }
 import ./parade { Act, Halt, HaltBeats, Order, Parade }
 import ./route { Route }
 import ./show { Show }
@@ -21,6 +22,9 @@ pub data Player { role: Role, errand_points: Int = 0, show_points: Int = 0 }
 
 pub fn Player.score(self) -> Int { @errand_points + @show_points }
 
+// The resident will have handed over their load by beat `due`.
+pub data Promise { due: Int }
+
 // Something that happened to a resident.
 pub type Event = moved(Progress) | collected(Errand) | finished(done: Errand, next: Errand)
 
@@ -34,6 +38,8 @@ pub type Refusal =
   | no_route
   | no_load
   | already_asked
+  | has_not_asked(Text)
+  | no_halt_helps(Text)
   | street(neighborhood.Refusal)
 
 pub type Game {
@@ -42,6 +48,7 @@ pub type Game {
   pub readonly players: Map<Text, Player> = Map(),
   pub readonly show: Show = Show(),
   pub readonly requests: List<Text> = [],  // who has asked for a gap, oldest first
+  pub readonly promises: Map<Text, Promise> = Map(),
   rng: Rng,
 }
   // The walkers are the residents, and each has either no load or the one that their errand names.
@@ -137,6 +144,7 @@ pub fn Game.remove_player(edit self, name: Str) {
 
   @players.swap_remove(name)
   @neighborhood.remove_walker(name)
+  @promises.swap_remove(name)
   @requests.retain(asker => asker != name)
 }
 
@@ -217,8 +225,20 @@ pub fn Game.route_for(self, name: Str, place: Place?) -> Route {
 
 pub fn Game.ask(edit self, name: Str) {
   if @walker_of(name).load == :nothing { fail Refusal.no_load }
-  if @requests.has(name) { fail Refusal.already_asked }
+  if @requests.has(name) or @promises.has(name) { fail Refusal.already_asked }
   @requests.push(name)
+}
+
+// Orders the marshal's best halt for a resident who has asked, and sends the resident on their way.
+pub fn Game.grant(edit self, marshal: Str, name: Str) -> Offer {
+  act = @act_of(marshal)
+  if not @requests.has(name) { fail Refusal.has_not_asked(name) }
+  granted = offer.best(self, act, name) else fail Refusal.no_halt_helps(name)
+  @give_order(act, @halt_order(act, granted.beats, granted.before))
+  @direct(name, granted.route.legs())
+  @requests.retain(asker => asker != name)
+  @promises[name] = Promise { due: @beat + granted.route.arrives }
+  granted
 }
 
 // Moves the game on by a beat, and returns what happened to whom.
@@ -255,6 +275,7 @@ pub fn Game.tick(edit self) -> List<(Text, Event)> {
     arrival(news.get(name)) == end_of_walk(before, @neighborhood.walkers[name])
   }
 
+  @promises.retain((name, _) => news.get(name) is not some(:arrived(_)))
   events = @run_errands(news)
   @pay_cheer(@show.judge(parade_before, @neighborhood.parade))
   prove every name, before in old @neighborhood.walkers {

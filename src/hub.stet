@@ -96,6 +96,7 @@ pub fn State.act(edit self, edit tx: Tx, name: Str, action: Action) -> Text {
     :halt(beats, before) => @order(name, @game.halt_order(@game.act_of(name), beats, before))
     :go => @order(name, :go)
     :turn(way) => @order(name, :turn(way))
+    :grant(resident) => @grant(edit tx, name, resident)
     :follow(place) => {
       route = @game.route_for(name, place)
       @game.direct(name, route.legs())
@@ -123,10 +124,23 @@ pub fn State.act(edit self, edit tx: Tx, name: Str, action: Action) -> Text {
 
 fn State.order(edit self, name: Str, order: Order) -> Text {
   act = @game.act_of(name)
-  before = @ordered.get(act)?.before else @game.parade().unit(act)
+  before = @game.parade().unit(act)
   @game.give_order(act, order)
-  @ordered[act] = Ordered { before, marshal: name }
+  @note_order(name, before)
   "ok, {wording.order_effect(@game.parade().unit(act), [order])}\n"
+}
+
+fn State.grant(edit self, edit tx: Tx, marshal: Str, resident: Str) -> Text {
+  before = @game.parade().unit(@game.act_of(marshal))
+  granted = @game.grant(marshal, resident)
+  @note_order(marshal, before)
+  @tell(edit tx, resident, wording.promise_news(@game, marshal, granted.route))
+  wording.granting(@game, before.act, resident, granted)
+}
+
+// `before` is the unit as the order found it.
+fn State.note_order(edit self, marshal: Str, before: Unit) {
+  @ordered[before.act] = Ordered { before: @ordered.get(before.act)?.before else before, marshal }
 }
 
 fn State.announce_orders(edit self, edit tx: Tx) {

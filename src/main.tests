@@ -635,10 +635,15 @@ test "a request that no halt helps is listed until the load is handed over" {
   with_server(() => {
     send_ann_for_a_cake()
     expect send("max", "offers\n") == "ok, 0 requests\n"
+    for name in ["ann", "zed", "nobody"] {
+      expect send("max", "grant {name}\n") == "no, {name} hasn't asked\n"
+    }
 
     wait_for_beat(14)
     ask_for_a_gap()
     expect send("max", "offers\n") == "  ann: no halt helps\nok, 1 request\n"
+    expect send("max", "grant ann\n") == "no, no halt of yours helps ann\n"
+    expect receive("ann") == "" and not send("max", "units\n").contains("halts")
 
     _ = send("ann", "follow\n")
     wait_for_beat(44)
@@ -682,10 +687,57 @@ test "offers lists the five newest requests, newest first, and counts them all" 
   })
 }
 
-test "only a marshal has offers" {
+test "only a marshal has offers, or grants them" {
+  line = each("offers\n", "grant ann\n")
   with_server(() => {
-    expect send("ann", "offers\n") == wording.welcome + wording.join_first
+    expect send("ann", line) == wording.welcome + wording.join_first
     _ = join("resident", "ann")
-    expect send("ann", "offers\n") == "no, only a marshal gives orders\n"
+    expect send("ann", line) == "no, only a marshal gives orders\n"
+  })
+}
+
+const dragons_halt = "unit 2 (dragon) halts for 2 beats at E, 9 paces from here"
+
+fn grant_on_beat_28() {
+  ask_on_beat_28()
+  expect send("max", "grant ann\n")
+    == "ok, {dragons_halt}, and ann is promised the library by beat 61\n"
+  expect receive("ann").lines() == [
+    "  cross E: be at the curb on beat 31, and step out on beat 35",
+    "  cross K: be at the curb on beat 49, and step out on beat 50",
+    "  walk library: arrive on beat 61",
+    "* max promises you the library by beat 61",
+  ]
+}
+
+fn expect_delivery_on(number: Int) {
+  wait_for_beat(number)
+  expect receive("ann").contains("* beat {number}: the cake is at the library, for 20 points!")
+}
+
+test "a grant orders the halt, and the resident sets out and arrives on the promised beat" {
+  with_server(() => {
+    grant_on_beat_28()
+    expect send("zed", "grant ann\n") == "no, ann hasn't asked\n"
+    expect send("ann", "errand\nask\n").lines()
+      == ["ok, bring the cake to the library, promised by beat 61", "no, you have already asked"]
+
+    wait_for_beat(29)
+    for name in ["ann", "zed", "kim"] { expect receive(name) == "* max: {dragons_halt}\n" }
+    expect receive("max") == ""
+
+    expect_delivery_on(61)
+    expect not send("ann", "errand\n").contains("promised")
+  })
+}
+
+test "of marshals who grant one request at once, just one gives a promise and halts" {
+  with_server(() => {
+    ask_on_beat_28()
+    replies = simulate(only: [], () => tasks.map(["max", "zed"], name => send(name, "grant ann\n")))
+    expect replies.count(reply => reply.starts_with("ok")) == 1
+    expect replies.has("no, ann hasn't asked\n")
+    expect receive("ann").count("promises you") == 1
+    expect send("kim", "units\n").count("halts") == 1
   })
 }

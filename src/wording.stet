@@ -32,7 +32,8 @@ pub fn answer(game: Game, viewer: Str?, question: Question) -> Text {
     :gaps => message(gap_table(Forecast(game.parade())), "ok, {status(game)}")
     :errand => {
       name = viewer else return join_first
-      "ok, {task(game.errand_of(name), game.walker_of(name).load)}\n"
+      promised = game.promises.get(name).map(promise => ", promised by beat {promise.due}") else ""
+      "ok, {task(game.errand_of(name), game.walker_of(name).load)}{promised}\n"
     }
     :route(place) => suggestion(game, game.route_for(viewer else return join_first, place))
     :offers => {
@@ -230,6 +231,20 @@ pub fn request_news(name: Str, errand: Errand) -> Text {
   "* {name} asks for a gap, with a {errand.kind.load.name} for the {errand.to.name}\n"
 }
 
+pub fn granting(game: Game, act: Act, resident: Str, granted: Offer) -> Text {
+  order = game.halt_order(act, granted.beats, granted.before)
+  effect = order_effect(game.parade().unit(act), [order])
+  "ok, {effect}, and {resident} is promised {promise_terms(game, granted.route)}\n"
+}
+
+pub fn promise_news(game: Game, marshal: Str, route: Route) -> Text {
+  message(directions(game, route), "* {marshal} promises you {promise_terms(game, route)}")
+}
+
+fn promise_terms(game: Game, route: Route) -> Text {
+  "the {route.destination.name} by beat {game.beat + route.arrives}"
+}
+
 pub fn refusal(refusal: Refusal) -> Text {
   reason = match refusal {
     :name_taken => "that name is taken"
@@ -239,6 +254,8 @@ pub fn refusal(refusal: Refusal) -> Text {
     :no_route => "no gap is in sight: try again later"
     :no_load => "you have no load"
     :already_asked => "you have already asked"
+    :has_not_asked(name) => "{name} hasn't asked"
+    :no_halt_helps(name) => "no halt of yours helps {name}"
     :not_a_marshal => "only a marshal gives orders"
     :not_a_resident => "only a resident runs errands"
     :street(:unit(:already_halted)) => "your unit is already halted"
