@@ -194,6 +194,7 @@ pub fn Game.give_order(edit self, act: Act, order: Order) {
   @neighborhood.give_order(act, order) catch refusal { fail Refusal.street(refusal) }
 }
 
+// Replaces a resident's plans, and so ends any promise to them.
 pub fn Game.direct(edit self, name: Str, legs: [Leg]) {
   claim leaves_the_rest_alone(old self, self, name)
 
@@ -205,6 +206,16 @@ pub fn Game.direct(edit self, name: Str, legs: [Leg]) {
 
   if not @neighborhood.walkers.has(name) { fail Refusal.not_a_resident }
   @neighborhood.direct(name, legs) catch refusal { fail Refusal.street(refusal) }
+  @promises.swap_remove(name)
+}
+
+// Sets a resident on the suggested route. A promise is kept if that leads to the errand's end.
+pub fn Game.follow(edit self, name: Str, place: Place?) -> Route {
+  route = @route_for(name, place)
+  promise = @promises.get(name)
+  @direct(name, route.legs())
+  if promise is some(kept) and route.destination == @errand_of(name).to { @promises[name] = kept }
+  route
 }
 
 // The route leads to the place that's given, or else to where the resident's errand does.

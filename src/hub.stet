@@ -92,14 +92,14 @@ pub fn State.leave(edit self, name: Str) {
 }
 
 pub fn State.act(edit self, edit tx: Tx, name: Str, action: Action) -> Text {
-  match action {
+  had_promise = @game.promises.has(name)
+  reply = match action {
     :halt(beats, before) => @order(name, @game.halt_order(@game.act_of(name), beats, before))
     :go => @order(name, :go)
     :turn(way) => @order(name, :turn(way))
     :grant(resident) => @grant(edit tx, name, resident)
     :follow(place) => {
-      route = @game.route_for(name, place)
-      @game.direct(name, route.legs())
+      route = @game.follow(name, place)
       wording.following(@game, route)
     }
     :set_out(leg) => {
@@ -119,6 +119,12 @@ pub fn State.act(edit self, edit tx: Tx, name: Str, action: Action) -> Text {
       if is_on { @watchers.add(name) } else { @watchers.swap_remove(name) }
       "ok\n"
     }
+  }
+
+  if had_promise and not @game.promises.has(name) {
+    wording.promise_given_up + reply
+  } else {
+    reply
   }
 }
 

@@ -741,3 +741,40 @@ test "of marshals who grant one request at once, just one gives a promise and ha
     expect send("kim", "units\n").count("halts") == 1
   })
 }
+
+test "a resident who stops gives up her promise, and the halt stands, and she may ask again" {
+  with_server(() => {
+    grant_on_beat_28()
+    wait_for_beat(29)
+    for name in ["ann", "zed", "kim"] { _ = receive(name) }
+    expect send("ann", "stop\n") == "  you give up your promise\nok, you stop\n"
+    expect send("max", "units\n").contains("max              halts for 2 beats at E")
+    expect send("max", "go\n") == "ok, unit 2 (dragon) marches on\n"
+    ask_for_a_gap()
+
+    _ = send("ann", "follow\n")
+    wait_for_beat(100)
+    expect receive("max").ends_with("ann has brought a cake to the library\n")
+    expect errand_points(["ann", "max"]) == [20, 10]
+  })
+}
+
+test "only new plans that are accepted give up a promise, unless they follow a route to its end" {
+  (line, reply, is_given_up) = each(
+    ("walk bakery", "ok, you set out for the bakery", true),
+    ("cross e", "ok, you set out for E", true),
+    ("follow park", "  cross", true),
+    ("follow", "  cross E", false),
+    ("follow library", "  cross E", false),
+    ("walk library", "no, that isn't on your block", false),
+    ("route park", "  cross", false),
+    ("watch", "ok", false),
+  )
+
+  with_server(() => {
+    grant_on_beat_28()
+    opening = if is_given_up { "  you give up your promise\n" } else { "" }
+    expect send("ann", "{line}\n").starts_with(opening + reply)
+    expect send("ann", "errand\n").ends_with(", promised by beat 61\n") != is_given_up
+  })
+}

@@ -15,6 +15,7 @@ import ./walker { Leg }
 pub const welcome = "* Welcome to Across the Parade. Type `help` for the commands.\n"
 pub const join_first = "no, join first with `resident NAME` or `marshal NAME`\n"
 pub const sent_away = "no such command\n* Goodbye: connect again, and try `help`.\n"
+pub const promise_given_up = "  you give up your promise\n"
 pub const missed_news = "* You fell behind, and missed some news.\n"
 
 const legend: List<Text> = [
