@@ -1,6 +1,8 @@
 // The whole game as one value, which changes by a player's command or by a beat.
 import random { Rng }
+import ./deadline
 import ./errand { Errand }
+import ./forecast { Forecast }
 import ./neighborhood { Neighborhood }
 import ./offer { Offer }
 import ./parade { Act, Halt, HaltBeats, Order, Parade }
@@ -40,6 +42,7 @@ pub type Refusal =
   | already_asked
   | has_not_asked(Text)
   | no_halt_helps(Text)
+  | breaks_promise(Text)
   | street(neighborhood.Refusal)
 
 pub type Game {
@@ -177,7 +180,23 @@ pub fn Game.halt_order(self, act: Act, beats: HaltBeats, before: Crossing?) -> O
 
 // The parade as the order would leave it. This fails just as giving the order would.
 pub fn Game.parade_after(self, act: Act, order: Order) -> Parade {
-  @neighborhood.parade_after(act, order) catch refusal { fail Refusal.street(refusal) }
+  ordered = @neighborhood.parade_after(act, order) catch refusal { fail Refusal.street(refusal) }
+  if not @promises.is_empty() and @first_late(Forecast(ordered)) is some(name) {
+    fail Refusal.breaks_promise(name)
+  }
+
+  ordered
+}
+
+// The first resident, alphabetically, who would arrive after their promised beat.
+fn Game.first_late(self, outlook: Forecast) -> Text? {
+  var first: Text? = none
+  for name, promise in @promises {
+    if deadline.is_met(@neighborhood.walkers[name], outlook, promise.due - @beat) { continue }
+    if name <= (first else name) { first = name }
+  }
+
+  first
 }
 
 pub fn Game.give_order(edit self, act: Act, order: Order) {
@@ -191,6 +210,7 @@ pub fn Game.give_order(edit self, act: Act, order: Order) {
 
   claim identical(@neighborhood.walkers, old @neighborhood.walkers)
 
+  _ = @parade_after(act, order)
   @neighborhood.give_order(act, order) catch refusal { fail Refusal.street(refusal) }
 }
 

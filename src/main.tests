@@ -744,9 +744,7 @@ test "of marshals who grant one request at once, just one gives a promise and ha
 
 test "a resident who stops gives up her promise, and the halt stands, and she may ask again" {
   with_server(() => {
-    grant_on_beat_28()
-    wait_for_beat(29)
-    for name in ["ann", "zed", "kim"] { _ = receive(name) }
+    grant_and_wait_a_beat()
     expect send("ann", "stop\n") == "  you give up your promise\nok, you stop\n"
     expect send("max", "units\n").contains("max              halts for 2 beats at E")
     expect send("max", "go\n") == "ok, unit 2 (dragon) marches on\n"
@@ -776,5 +774,65 @@ test "only new plans that are accepted give up a promise, unless they follow a r
     opening = if is_given_up { "  you give up your promise\n" } else { "" }
     expect send("ann", "{line}\n").starts_with(opening + reply)
     expect send("ann", "errand\n").ends_with(", promised by beat 61\n") != is_given_up
+  })
+}
+
+const promise_refusal = "no, that would break the promise to ann\n"
+
+// As `grant_on_beat_28`, and everyone has since heard of the halt.
+fn grant_and_wait_a_beat() {
+  grant_on_beat_28()
+  wait_for_beat(29)
+  for name in ["ann", "zed", "kim"] { expect receive(name) == "* max: {dragons_halt}\n" }
+}
+
+test "a promise binds every marshal, and a fresh `follow` keeps it" {
+  with_server(() => {
+    grant_and_wait_a_beat()
+    expect send("max", "go\nhalt 1 at E\n") == promise_refusal.repeat(2)
+    expect send("zed", "halt 3 at E\n") == promise_refusal
+    expect send("kim", "turn inner\n") == promise_refusal
+    expect send("max", "halt 3 at E\n").starts_with("ok, unit 2 (dragon) halts for 3 beats at E")
+    expect send("ann", "follow\nerrand\n").ends_with(", promised by beat 61\n")
+
+    wait_for_beat(30)
+    expect receive("ann") == "* max: unit 2 (dragon) halts for 3 beats at E, 8 paces from here\n"
+    expect_delivery_on(61)
+  })
+}
+
+test "an order that moves her gaps is accepted if she still arrives in time" {
+  with_server(() => {
+    grant_and_wait_a_beat()
+    expect send("zed", "halt 8\n") == "ok, unit 1 (brass) halts for 8 beats\n"
+    expect_delivery_on(58)
+  })
+}
+
+test "a promise outlasts its marshal, and binds the next" {
+  with_server(() => {
+    grant_and_wait_a_beat()
+    _ = send("max", "quit\n")
+    expect join("marshal", "max", "dragon").starts_with("ok")
+    expect send("max", "go\n") == promise_refusal
+    expect_delivery_on(61)
+  })
+}
+
+test "a promise ends when its resident leaves, and doesn't pass to someone with her name" {
+  with_server(() => {
+    grant_and_wait_a_beat()
+    _ = send("ann", "quit\n")
+    _ = join("resident", "ann")
+    expect not send("ann", "errand\n").contains("promised")
+    expect send("max", "go\n") == "ok, unit 2 (dragon) marches on\n"
+  })
+}
+
+test "an order that would close a gap and break a promise is refused for the gap" {
+  with_server(() => {
+    grant_on_beat_28()
+    wait_for_beat(35)
+    expect send("max", "go\n").ends_with("no, that would close the gap on ann at E\n")
   })
 }

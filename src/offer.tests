@@ -1,15 +1,15 @@
-import ./parade { Order }
 import ./town { Load, Place }
 
 type Pause = Int where 0 <= it <= 12
-type Instruction = halt(HaltBeats, Crossing?) | go | turn(town.Way)
+type Instruction = halt(HaltBeats, Crossing?) | go | turn(town.Way) | grant(Load)
 type Orders = List<(Act, Instruction, Pause)> where it.size <= 8
 
-fn order_for(game: Game, act: Act, instruction: Instruction) -> Order {
+fn Game.instruct(edit self, act: Act, instruction: Instruction) {
   match instruction {
-    :halt(beats, before) => game.halt_order(act, beats, before)
-    :go => :go
-    :turn(way) => :turn(way)
+    :halt(beats, before) => @give_order(act, @halt_order(act, beats, before))
+    :go => @give_order(act, :go)
+    :turn(way) => @give_order(act, :turn(way))
+    :grant(load) => _ = @grant(act.name, load.name)
   }
 }
 
@@ -28,8 +28,9 @@ fn muddle(seed: u32, detour: Place, orders: Orders) -> Game {
   }
 
   for name in copy game.requests { game.direct(name, game.route_for(name, detour).legs()) }
+  for act in Act.all { _ = game.add_marshal(act.name, act) }
   for (act, instruction, pause) in orders {
-    game.give_order(act, order_for(game, act, instruction)) catch _ {}
+    game.instruct(act, instruction) catch _ {}
     for _ in 0..pause { _ = game.tick() }
   }
 
@@ -77,4 +78,29 @@ test "whatever has been ordered, each offer is the best halt that would be accep
   game = muddle(seed, detour, orders)
   expect list(game, act)
     == game.requests.reversed().map(name => (name, model_offer(game, act, name)))
+}
+
+test "a grant gives just what was offered, and a refusal changes nothing" (
+  seed: u32,
+  detour: Place,
+  orders: Orders,
+) {
+  before = muddle(seed, detour, orders)
+  for act in Act.all {
+    for (name, listed) in list(before, act) {
+      var game = copy before
+      offered = listed else {
+        expect game.grant(act.name, name) fails :no_halt_helps(_)
+        expect game.neighborhood == before.neighborhood
+        expect game.requests == before.requests and game.promises == before.promises
+        continue
+      }
+
+      expect game.grant(act.name, name) == offered
+      order = before.halt_order(act, offered.beats, offered.before)
+      expect game.parade() == before.parade().with_order(act, order)
+      expect game.promises[name].due
+        == before.beat + before.route_for(name, none).arrives - offered.saving
+    }
+  }
 }

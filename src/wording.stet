@@ -257,6 +257,7 @@ pub fn refusal(refusal: Refusal) -> Text {
     :already_asked => "you have already asked"
     :has_not_asked(name) => "{name} hasn't asked"
     :no_halt_helps(name) => "no halt of yours helps {name}"
+    :breaks_promise(name) => "that would break the promise to {name}"
     :not_a_marshal => "only a marshal gives orders"
     :not_a_resident => "only a resident runs errands"
     :street(:unit(:already_halted)) => "your unit is already halted"

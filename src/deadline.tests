@@ -1,0 +1,136 @@
+// Plays whole games of requests, grants and orders, and checks the promises by what then happens.
+import ./game { Game, Refusal }
+import ./parade { Act, HaltBeats, Order }
+import ./town { Crossing, Way }
+
+// They join in this order, so the alphabet's is another.
+type Who = cy | ann | bob
+type Pause = Int where 0 <= it <= 9
+
+type Step =
+  | halt(Act, HaltBeats, Crossing?)
+  | go(Act)
+  | turn(Act, Way)
+  | grant(Who, first: Act)
+  | follow(Who)
+  | stop(Who)
+
+type Rounds = List<(Step, Pause)> where it.size <= 30
+
+// `due` has the beat that each resident was promised.
+type Trial { game: Game, due: Map<Text, Int> = Map() }
+
+// Each unit has a marshal, who is named after it. The residents have loads, and are spread out.
+fn Trial.new(seed: u32) -> Trial {
+  var trial = Trial { game: Game(seed) }
+  for act in Act.all { _ = trial.game.add_marshal(act.name, act) }
+  for who in Who.all {
+    trial.game.add_resident(who.name)
+    _ = trial.game.follow(who.name, none)
+    trial.pass(14 + seed % 50)
+  }
+
+  trial
+}
+
+fn Trial.pass(edit self, beats: Int) {
+  for _ in 0..beats {
+    for (name, event) in @game.tick() {
+      if event is :finished(_, _) {
+        @due.swap_remove(name)
+        _ = @game.follow(name, none)
+      }
+    }
+
+    expect @due.all((_, due) => @game.beat < due)
+  }
+}
+
+// The ticket's rule: today's refusals, and then the first resident who would arrive late.
+fn Trial.refusal_for(self, act: Act, order: Order) -> Refusal? {
+  var future = copy @game.neighborhood, late = @due
+  future.give_order(act, order) catch refusal { return :street(refusal) }
+  for beat in @game.beat + 1..=(@due.values().max() else 0) {
+    for name, progress in future.tick() {
+      if progress is :arrived(_) and late.get(name) is some(due) and beat <= due {
+        late.swap_remove(name)
+      }
+    }
+  }
+
+  late.keys().min().map(name => :breaks_promise(name))
+}
+
+fn Trial.order(edit self, act: Act, order: Order) {
+  expected = @refusal_for(act, order)
+  before = @game.parade()
+  @game.give_order(act, order) catch refusal {
+    expect refusal == expected and @game.parade() == before
+    return
+  }
+
+  expect expected is none
+}
+
+// The first marshal who can help does, counting from this one.
+fn Trial.grant(edit self, name: Str, first: Act) {
+  @game.ask(name) catch _ {}
+  for offset in 0..Act.all.size {
+    marshal = Act.all[(Int(first) + offset) % Act.all.size].name
+    granted = @game.grant(marshal, name) catch _ { continue }
+    @due[name] = @game.beat + granted.route.arrives
+    return
+  }
+}
+
+test "every promise is kept, and an order is refused exactly when it would break one" (
+  seed: u32,
+  rounds: Rounds,
+) {
+  var trial = Trial(seed)
+  for who in Who.all { trial.grant(who.name, :mayor) }
+  for (step, pause) in rounds {
+    match step {
+      :halt(act, beats, before) => trial.order(act, trial.game.halt_order(act, beats, before))
+      :go(act) => trial.order(act, :go)
+      :turn(act, way) => trial.order(act, :turn(way))
+      :grant(who, first) => trial.grant(who.name, first)
+      :follow(who) => _ = trial.game.follow(who.name, none)
+      :stop(who) => {
+        trial.game.direct(who.name, [])
+        trial.due.swap_remove(who.name)
+      }
+    }
+
+    trial.pass(pause)
+    expect trial.due == Map.of(trial.game.promises.entry_list(), it => (it.key, it.value.due))
+  }
+
+  while not trial.due.is_empty() { trial.pass(1) }
+}
+
+fn with_three_promises() -> Trial {
+  var trial = Trial(4)
+  for who in Who.all { trial.grant(who.name, :mayor) }
+  expect trial.due.size == 3
+  trial
+}
+
+test "with three promises, each halt is refused exactly when it would break one" {
+  start = with_three_promises()
+  for act in Act.all {
+    for before in Crossing.all {
+      for beats in 1..=8 {
+        var trial = copy start
+        trial.order(act, trial.game.halt_order(act, beats, before))
+      }
+    }
+  }
+}
+
+test "an order that would break several promises names the first resident alphabetically" {
+  var game = with_three_promises().game
+  expect game.give_order(:pipes, :go) fails :breaks_promise("ann")
+  game.remove_player("ann")
+  expect game.give_order(:pipes, :go) fails :breaks_promise("cy")
+}
