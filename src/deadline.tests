@@ -1,7 +1,7 @@
 // Plays whole games of requests, grants and orders, and checks the promises by what then happens.
 import ./game { Game, Refusal }
 import ./parade { Act, HaltBeats, Order }
-import ./town { Crossing, Way }
+import ./town { Crossing, Load, Way }
 
 // They join in this order, so the alphabet's is another.
 type Who = cy | ann | bob
@@ -14,11 +14,18 @@ type Step =
   | grant(Who, first: Act)
   | follow(Who)
   | stop(Who)
+  | replace_marshals
 
 type Rounds = List<(Step, Pause)> where it.size <= 30
 
-// `due` has the beat that each resident was promised.
-type Trial { game: Game, due: Map<Text, Int> = Map() }
+// `due` has the beat that each resident was promised, and `savings` has who promised it and what
+// that saved, while they're in town. `earned` has each marshal's errand points.
+type Trial {
+  game: Game,
+  due: Map<Text, Int> = Map(),
+  savings: Map<Text, (Act, Int)> = Map(),
+  earned: [Int; 10] = [0; 10],
+}
 
 // Each unit has a marshal, who is named after it. The residents have loads, and are spread out.
 fn Trial.new(seed: u32) -> Trial {
@@ -36,12 +43,17 @@ fn Trial.new(seed: u32) -> Trial {
 fn Trial.pass(edit self, beats: Int) {
   for _ in 0..beats {
     for (name, event) in @game.tick() {
-      if event is :finished(_, _) {
-        @due.swap_remove(name)
-        _ = @game.follow(name, none)
+      :finished(done, _, _) = event else continue
+      points = if done.kind == :delivery { 20 } else { 30 }
+      for edit earned in @earned { earned += points / 2 }
+      if @due.swap_remove(name) is not none and @savings.get(name) is some((act, saving)) {
+        @earned[Int(act)] += min(saving, points)
       }
+
+      _ = @game.follow(name, none)
     }
 
+    expect Act.all.all(act => @game.player(act.name).errand_points == @earned[Int(act)])
     expect @due.all((_, due) => @game.beat < due)
   }
 }
@@ -76,14 +88,26 @@ fn Trial.order(edit self, act: Act, order: Order) {
 fn Trial.grant(edit self, name: Str, first: Act) {
   @game.ask(name) catch _ {}
   for offset in 0..Act.all.size {
-    marshal = Act.all[(Int(first) + offset) % Act.all.size].name
-    granted = @game.grant(marshal, name) catch _ { continue }
+    act = Act.all[(Int(first) + offset) % Act.all.size]
+    granted = @game.grant(act.name, name) catch _ { continue }
+    @savings[name] = (act, granted.saving)
     @due[name] = @game.beat + granted.route.arrives
     return
   }
 }
 
-test "every promise is kept, and an order is refused exactly when it would break one" (
+// The newcomers have the same names and units.
+fn Trial.replace_marshals(edit self) {
+  for act in Act.all {
+    @game.remove_player(act.name)
+    _ = @game.add_marshal(act.name, act)
+  }
+
+  @savings.clear()
+  @earned = [0; 10]
+}
+
+test "every promise is kept and paid for, and an order is refused exactly when it would break one" (
   seed: u32,
   rounds: Rounds,
 ) {
@@ -96,6 +120,7 @@ test "every promise is kept, and an order is refused exactly when it would break
       :turn(act, way) => trial.order(act, :turn(way))
       :grant(who, first) => trial.grant(who.name, first)
       :follow(who) => _ = trial.game.follow(who.name, none)
+      :replace_marshals => trial.replace_marshals()
       :stop(who) => {
         trial.game.direct(who.name, [])
         trial.due.swap_remove(who.name)
@@ -133,4 +158,30 @@ test "an order that would break several promises names the first resident alphab
   expect game.give_order(:pipes, :go) fails :breaks_promise("ann")
   game.remove_player("ann")
   expect game.give_order(:pipes, :go) fails :breaks_promise("cy")
+}
+
+test "a saving earns no more than the errand's own points" {
+  (load, points) = each((Load.cake, 20), (Load.grandparent, 30))
+  var game = Game(1)
+  game.add_resident("ann")
+  while game.walker_of("ann").load != load {
+    for _ in 0..game.follow("ann", none).arrives { _ = game.tick() }
+  }
+
+  // She stands still until some marshal can save her more than that.
+  game.ask("ann")
+  for beat in 0..town.lap {
+    act = Act.all[beat % Act.all.size]
+    var trial = copy game
+    _ = trial.add_marshal("max", act)
+    if (trial.grant("max", "ann").saving catch _ { 0 }) > points {
+      while trial.promises.has("ann") { _ = trial.tick() }
+      expect trial.player("max").errand_points == points / 2 + points
+      return
+    }
+
+    _ = game.tick()
+  }
+
+  panic("no saving was large enough")
 }

@@ -24,11 +24,15 @@ pub data Player { role: Role, errand_points: Int = 0, show_points: Int = 0 }
 
 pub fn Player.score(self) -> Int { @errand_points + @show_points }
 
-// The resident will have handed over their load by beat `due`.
-pub data Promise { due: Int }
+// The resident will have handed over their load by beat `due`, and then the marshal earns `bonus`.
+// `marshal` is none once they have left, since anyone with their name is then another player.
+pub data Promise { due: Int, marshal: Text?, bonus: Int }
 
 // Something that happened to a resident.
-pub type Event = moved(Progress) | collected(Errand) | finished(done: Errand, next: Errand)
+pub type Event =
+  | moved(Progress)
+  | collected(Errand)
+  | finished(done: Errand, next: Errand, kept: Promise?)
 
 pub type Refusal =
   | name_taken
@@ -65,7 +69,7 @@ pub type Game {
   }
 
   // Only a beat changes anyone's points, errand, load or spot, and a newcomer starts with nothing.
-  claim every method except [tick, run_errands, call_in, pay_errand, pay_cheer] {
+  claim every method except [tick, run_errands, call_in, pay_errand, pay_bonuses, pay_cheer] {
     is_no_further(old self, self)
   }
 
@@ -149,6 +153,9 @@ pub fn Game.remove_player(edit self, name: Str) {
   @neighborhood.remove_walker(name)
   @promises.swap_remove(name)
   @requests.retain(asker => asker != name)
+  for _, edit promise in @promises {
+    if promise.marshal == name { promise.marshal = none }
+  }
 }
 
 pub fn Game.act_of(self, name: Str) -> Act {
@@ -268,7 +275,8 @@ pub fn Game.grant(edit self, marshal: Str, name: Str) -> Offer {
   @give_order(act, @halt_order(act, granted.beats, granted.before))
   @direct(name, granted.route.legs())
   @requests.retain(asker => asker != name)
-  @promises[name] = Promise { due: @beat + granted.route.arrives }
+  bonus = min(granted.saving, @errand_of(name).kind.points)
+  @promises[name] = Promise { due: @beat + granted.route.arrives, marshal, bonus }
   granted
 }
 
@@ -306,8 +314,10 @@ pub fn Game.tick(edit self) -> List<(Text, Event)> {
     arrival(news.get(name)) == end_of_walk(before, @neighborhood.walkers[name])
   }
 
-  @promises.retain((name, _) => news.get(name) is not some(:arrived(_)))
-  events = @run_errands(news)
+  kept = @promises.filter((name, _) => news.get(name) is some(:arrived(_)))
+  @promises.retain((name, _) => not kept.has(name))
+  events = @run_errands(news, kept)
+  @pay_bonuses(kept)
   @pay_cheer(@show.judge(parade_before, @neighborhood.parade))
   prove every name, before in old @neighborhood.walkers {
     is_step(before, with_load(@neighborhood.walkers[name], before.load), news.get(name), @parade())
@@ -329,7 +339,17 @@ fn Game.pay_cheer(edit self, cheer: Int) {
   for _, edit player in @players { player.show_points += cheer }
 }
 
-fn Game.run_errands(edit self, news: Map<Text, Progress>) -> List<(Text, Event)> {
+fn Game.pay_bonuses(edit self, kept: Map<Text, Promise>) {
+  for _, promise in kept {
+    if promise.marshal is some(marshal) { @players[marshal].errand_points += promise.bonus }
+  }
+}
+
+fn Game.run_errands(
+  edit self,
+  news: Map<Text, Progress>,
+  kept: Map<Text, Promise>,
+) -> List<(Text, Event)> {
   claim every name, _ in old @players { is_fair(old self, self, name, arrival(news.get(name))) }
   claim marshals_got_half(old self, self), only_errands_changed(old self, self)
 
@@ -340,7 +360,7 @@ fn Game.run_errands(edit self, news: Map<Text, Progress>) -> List<(Text, Event)>
       is_fair(old self, self, other, if _rest.has(other) { none } else { arrival(news.get(other)) })
     }
 
-    event = if progress is :arrived(place) { @call_in(name, place) } else { none }
+    event = if progress is :arrived(place) { @call_in(name, place, kept.get(name)) } else { none }
     events.push((name, event else :moved(progress)))
   }
 
@@ -348,7 +368,7 @@ fn Game.run_errands(edit self, news: Map<Text, Progress>) -> List<(Text, Event)>
 }
 
 // Picks up or hands over the resident's load, if this is where their errand leads.
-fn Game.call_in(edit self, name: Str, place: Place) -> Event? {
+fn Game.call_in(edit self, name: Str, place: Place, kept: Promise?) -> Event? {
   claim every other, _ in old @players {
     is_fair(old self, self, other, if other == name { place } else { none })
   }
@@ -368,7 +388,7 @@ fn Game.call_in(edit self, name: Str, place: Place) -> Event? {
   @requests.retain(asker => asker != name)
   @players[name].role = :resident(next)
   @pay_errand(name, current.kind.points)
-  :finished(current, next)
+  :finished(current, next, kept)
 }
 
 // The marshals share in every errand, which is their reason to open gaps.

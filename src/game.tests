@@ -8,7 +8,7 @@ fn Game.run_errand(edit self, name: Str) -> Int {
     @direct(name, route.legs())
     var events = List<(Text, Event)>()
     for _ in 0..route.arrives { events.append(@tick()) }
-    if events.any(((_, event)) => event is :finished(_, _)) { return @beat - start }
+    if events.any(((_, event)) => event is :finished(_, _, _)) { return @beat - start }
     expect @beat - start < 5 * town.lap
   }
 }
@@ -54,7 +54,8 @@ test "residents who finish on the same beat are each paid, and a marshal shares 
     routes = List.filled_by(8, i => game.route_for("r{i}", none))
     for i, route in routes { game.direct("r{i}", route.legs()) }
     for _ in 0..3 * town.lap {
-      most_at_once = max(most_at_once, game.tick().count(((_, event)) => event is :finished(_, _)))
+      most_at_once =
+        max(most_at_once, game.tick().count(((_, event)) => event is :finished(_, _, _)))
     }
   }
 

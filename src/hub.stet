@@ -61,11 +61,7 @@ fn State.tell_everyone(edit self, edit tx: Tx, news: Str, except: Str? = none) {
   }
 }
 
-fn State.tell_marshals(edit self, edit tx: Tx, news: Str) {
-  for act in Act.all {
-    if @game.marshal_of(act) is some(name) { @tell(edit tx, name, news) }
-  }
-}
+fn State.marshals(self) -> List<Text> { Act.all.filter_map(act => @game.marshal_of(act)) }
 
 // This and `act` return the reply.
 pub fn State.join(edit self, name: Name, part: Part) -> Text {
@@ -112,7 +108,8 @@ pub fn State.act(edit self, edit tx: Tx, name: Str, action: Action) -> Text {
     }
     :ask_for_gap => {
       @game.ask(name)
-      @tell_marshals(edit tx, wording.request_news(name, @game.errand_of(name)))
+      news = wording.request_news(name, @game.errand_of(name))
+      for marshal in @marshals() { @tell(edit tx, marshal, news) }
       "ok, you ask the marshals for a gap\n"
     }
     :watch(is_on) => {
@@ -178,11 +175,13 @@ fn State.tick(edit self, edit tx: Tx) {
   // The map goes next, so that it doesn't scroll the beat's other news off the screen.
   for name in @watchers.keys() { @tell(edit tx, name, wording.frame(@game, name)) }
 
+  marshals = @marshals()
   for (name, event) in events {
     if event is :moved(:waiting(_)) { @waits_told.remove(name) }
     if wording.event(@game, name, event) is some(news) { @tell(edit tx, name, news) }
-    if wording.event_for_marshals(@game, name, event) is some(news) {
-      @tell_marshals(edit tx, news)
+    for marshal in marshals {
+      news = wording.event_for_marshal(@game, marshal, name, event) else continue
+      @tell(edit tx, marshal, news)
     }
   }
 

@@ -715,7 +715,7 @@ fn expect_delivery_on(number: Int) {
   expect receive("ann").contains("* beat {number}: the cake is at the library, for 20 points!")
 }
 
-test "a grant orders the halt, and the resident sets out and arrives on the promised beat" {
+test "a grant orders the halt, she arrives on the promised beat, and the marshal earns the saving" {
   with_server(() => {
     grant_on_beat_28()
     expect send("zed", "grant ann\n") == "no, ann hasn't asked\n"
@@ -728,6 +728,11 @@ test "a grant orders the halt, and the resident sets out and arrives on the prom
 
     expect_delivery_on(61)
     expect not send("ann", "errand\n").contains("promised")
+
+    brought = "* beat 61: ann has brought a cake to the library"
+    expect receive("max").ends_with("{brought}, and you earn 11 more\n")
+    for name in ["zed", "kim"] { expect receive(name).ends_with("{brought}\n") }
+    expect errand_points(["ann", "max", "zed", "kim"]) == [20, 21, 10, 10]
   })
 }
 
@@ -798,6 +803,7 @@ test "a promise binds every marshal, and a fresh `follow` keeps it" {
     wait_for_beat(30)
     expect receive("ann") == "* max: unit 2 (dragon) halts for 3 beats at E, 8 paces from here\n"
     expect_delivery_on(61)
+    expect errand_points(["max"]) == [21]
   })
 }
 
@@ -806,16 +812,19 @@ test "an order that moves her gaps is accepted if she still arrives in time" {
     grant_and_wait_a_beat()
     expect send("zed", "halt 8\n") == "ok, unit 1 (brass) halts for 8 beats\n"
     expect_delivery_on(58)
+    expect errand_points(["max", "zed"]) == [21, 10]
   })
 }
 
-test "a promise outlasts its marshal, and binds the next" {
+test "a promise outlasts its marshal, and binds the next, who earns nothing for it" {
   with_server(() => {
     grant_and_wait_a_beat()
     _ = send("max", "quit\n")
     expect join("marshal", "max", "dragon").starts_with("ok")
     expect send("max", "go\n") == promise_refusal
     expect_delivery_on(61)
+    expect receive("max").ends_with("ann has brought a cake to the library\n")
+    expect errand_points(["max"]) == [10]
   })
 }
 

@@ -200,7 +200,7 @@ pub fn event(game: Game, name: Str, event: Event) -> Text? {
     :moved(:crossed(crossing)) => "you are across {crossing.letter()}"
     :moved(:arrived(place)) => "you are at the {place.name}"
     :collected(errand) => "you are at the {errand.from.name}: now {task(errand, load)}"
-    :finished(done, next) => {
+    :finished(done, next, _) => {
       earned = "the {done.kind.load.name} is at the {done.to.name}, for {done.kind.points} points"
       "{earned}! Next, {task(next, load)}"
     }
@@ -215,13 +215,20 @@ pub fn wait_news(beat: Int, wait: Wait) -> Text {
 }
 
 // Marshals hear who could use a gap, and what came of it. The empty-handed need no help.
-pub fn event_for_marshals(game: Game, name: Str, event: Event) -> Text? {
+pub fn event_for_marshal(game: Game, marshal: Str, name: Str, event: Event) -> Text? {
   load = game.neighborhood.walkers[name].load
   news = match event {
     :moved(:waiting(crossing)) if load != :nothing => {
       "waits at {crossing.letter()} with a {load.name}, for a gap of {load.beats} beats"
     }
-    :finished(done, _) => "has brought a {done.kind.load.name} to the {done.to.name}"
+    :finished(done, _, kept) => {
+      brought = "has brought a {done.kind.load.name} to the {done.to.name}"
+      if kept is some(promise) and promise.marshal == marshal {
+        "{brought}, and you earn {promise.bonus} more"
+      } else {
+        brought
+      }
+    }
     :moved(_) | :collected(_) => return none
   }
 
