@@ -56,22 +56,23 @@ pub fn stays_clear(parade: Parade, crossing: Crossing, beats: Int) -> Bool {
   true
 }
 
-pub type Forecast { pub readonly now: Parade, future: List<Parade> }
-  claim @future.size == horizon
+// It covers the first `length` beats, counting the present one.
+pub type Forecast { pub readonly now: Parade, pub readonly length: Int, future: List<Parade> }
+  claim @future.size == @length
   claim every time, parade in @future { parade == after(@now, time) }
 
-pub fn Forecast.new(now: Parade) -> Forecast {
-  claim result.now == now
+pub fn Forecast.new(now: Parade, length: Size = horizon) -> Forecast {
+  claim result.now == now and result.length == length
 
   var future = List<Parade>(), parade = now
-  for time in 0..horizon {
+  for time in 0..length {
     invariant future.size == time and parade == after(now, time)
 
     future.push(parade)
     parade = parade.next()
   }
 
-  Forecast { now, future }
+  Forecast { now, length, future }
 }
 
 // Returns the start of the first gap that lasts for `beats` and begins no sooner than `earliest`.
@@ -81,12 +82,12 @@ pub fn Forecast.first_gap(self, crossing: Crossing, earliest: Int, beats: Int) -
   claim if result is some(start) { start >= earliest and is_gap(@now, crossing, start, beats) }
 
   // No chance to cross is overlooked.
-  claim every start in earliest..(result else horizon - beats + 1) {
+  claim every start in earliest..(result else @length - beats + 1) {
     not is_gap(@now, crossing, start, beats)
   }
 
   var start = earliest
-  for time in earliest..horizon {
+  for time in earliest..@length {
     invariant earliest <= start <= time < start + beats
     invariant is_gap(@now, crossing, start, time - start)
 

@@ -20,3 +20,8 @@ test "the forecast knows of planned halts and turns" {
   turning = Parade().with_order(:whale, :turn(:outer))
   expect Forecast(turning).first_gap(:c, 0, 100) is none
 }
+
+test "a short forecast has just the gaps that end within it" {
+  expect Forecast(Parade(), 13).first_gap(:b, 0, 4) == 9
+  expect Forecast(Parade(), 12).first_gap(:b, 0, 4) is none
+}

@@ -185,18 +185,16 @@ pub fn Game.halt_order(self, act: Act, beats: HaltBeats, before: Crossing?) -> O
   :halt(Halt { after_paces, beats })
 }
 
-// The parade as the order would leave it. This fails just as giving the order would.
-pub fn Game.parade_after(self, act: Act, order: Order) -> Parade {
+// Fails just as giving the order would.
+pub fn Game.check_order(self, act: Act, order: Order) {
   ordered = @neighborhood.parade_after(act, order) catch refusal { fail Refusal.street(refusal) }
-  if not @promises.is_empty() and @first_late(Forecast(ordered)) is some(name) {
-    fail Refusal.breaks_promise(name)
-  }
-
-  ordered
+  if @first_late(ordered) is some(name) { fail Refusal.breaks_promise(name) }
 }
 
-// The first resident, alphabetically, who would arrive after their promised beat.
-fn Game.first_late(self, outlook: Forecast) -> Text? {
+// The first resident, alphabetically, whom this parade would keep past their promised beat.
+fn Game.first_late(self, parade: Parade) -> Text? {
+  last_due = try @promises.map((_, promise) => promise.due).max()
+  outlook = Forecast(parade, last_due - @beat)
   var first: Text? = none
   for name, promise in @promises {
     if deadline.is_met(@neighborhood.walkers[name], outlook, promise.due - @beat) { continue }
@@ -217,7 +215,7 @@ pub fn Game.give_order(edit self, act: Act, order: Order) {
 
   claim identical(@neighborhood.walkers, old @neighborhood.walkers)
 
-  _ = @parade_after(act, order)
+  @check_order(act, order)
   @neighborhood.give_order(act, order) catch refusal { fail Refusal.street(refusal) }
 }
 

@@ -1,4 +1,5 @@
 // Finds the halt that would help a resident most, by trying each one that a marshal could order.
+import ./forecast { Forecast }
 import ./game { Game }
 import ./parade { Act, HaltBeats, Parade, max_halt_beats }
 import ./route { Route }
@@ -16,38 +17,46 @@ pub data Offer { beats: HaltBeats, before: Crossing, route: Route, saving: Int, 
 
 // The newest requests, newest first, each with what this unit can offer.
 pub fn list(game: Game, act: Act) -> List<(Text, Offer?)> {
-  game.requests.last_items(most_listed).reversed().map(name => (name, best(game, act, name)))
+  names = game.requests.last_items(most_listed).reversed()
+  offers = best_for_each(game, act, names)
+  List.filled_by(names.size, index => (names[index], offers[index]))
 }
 
 // Returns none if no halt saves a beat.
-pub fn best(game: Game, act: Act, name: Str) -> Offer? {
-  walker = game.walker_of(name)
-  unhelped = game.route_for(name, none)
-  var best: Offer? = none
+pub fn best(game: Game, act: Act, name: Str) -> Offer? { best_for_each(game, act, [name])[0] }
+
+// Most of the work is in forecasting each halt. So the residents share those forecasts, which end
+// when the last of them would have arrived anyway.
+fn best_for_each(game: Game, act: Act, names: [Text]) -> List<Offer?> {
+  unhelped = names.map(name => game.route_for(name, none))
+  length = unhelped.map(route => route.arrives).max() else return []
+  var offers = List<Offer?>.filled(names.size, none)
 
   // In this order, a tie goes to the shorter halt, and then to the earlier letter.
   for beats in 1..=max_halt_beats {
     for before in Crossing.all {
-      ordered = game.parade_after(act, game.halt_order(act, beats, before)) catch _ { continue }
-      route = route.quickest(ordered, walker, unhelped.destination) else continue
-      saving = unhelped.arrives - route.arrives
-      if saving > (best?.saving else 0) {
-        best = Offer {
-          beats,
-          before,
-          route,
-          saving,
-          breaks_show: breaks_show(game.parade(), ordered),
-        }
+      order = game.halt_order(act, beats, before)
+      ordered = game.parade().with_order(act, order) catch _ { continue }
+      outlook = Forecast(ordered, length)
+      for index, name in names {
+        route = route.quickest_in(outlook, game.walker_of(name), unhelped[index].destination)
+          else continue
+        saving = unhelped[index].arrives - route.arrives
+        if saving <= (offers[index]?.saving else 0) { continue }
+
+        // This looks at every resident, so it's left until the halt is known to be the best so far.
+        game.check_order(act, order) catch _ { break }
+        breaks_show = would_break_show(game.parade(), ordered)
+        offers[index] = Offer { beats, before, route, saving, breaks_show }
       }
     }
   }
 
-  best
+  offers
 }
 
 // Whether the show would soon be broken on a beat on which, without the order, it would be whole.
-fn breaks_show(standing: Parade, ordered: Parade) -> Bool {
+fn would_break_show(standing: Parade, ordered: Parade) -> Bool {
   var without = standing, with_order = ordered
   for _ in 0..warning_beats {
     was_without = replace(edit without, without.next())

@@ -102,8 +102,7 @@ fn Trail.to(self, destination: Place) -> Route? {
   Route { hops: @hops, destination, arrives: @time + max(steps, 1) }
 }
 
-// This is Dijkstra's search over the curbs. It needs only the earliest time at each, since a walker
-// who is early can always wait. Returns none if the forecast has no gaps that would do.
+// Returns none if no gaps that would do are in sight.
 pub fn quickest(parade: Parade, walker: Walker, destination: Place) -> Route? {
   claim if result is some(route) { fits_the_parade(route.hops, parade, walker.load) }
 
@@ -113,7 +112,19 @@ pub fn quickest(parade: Parade, walker: Walker, destination: Place) -> Route? {
     route.destination == destination and leads_there(route, start, parade, walker.load)
   }
 
-  forecast = Forecast(parade)
+  quickest_in(Forecast(parade), walker, destination)
+}
+
+// This is Dijkstra's search over the curbs. It needs only the earliest time at each, since a walker
+// who is early can always wait. Returns none if the forecast has no gaps that would do.
+pub fn quickest_in(forecast: Forecast, walker: Walker, destination: Place) -> Route? {
+  spec parade = forecast.now
+  spec start = footing_of(walker)
+  claim if result is some(route) { fits_the_parade(route.hops, parade, walker.load) }
+  claim if result is some(route) {
+    route.destination == destination and leads_there(route, start, parade, walker.load)
+  }
+
   (cell, time) = walker.footing()
   var trails: List<Trail> = [Trail { hops: [], cell, time }]
   var settled = Set<Cell>(), best: Route? = none
