@@ -1,10 +1,12 @@
 // Handles one connection: it reads each line, parses it, and sends the reply.
+import cores
 import net
 import rate_limit { Bucket, BucketLimit }
 import shared_state
 import tasks
 import server/listener
 import ./command { Command }
+import ./game
 import ./hub { Hub }
 import ./wording
 
@@ -41,7 +43,8 @@ pub fn handle_connection(edit connection: listener.Connection) {
     }
 
     request = parsed else continue
-    connection.send(run(request, edit member) catch refusal { wording.refusal(refusal) })
+    reply = run(request, edit member) catch game.Refusal(refusal) { wording.refusal(refusal) }
+    connection.send(reply)
     if request is :quit { return }
     if member is not none { connection.idle_timeout = player_idle_timeout }
   }
@@ -75,6 +78,12 @@ fn has_news(name: Str) -> Bool { shared_state.read(Hub, state => state.has_news(
 // Returns the reply.
 fn run(request: Command, edit member: Member?) -> Text {
   match request {
+    :ask(:offers) => {
+      // This takes milliseconds, so it's done on another thread while the beat goes on.
+      snapshot = shared_state.read(Hub, state => state.game)
+      cores.compute(() => wording.answer(snapshot, member?.name, :offers))
+        else fail listener.EndReason.draining
+    }
     :ask(question) =>
       shared_state.read(Hub, state => wording.answer(state.game, member?.name, question))
     :join(name, part) => {

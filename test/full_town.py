@@ -4,17 +4,23 @@
 Every resident has to finish a cake and a grandparent while ten marshals give random orders, and
 no map that's drawn may show a resident on top of the parade. The marshals join last, and nobody
 may wait past the beat that they were last told.
+
+Then, in a new town, every resident asks for gaps while the marshals send `offers` and `grant` as
+fast as they can. The beat has to keep time, and every promise has to be kept.
 """
 import asyncio
 import os
 import random
 import re
 import subprocess
+import time
 
 PORT = int(os.environ["PORT"])
 UNITS = "mayor brass dragon drums roses pipes castle samba whale fiddles".split()
 RESIDENTS = 190
 PARADE_CELLS = 31
+FLOOD_BEAT_MS = 50
+FLOOD_BEATS = 200
 
 
 class Client:
@@ -77,6 +83,15 @@ async def meddle(client, rng):
         await asyncio.sleep(rng.uniform(0.1, 0.5))
 
 
+async def finish_while(work, background):
+    """Runs the background until the work is done, and fails if either does."""
+    done, _ = await asyncio.wait([work, background], return_when=asyncio.FIRST_COMPLETED)
+    for task in done:
+        task.result()
+    background.cancel()
+    await asyncio.gather(background, return_exceptions=True)
+
+
 async def play():
     marshals = [await Client.connect() for _ in UNITS]
     residents = [await Client.connect() for _ in range(RESIDENTS)]
@@ -88,25 +103,78 @@ async def play():
 
     errands = asyncio.gather(*map(run_errands, residents))
     orders = asyncio.gather(*[meddle(client, random.Random(i)) for i, client in enumerate(marshals)])
-    done, _ = await asyncio.wait([errands, orders], return_when=asyncio.FIRST_COMPLETED)
-    for work in done:
-        work.result()
-    orders.cancel()
-    await asyncio.gather(orders, return_exceptions=True)
+    await finish_while(errands, orders)
 
     rows = [row.split() for row in (await visitor.do("scores"))[1:]]
     paid = sorted((role, int(points)) for _, role, points, _, _ in rows)
     assert paid == [("marshal", 25 * RESIDENTS)] * len(UNITS) + [("resident", 50)] * RESIDENTS, paid
 
 
-server = subprocess.Popen(
-    [os.environ["PROGRAM"], "--listen", f"127.0.0.1:{PORT}", "--beat", "20ms"],
-    stdout=subprocess.PIPE,
-)
-try:
-    assert server.stdout.readline().startswith(b"listening"), "the server didn't start"
-    asyncio.run(asyncio.wait_for(play(), 120))
-    server.terminate()
-    assert server.wait(10) == 0, "the server didn't stop cleanly"
-finally:
-    server.kill()
+async def ask_for_gaps(name, delay, kept):
+    client = await Client.connect()
+    await client.do(f"resident {name}")
+    await asyncio.sleep(delay)
+    while True:
+        await client.do("follow")
+        await client.hear("now bring")
+        await client.do("follow")
+        client.writer.write(b"ask\n")
+        due = None
+        while "points!" not in (line := (await client.read())[0]):
+            assert not line.startswith("no"), line
+            if promise := re.search(r"promises you .* by beat (\d+)", line):
+                due = int(promise[1])
+        if due is not None:
+            assert int(re.match(r"\* beat (\d+)", line)[1]) <= due, (line, due)
+            kept.append(name)
+
+
+async def flood(unit, rng):
+    """Connects again and again, since each new connection may send a burst of 30 lines."""
+    while True:
+        client = await Client.connect()
+        lines = [
+            rng.choice(["offers", "offers", f"grant r{rng.randrange(RESIDENTS)}", "go"])
+            for _ in range(28)
+        ]
+        client.writer.write("\n".join([f"marshal {unit} {unit}", *lines, "quit\n"]).encode())
+        replies = re.findall(rb"^(?:ok|no)\b.*", await client.reader.read(), re.MULTILINE)
+        assert len(replies) == 30 and replies[0].startswith(b"ok, you lead"), replies
+        client.writer.close()
+
+
+async def time_the_beat():
+    visitor = await Client.connect()
+    start = time.monotonic()
+    while int(re.search(r"beat (\d+)", (await visitor.ask("units"))[0])[1]) < FLOOD_BEATS:
+        await asyncio.sleep(0.1)
+    beat_ms = (time.monotonic() - start) * 1000 / FLOOD_BEATS
+    print(f"a beat of {FLOOD_BEAT_MS} ms took {beat_ms:.1f} ms")
+    assert beat_ms < 1.2 * FLOOD_BEAT_MS
+
+
+async def play_with_promises():
+    kept = []
+    residents = [ask_for_gaps(f"r{i}", i / 100, kept) for i in range(RESIDENTS)]
+    marshals = [flood(unit, random.Random(i)) for i, unit in enumerate(UNITS)]
+    await finish_while(asyncio.create_task(time_the_beat()), asyncio.gather(*residents, *marshals))
+    print(f"{len(kept)} promises were kept")
+    assert kept
+
+
+def serve(game, beat_ms):
+    server = subprocess.Popen(
+        [os.environ["PROGRAM"], "--listen", f"127.0.0.1:{PORT}", "--beat", f"{beat_ms}ms"],
+        stdout=subprocess.PIPE,
+    )
+    try:
+        assert server.stdout.readline().startswith(b"listening"), "the server didn't start"
+        asyncio.run(asyncio.wait_for(game(), 120))
+        server.terminate()
+        assert server.wait(10) == 0, "the server didn't stop cleanly"
+    finally:
+        server.kill()
+
+
+serve(play, 20)
+serve(play_with_promises, FLOOD_BEAT_MS)
