@@ -68,9 +68,30 @@ pub type Game {
     }
   }
 
+  // Whoever has asked has a load, and no promise yet.
+  claim every name in @requests { has_load(@neighborhood, name) and not @promises.has(name) }
+
+  // Whoever has a promise is taking their load to their errand's end, and will be there in time.
+  claim every name, promise in @promises {
+    @neighborhood.walkers.get(name) is some(walker)
+      and @players.get(name)?.role is some(:resident(errand))
+      and is_on_course(walker, errand, @neighborhood.parade, promise.due - @beat)
+  }
+
   // Only a beat changes anyone's points, errand, load or spot, and a newcomer starts with nothing.
-  claim every method except [tick, run_errands, call_in, pay_errand, pay_bonuses, pay_cheer] {
-    is_no_further(old self, self)
+  claim every method except [
+    tick,
+    move_on,
+    run_errands,
+    call_in,
+    pay_errand,
+    pay_bonuses,
+    pay_cheer,
+  ] { is_no_further(old self, self) }
+
+  // Each of these says what it does to promises, and nothing else touches one.
+  claim every method except [tick, move_on, grant, direct, follow, remove_player] {
+    identical(@promises, old @promises)
   }
 
 pub fn Game.new(seed: Int) -> Game { Game { rng: random.new(seed) } }
@@ -149,6 +170,17 @@ pub fn Game.remove_player(edit self, name: Str) {
   claim leaves_the_rest_alone(old self, self, name)
   claim not @players.has(name)
 
+  // A promise outlasts the marshal who gave it, but nobody is then owed its bonus.
+  claim every other: Text {
+    @promises.get(other)
+      == if other == name {
+        none
+      } else {
+        (old @promises).get(other)
+          .map(was => if was.marshal == name { Promise { ..was, marshal: none } } else { was })
+      }
+  }
+
   @players.swap_remove(name)
   @neighborhood.remove_walker(name)
   @promises.swap_remove(name)
@@ -193,6 +225,13 @@ pub fn Game.check_order(self, act: Act, order: Order) {
 
 // The first resident, alphabetically, whom this parade would keep past their promised beat.
 fn Game.first_late(self, parade: Parade) -> Text? {
+  claim (result is none) == keeps_promises(self, parade)
+  claim if result is some(first) {
+    is_late(self, first, parade) and every name, _ in @promises {
+      if is_late(self, name, parade) { first <= name }
+    }
+  }
+
   last_due = try @promises.map((_, promise) => promise.due).max()
   outlook = Forecast(parade, last_due - @beat)
   var first: Text? = none
@@ -205,9 +244,11 @@ fn Game.first_late(self, parade: Parade) -> Text? {
 }
 
 pub fn Game.give_order(edit self, act: Act, order: Order) {
-  // An order is carried out exactly when the unit can obey it, and it closes no gap on anyone.
+  // An order is carried out exactly when the unit can obey it, it closes no gap on anyone, and it
+  // leaves everyone who has a promise in time.
   claim if (old self).parade().with_order(act, order) returns ordered
-      and (every _, walker in old @neighborhood.walkers { is_safe(walker, ordered) }) {
+      and (every _, walker in old @neighborhood.walkers { is_safe(walker, ordered) })
+      and keeps_promises(old self, ordered) {
     succeeds and @parade() == ordered
   } else {
     fails and @parade() == (old self).parade()
@@ -229,6 +270,11 @@ pub fn Game.direct(edit self, name: Str, legs: [Leg]) {
       and legs_join(legs, walker.footing().0))
   claim if succeeds { @neighborhood.walkers[name].legs == legs }
 
+  claim every other: Text {
+    @promises.get(other)
+      == if succeeds and other == name { none } else { (old @promises).get(other) }
+  }
+
   if not @neighborhood.walkers.has(name) { fail Refusal.not_a_resident }
   @neighborhood.direct(name, legs) catch refusal { fail Refusal.street(refusal) }
   @promises.swap_remove(name)
@@ -236,10 +282,25 @@ pub fn Game.direct(edit self, name: Str, legs: [Leg]) {
 
 // Sets a resident on the suggested route. A promise is kept if that leads to the errand's end.
 pub fn Game.follow(edit self, name: Str, place: Place?) -> Route {
+  claim leaves_the_rest_alone(old self, self, name)
+  claim every other: Text {
+    @promises.get(other)
+      == if succeeds and other == name and is_detour(old self, name, place) {
+        none
+      } else {
+        (old @promises).get(other)
+      }
+  }
+
   route = @route_for(name, place)
-  promise = @promises.get(name)
+  promise = if route.destination == @errand_of(name).to { @promises.get(name) } else { none }
   @direct(name, route.legs())
-  if promise is some(kept) and route.destination == @errand_of(name).to { @promises[name] = kept }
+  if promise is some(kept) {
+    if @beat + route.arrives > kept.due { panic("the quickest route is no slower than the last") }
+    proof deadline.route_is_in_time(@neighborhood.walkers[name], route, @parade(), kept.due - @beat)
+    @promises[name] = kept
+  }
+
   route
 }
 
@@ -267,6 +328,21 @@ pub fn Game.ask(edit self, name: Str) {
 
 // Orders the marshal's best halt for a resident who has asked, and sends the resident on their way.
 pub fn Game.grant(edit self, marshal: Str, name: Str) -> Offer {
+  // It makes one promise, in this marshal's name, to someone who had asked and had none.
+  claim every other: Text {
+    if fails or other != name { @promises.get(other) == (old @promises).get(other) }
+  }
+
+  claim if succeeds {
+    (old @requests).has(name)
+      and not (old @promises).has(name)
+      and @promises.get(name) is some(promise)
+      and @players[name].role is :resident(errand)
+      and promise.marshal == marshal
+      and promise.due == @beat + result.route.arrives
+      and promise.bonus == min(result.saving, errand.kind.points)
+  }
+
   act = @act_of(marshal)
   if not @requests.has(name) { fail Refusal.has_not_asked(name) }
   granted = offer.best(self, act, name) else fail Refusal.no_halt_helps(name)
@@ -274,6 +350,12 @@ pub fn Game.grant(edit self, marshal: Str, name: Str) -> Offer {
   @direct(name, granted.route.legs())
   @requests.retain(asker => asker != name)
   bonus = min(granted.saving, @errand_of(name).kind.points)
+  proof deadline.route_is_in_time(
+    @neighborhood.walkers[name],
+    granted.route,
+    @parade(),
+    granted.route.arrives,
+  )
   @promises[name] = Promise { due: @beat + granted.route.arrives, marshal, bonus }
   granted
 }
@@ -296,7 +378,23 @@ pub fn Game.tick(edit self) -> List<(Text, Event)> {
       and is_fair(old self, self, name, end_of_walk(before, after))
   }
 
-  claim marshals_got_half(old self, self)
+  // A promise lasts until the load is handed over, and its beat doesn't come before that.
+  claim @beat == old @beat + 1
+  claim every name, _ in @promises { (old @promises).has(name) }
+  claim every name, promise in old @promises {
+    if has_load(@neighborhood, name) {
+      @promises.get(name) == promise and @beat < promise.due
+    } else {
+      not @promises.has(name) and @beat <= promise.due
+    }
+  }
+
+  // Each marshal gains half of what the residents do, and the bonuses of their promises that ended.
+  claim marshals_were_paid(
+    old self,
+    self,
+    (old @promises).filter((name, _) => not @promises.has(name)),
+  )
 
   // Everyone gets the same for the show, and nothing unless it's unbroken.
   claim @show.streak
@@ -305,23 +403,79 @@ pub fn Game.tick(edit self) -> List<(Text, Event)> {
     @players[name].show_points == player.show_points + show.cheer_for(@show.streak)
   }
 
-  @beat += 1
   parade_before = @parade()
-  news = @neighborhood.tick()
-  prove every name, before in old @neighborhood.walkers {
-    arrival(news.get(name)) == end_of_walk(before, @neighborhood.walkers[name])
+  (news, kept) = @move_on()
+  events = @run_errands(news, kept)
+  prove every name, _ in old @promises {
+    has_load(@neighborhood, name) == (arrival(news.get(name)) is none)
   }
 
-  kept = @promises.filter((name, _) => news.get(name) is some(:arrived(_)))
-  @promises.retain((name, _) => not kept.has(name))
-  events = @run_errands(news, kept)
+  prove marshals_got_half(old self, self)
+  prove every name, was in old @players { @players[name].show_points == was.show_points }
   @pay_bonuses(kept)
+  prove marshals_were_paid(old self, self, kept)
+  prove every name, was in old @players { @players[name].show_points == was.show_points }
   @pay_cheer(@show.judge(parade_before, @neighborhood.parade))
+  prove marshals_were_paid(old self, self, kept)
   prove every name, before in old @neighborhood.walkers {
     is_step(before, with_load(@neighborhood.walkers[name], before.load), news.get(name), @parade())
   }
 
   events
+}
+
+// Moves the parade and the walkers. Returns what each achieved, and the promises that this ended.
+fn Game.move_on(edit self) -> (Map<Text, Progress>, Map<Text, Promise>) {
+  claim @beat == old @beat + 1 and @parade() == (old self).parade().next()
+  claim every name: Text {
+    @neighborhood.walkers.has(name) == (old @neighborhood.walkers).has(name)
+  }
+
+  claim every name, before in old @neighborhood.walkers {
+    is_step(before, @neighborhood.walkers[name], result.0.get(name), @parade())
+      and @neighborhood.walkers[name].load == before.load
+      and arrival(result.0.get(name)) == end_of_walk(before, @neighborhood.walkers[name])
+  }
+
+  claim every name: Text {
+    @promises.get(name)
+      == if arrival(result.0.get(name)) is none { (old @promises).get(name) } else { none }
+  }
+
+  claim every name, _ in old @promises {
+    if arrival(result.0.get(name)) is some(place) {
+      @players[name].role is :resident(errand) and place == errand.to
+    }
+  }
+
+  claim result.1.values() == (old @promises).filter((name, _) => not @promises.has(name)).values()
+
+  spec parade_before = @parade()
+  @beat += 1
+  news = @neighborhood.tick()
+  prove every name, promise in @promises {
+    @players[name].role is :resident(errand)
+      and if news.get(name) is some(:arrived(place)) {
+        place == errand.to
+      } else {
+        is_on_course(@neighborhood.walkers[name], errand, @neighborhood.parade, promise.due - @beat)
+      }
+  } by {
+    if @players[name].role is :resident(errand) {
+      stays_on_course(
+        (old @neighborhood.walkers)[name],
+        @neighborhood.walkers[name],
+        news.get(name),
+        errand,
+        parade_before,
+        promise.due - old @beat,
+      )
+    }
+  }
+
+  kept = @promises.filter((name, _) => news.get(name) is some(:arrived(_)))
+  @promises.retain((name, _) => not kept.has(name))
+  (news, kept)
 }
 
 fn Game.pay_cheer(edit self, cheer: Int) {
@@ -338,8 +492,24 @@ fn Game.pay_cheer(edit self, cheer: Int) {
 }
 
 fn Game.pay_bonuses(edit self, kept: Map<Text, Promise>) {
-  for _, promise in kept {
-    if promise.marshal is some(marshal) { @players[marshal].errand_points += promise.bonus }
+  claim every name: Text { @players.has(name) == (old @players).has(name) }
+  claim every name, was in old @players {
+    @players[name].role == was.role
+      and @players[name].show_points == was.show_points
+      and @players[name].errand_points
+        == was.errand_points + if was.role is :marshal(_) { bonuses_of(name, kept) } else { 0 }
+  }
+
+  claim residents_points(self) == residents_points(old self)
+
+  promises = kept.values()
+  for name, edit player in @players {
+    if player.role is not :marshal(_) { continue }
+    player.errand_points += promises.sum(promise => if promise.marshal == name {
+      promise.bonus
+    } else {
+      0
+    })
   }
 }
 
@@ -348,6 +518,10 @@ fn Game.run_errands(
   news: Map<Text, Progress>,
   kept: Map<Text, Promise>,
 ) -> List<(Text, Event)> {
+  proved require every name, progress in news {
+    if progress is :arrived(_) { not @promises.has(name) }
+  }
+
   claim every name, _ in old @players { is_fair(old self, self, name, arrival(news.get(name))) }
   claim marshals_got_half(old self, self), only_errands_changed(old self, self)
 
@@ -367,6 +541,8 @@ fn Game.run_errands(
 
 // Picks up or hands over the resident's load, if this is where their errand leads.
 fn Game.call_in(edit self, name: Str, place: Place, kept: Promise?) -> Event? {
+  proved require not @promises.has(name)
+
   claim every other, _ in old @players {
     is_fair(old self, self, other, if other == name { place } else { none })
   }
@@ -385,7 +561,14 @@ fn Game.call_in(edit self, name: Str, place: Place, kept: Promise?) -> Event? {
   @neighborhood.set_load(name, :nothing)
   @requests.retain(asker => asker != name)
   @players[name].role = :resident(next)
+  prove residents_points(self) == residents_points(old self)
+  prove every other: Text {
+    if other != name { load_of(self, other) == load_of(old self, other) }
+  }
+
+  prove only_errands_changed(old self, self)
   @pay_errand(name, current.kind.points)
+  prove is_fair(old self, self, name, place)
   :finished(current, next, kept)
 }
 
@@ -393,6 +576,16 @@ fn Game.call_in(edit self, name: Str, place: Place, kept: Promise?) -> Event? {
 fn Game.pay_errand(edit self, runner: Str, points: Int) {
   claim if (old @players)[runner].role is :resident(_) {
     residents_points(self) == residents_points(old self) + points
+  }
+
+  claim every name: Text { @players.has(name) == (old @players).has(name) }
+  claim every name, was in old @players {
+    @players[name].role == was.role
+      and @players[name].show_points == was.show_points
+      and @players[name].errand_points
+        == was.errand_points
+          + (if name == runner { points } else { 0 })
+          + (if was.role is :marshal(_) { points / 2 } else { 0 })
   }
 
   @players[runner].errand_points += points
@@ -471,6 +664,76 @@ spec fn marshals_got_half(before: Game, after: Game) -> Bool {
           == residents_points(after) - residents_points(before)
     }
   }
+}
+
+spec fn bonuses_of(marshal: Text, kept: Map<Text, Promise>) -> Int {
+  kept.values().sum(promise => if promise.marshal == marshal { promise.bonus } else { 0 })
+}
+
+// The same, but each marshal also gained the bonuses of those of these promises that are theirs.
+spec fn marshals_were_paid(before: Game, after: Game, kept: Map<Text, Promise>) -> Bool {
+  every name, was in before.players {
+    if was.role is :marshal(_) {
+      after.players.get(name) is some(now)
+        and now.role == was.role
+        and 2 * (now.errand_points - was.errand_points - bonuses_of(name, kept))
+          == residents_points(after) - residents_points(before)
+    }
+  }
+}
+
+spec fn has_load(neighborhood: Neighborhood, name: Text) -> Bool {
+  neighborhood.walkers.get(name) is some(walker) and walker.load != :nothing
+}
+
+// Whether the walker has the errand's load, calls nowhere but at its end, and is there within
+// `beats`.
+spec fn is_on_course(walker: Walker, errand: Errand, parade: Parade, beats: Int) -> Bool {
+  walker.load == errand.kind.load
+    and calls_only_at(walker.legs, errand.to)
+    and deadline.is_in_time(walker, parade, beats)
+}
+
+spec fn calls_only_at(legs: [Leg], place: Place) -> Bool {
+  opaque
+
+  every leg in legs { leg is :cross(_) or leg == :walk(place) }
+}
+
+proof fn stays_on_course(
+  before: Walker,
+  after: Walker,
+  progress: Progress?,
+  errand: Errand,
+  parade: Parade,
+  beats: Int,
+) {
+  require is_on_course(before, errand, parade, beats),
+    is_step(before, after, progress, parade.next())
+
+  claim if progress is some(:arrived(place)) {
+    place == errand.to
+  } else {
+    is_on_course(after, errand, parade.next(), beats - 1)
+  }
+
+  deadline.stays_in_time(before, after, progress, parade, beats)
+}
+
+// Whether a place is named, and it isn't the end of the resident's errand.
+spec fn is_detour(game: Game, name: Text, place: Place?) -> Bool {
+  game.players.get(name)?.role is some(:resident(errand)) and (place else errand.to) != errand.to
+}
+
+// Whether the resident has a promise, and with this parade their crossings would take too long.
+spec fn is_late(game: Game, name: Text, parade: Parade) -> Bool {
+  game.promises.get(name) is some(promise)
+    and game.neighborhood.walkers.get(name) is some(walker)
+    and not deadline.is_in_time(walker, parade, promise.due - game.beat)
+}
+
+spec fn keeps_promises(game: Game, parade: Parade) -> Bool {
+  every name, _ in game.promises { not is_late(game, name, parade) }
 }
 
 // Whether the parade, the show, its points and everyone's spot and plans are as they were.

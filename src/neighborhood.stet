@@ -68,6 +68,14 @@ pub fn Neighborhood.give_order(edit self, act: Act, order: Order) fails Refusal 
 
 // The parade as the order would leave it.
 pub fn Neighborhood.parade_after(self, act: Act, order: Order) -> Parade fails Refusal {
+  claim if @parade.with_order(act, order) returns ordered {
+    succeeds == (every _, walker in @walkers { is_safe(walker, ordered) })
+  }
+
+  claim if succeeds {
+    @parade.with_order(act, order) returns ordered and result == ordered
+  }
+
   ordered = @parade.with_order(act, order) catch refusal { fail Refusal.unit(refusal) }
   for name, walker in @walkers {
     :street(passage) = walker.spot else continue

@@ -23,11 +23,33 @@ pub fn list(game: Game, act: Act) -> List<(Text, Offer?)> {
 }
 
 // Returns none if no halt saves a beat.
-pub fn best(game: Game, act: Act, name: Str) -> Offer? { best_for_each(game, act, [name])[0] }
+pub fn best(game: Game, act: Act, name: Str) -> Offer? {
+  claim if succeeds and result is some(found) { is_sound(found, game, act, name) }
+
+  best_for_each(game, act, [name])[0]
+}
+
+// Whether the offer saves something, and its route takes the resident where their errand leads once
+// its halt has been ordered.
+pub spec fn is_sound(offer: Offer, game: Game, act: Act, name: Text) -> Bool {
+  offer.saving >= 1
+    and game.neighborhood.walkers.get(name) is some(walker)
+    and game.players.get(name)?.role is some(:resident(errand))
+    and offer.route.destination == errand.goal(walker.load)
+    and game.parade()
+      .with_order(act, game.halt_order(act, offer.beats, offer.before)) returns ordered
+    and route.leads_there(offer.route, route.footing_of(walker), ordered, walker.load)
+}
 
 // Most of the work is in forecasting each halt. So the residents share those forecasts, which end
 // when the last of them would have arrived anyway.
 fn best_for_each(game: Game, act: Act, names: [Text]) -> List<Offer?> {
+  claim if succeeds {
+    result.size == names.size and every index, found in result {
+      if found is some(offer) { is_sound(offer, game, act, names[index]) }
+    }
+  }
+
   unhelped = names.map(name => game.route_for(name, none))
   length = unhelped.map(route => route.arrives).max() else return []
   var offers = List<Offer?>.filled(names.size, none)
