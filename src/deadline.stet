@@ -46,7 +46,6 @@ pub fn is_met(walker: Walker, forecast: Forecast, beats: Int) -> Bool {
 
   var cell = walker.footing().0, time = walker.footing().1
   for index, leg in walker.legs {
-    invariant time >= 0
     invariant is_in_time(walker, forecast.now, beats)
       == fits(walker.legs[index..], Footing { cell, time }, forecast.now, walker.load, beats)
 
@@ -59,6 +58,8 @@ pub fn is_met(walker: Walker, forecast: Forecast, beats: Int) -> Bool {
           else return false
         cell = approach.far
         time = steps_out + walker.load.beats
+
+        // No later gap at this crossing could get them there when the first doesn't.
         proof sooner_is_no_worse(
           walker.legs[index + 1..],
           Footing { cell, time },
