@@ -104,3 +104,22 @@ test "a grant gives just what was offered, and a refusal changes nothing" (
     }
   }
 }
+
+test "a halt isn't offered if it would replace one that someone in the street needs" {
+  var game = muddle(1, :bakery, [])
+  game.direct("grandparent", [])
+  game.direct("cake", [:cross(:f)])
+  game.instruct(:fiddles, :halt(8, :f))
+  for _ in 0..8 { _ = game.tick() }
+
+  offered = best(game, :fiddles, "grandparent")
+  expect offered == model_offer(game, :fiddles, "grandparent")
+  game.remove_player("cake")
+  expect best(game, :fiddles, "grandparent") != offered
+}
+
+test "a marshal is warned of a break that's a whole lap away" {
+  (beats, is_broken) = each((4, false), (5, true))
+  ordered = Parade().with_order(:dragon, :halt(parade.Halt { after_paces: 69, beats }))
+  expect would_break_show(Parade(), ordered) == is_broken
+}
