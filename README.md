@@ -55,9 +55,12 @@ ok, you set out, to be at the bakery in 14 beats
 | | `follow [PLACE]` | Takes that route |
 | | `cross B` | Walks to B, and crosses in the first gap that lasts |
 | | `walk PLACE`, `stop` | Walk within your block, or stand still |
+| | `ask` | Asks the marshals for a gap, once you have a load |
 | Marshals | `halt 3`, `halt 3 at B` | Stand for 1 to 8 beats, here or just short of B |
 | | `go` | Calls off your halt |
 | | `turn inner`, `turn outer` | Choose your street at the next fork. Those behind follow you |
+| | `offers` | Finds your best halt for each of the five newest requests |
+| | `grant NAME` | Orders that halt, and promises the resident a beat of arrival |
 
 A reply's last line begins with `ok` or `no`, and news begins with `*`. Indented lines belong to the
 next line that isn't indented. The other players hear of a marshal's orders when the beat ends, in
@@ -70,6 +73,27 @@ or the library empties the other street, and so moves that block to the other si
 While you wait at a curb, you're told when your gap is due, and again whenever orders move it.
 
 **Errands** pay 20 points for a cake and 30 for a grandparent, and every marshal gets half as much.
+
+**Requests** stay open until they're granted, or you hand over the load or leave. A marshal's offer
+is the `halt N at X`, of those that would be accepted, that lets you finish your errand earliest.
+Ties go to the shorter halt, and then to the earlier letter. It comes with a warning if it would break
+the show on any of the next 100 beats. `grant` works it out afresh, for any open request:
+
+```
+* ann asks for a gap, with a cake for the library
+offers
+  ann: halt 2 at E saves 11 beats
+ok, 1 request
+grant ann
+ok, unit 2 (dragon) halts for 2 beats at E, 9 paces from here, and ann is promised the library by beat 61
+```
+
+**A promise** sets you on your quickest route, and `errand` recalls its beat. Any marshal's order is
+then refused if, keeping to your crossings, you would arrive later. `follow` to your errand's end
+plans afresh and keeps the promise. `walk`, `cross`, `stop` or `follow` to another place gives it up,
+and you may ask again. When you arrive with it, the marshal who gave it earns a point more for each
+beat that the offer saved, up to the errand's 20 or 30. If they have left, the promise still holds,
+and nobody earns that.
 
 **The show** pays every player after each 10 unbroken beats: 1 point, then 2, and so on up to 5. A
 break starts that over. It's broken while a unit is more than 7 paces behind the one ahead or on a
@@ -87,7 +111,7 @@ type and read, and most are about calls that return.
   that has stood for a halt has to march before the next begins, and standing in a jam doesn't count.
 - Whenever no unit is halted, some unit moves.
 - An order changes only its own unit's plans. One that the unit could obey is refused exactly when
-  it would close a gap on someone. Any other is refused too, and a refusal changes no unit.
+  it would close a gap on someone or break a promise. Any other is refused too, and a refusal changes no unit.
 
 **Pedestrians**
 - A pedestrian steps out only if the crossing will be clear for as long as their load takes, and
@@ -107,6 +131,17 @@ type and read, and most are about calls that return.
   promised beats. Others who join, leave or set out don't disturb you. That `follow` hands you this
   route, and prints its times, is only tested.
 
+**Requests and promises**
+- Whoever has an open request has a load and no promise. Only a grant makes a promise, and only to
+  someone who has asked.
+- A promise lasts until you hand over your load, make other plans or leave, and its beat never
+  changes. While you have it, that beat hasn't come. So if you keep it, you arrive by then, whatever
+  is ordered or granted. That the route of a fresh `follow` is in time is checked on every call.
+- An order breaks a promise exactly when no gaps at that resident's crossings would get them there by
+  its beat.
+- A granted offer's route leads to the errand's end, through gaps that are there once the halt is
+  ordered. That it's the best offer, and how much it saves, are only tested.
+
 **Players**
 - Nobody can join under a name that's in use, or as a unit's second marshal.
 - A resident with a free name is let in exactly when there are fewer than 190 residents.
@@ -117,6 +152,9 @@ type and read, and most are about calls that return.
 - A resident collects a load exactly when a walk ends at their errand's start and they have none.
   They're paid exactly when a walk ends at its other end and they have that load, and then they get
   a new errand. Each marshal gets half of what the residents do.
+- On top of that, a marshal earns the bonus of each promise of theirs, on the beat that it's kept, and
+  no other errand points. The bonus is the offer's saving, up to the errand's points. Once a marshal
+  has left, their promises are nobody's.
 - The show is judged as described above. It pays all players alike, on each tenth beat of an
   unbroken run and on no other.
 - Only a beat changes anyone's points, and a newcomer has none.
@@ -136,10 +174,14 @@ it: that each block is all pavement, is complete, and has a step nearer from eve
 - The jams, who follows a turn, and the return of the mayor's wide gap.
 - That an errand's ends are on opposite sides of the parade, against a flood fill of the map.
 - That the streets are unbroken, and each crossing's curbs are next to it.
+- That an offer is the best halt that would be accepted, with its saving and its warning, against a
+  model that tries each in a copy of the game, and that `grant` gives just what `offers` listed.
+- When a request opens and closes, which are listed, and which refusal an order gets.
 - Who hears of orders, and when, against a model of the rule.
 - That someone who waits has last been told the beat on which they will step out, and hears it once.
 - The protocol, on a simulated network, including that a marshal's command reaches their own unit.
-  test/full_town.py also plays the built server with 200 players at once, and needs Python 3.
+  test/full_town.py also plays the built server with 200 players at once, and needs Python 3. It
+  times the beat while marshals flood the server with `offers` and `grant`.
 
 ## The code
 
@@ -149,6 +191,7 @@ it: that each block is all pavement, is complete, and has a step nearer from eve
 | parade, forecast | How units move, and the gaps that they will leave |
 | walker, neighborhood | Pedestrians, and the rule that keeps the parade off them |
 | route, promise | The search for the quickest route, and the proof that following it goes as promised |
-| errand, show, game | Errands, the show, players and scores |
+| offer, deadline | The search for the halt that helps most, and whether someone will arrive in time |
+| errand, show, game | Errands, the show, players, requests, promises and scores |
 | command, wording, picture | What players type and read |
 | hub, talk, main | The shared state and the beat, each connection, and the options |
