@@ -1,12 +1,11 @@
 # Notes
 
 ## Open questions
-- **Should `walk` to the errand's end keep a promise?** I read the ticket's "elsewhere" as being about
-  `follow` alone. So any accepted `walk` or `cross` gives the promise up, even one that is the next
-  leg of her directions.
-- **Should a marshal be paid for undoing a delay that marshals made?** A saving is measured against
-  the standing orders, so a marshal can plan a halt that holds her up, and earn more by granting one
-  that replaces it. That's allowed, up to the errand's 20 or 30.
+- **Is a call-off that had to wait a new order, for rules 4 and 9?** I take it as one, given when it
+  happens. Until then `route`, `gaps`, `offers` and the times of waits count on the order that was left
+  behind. So someone with no promise can lose a gap that they were shown after its marshal had left.
+- **Should a marshal hear the line that names them, if it covers a call-off too?** They do if it
+  happened while they led the unit, since nothing else would tell them of it (rule 8).
 
 ## Rules that must always hold
 1. Parade units keep their order and never overlap.
@@ -26,6 +25,8 @@
 12. If nothing changes between `offers` and `grant`, I get that halt and that saving.
 13. A marshal earns extra only for their own promise, once, when it's kept.
 14. In a full town, the beat keeps time however often marshals send `offers` and `grant`.
+15. A marshal's leaving changes no orders but their own unit's.
+16. Once I have taken a unit, an earlier marshal's leaving never calls off an order of mine.
 
 ## Other rules
 - A name and its score last for one connection, and the name is then free for anyone.
@@ -43,7 +44,14 @@
   call off a turn.
 - `halt N at X` waits for the next lap if the unit's front has reached X. If the unit takes a fork's
   other street, it halts there, level with X.
-- A marshal's orders stand after they leave, and a unit with no marshal just follows the one ahead.
+- When a marshal leaves, their unit's halt and its untaken turn are called off as soon as they can be,
+  which is when that closes no gap on anyone and breaks no promise (rules 3 and 11). Both go together
+  if they can, or else the halt alone, or else the turn alone. The 10 paces count as after `go`.
+- What has to wait is tried again whenever a beat falls, a command is carried out or a resident leaves,
+  and last when the beat ends. Units are tried one at a time, in marching order.
+- That goes on under a new marshal. Their accepted `halt` or `grant` makes the halt theirs, and their
+  `turn` the turn, even if it's the same as the one that was left.
+- If a `follow` lets an order be called off, its route is planned without that order.
 - `walk`, `cross`, `follow` and `stop` replace a resident's plans, but nobody turns back in the street.
 - After a new order, a resident keeps to the crossings that they set out for, and still waits for a
   gap that lasts. Another `follow` plans afresh.
@@ -54,6 +62,8 @@
   or a grant at the curb begins a new one.
 - A grant replaces the resident's plans, and any halt that the unit had planned. If she is in the
   street, she finishes crossing first.
+- Any accepted `walk` or `cross` gives up a promise, even the next leg of her directions.
+- A saving is measured against the standing orders, even if marshals made the delay that it undoes.
 - A promise stays at the beat that was given, and pays the saving that was offered, however early
   she then arrives. A command that's refused never gives it up.
 - A marshal who joins later isn't told of earlier requests, but `offers` has them.
@@ -67,6 +77,9 @@
   in marching order. It gives what differs as it stood before the parade moved, with the halt first.
 - That line names the marshal whose order was accepted last, even if they have left, and every other
   player hears it. Someone who has since joined under the same name is another player.
+- A call-off is announced in that line, for the beat on which it happens. The line then begins
+  `* NAME has left:`, for the last marshal to leave the unit, and everyone hears it. But if the unit's
+  new marshal gives an order on that beat, before or after the call-off, the line names them as usual.
 - Everyone hears when the show breaks or mends. Marshals also hear who waits at a curb with a load,
   and who finishes an errand.
 - A player keeps one role for their connection. A name is 1 to 16 ASCII letters or digits, and case
