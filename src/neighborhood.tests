@@ -73,6 +73,14 @@ test "an order that leaves the gap open is accepted" {
   expect neighborhood.give_order(:fiddles, :turn(:inner)) fails :closes_gap("ann", :e)
 }
 
+test "a halt and a turn can't both be called off while someone needs one of them" {
+  var neighborhood = crossing_in_front_of_the_fiddles()
+  neighborhood.give_order(:fiddles, :turn(:outer))
+  expect neighborhood.give_order(:fiddles, :go_and_follow) fails :closes_gap("ann", :e)
+  neighborhood.give_order(:fiddles, :go)
+  expect neighborhood.give_order(:fiddles, :follow) fails :closes_gap("ann", :e)
+}
+
 type Who = ann | bob | cat
 type Move = order(Act, Order) | cross(Who, Crossing, Load) | pass_time
 

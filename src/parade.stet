@@ -32,7 +32,9 @@ pub type HaltBeats = Int where 1 <= it <= max_halt_beats
 // An order to march `after_paces` further, and then stand for `beats`.
 pub data Halt { after_paces: Pace, beats: HaltBeats }
 
-pub type Order = halt(Halt) | go | turn(Way)
+// `go` calls off a halt, and `follow` a turn. Calling off both is one order, since it may be safe
+// when neither is by itself.
+pub type Order = halt(Halt) | go | turn(Way) | follow | go_and_follow
 
 pub type Refusal = already_halted | too_soon(paces_owed: Int) | no_halt
 
@@ -147,11 +149,13 @@ fn Unit.obey(edit self, order: Order) fails Refusal {
       if halt.after_paces < @paces_owed { fail Refusal.too_soon(@paces_owed) }
       @halt = halt
     }
-    :go => {
+    :go | :go_and_follow => {
       if @halt is none { fail Refusal.no_halt }
       @halt = none
+      if order is :go_and_follow { @turn = none }
     }
     :turn(way) => @turn = way
+    :follow => @turn = none
   }
 }
 
@@ -163,7 +167,10 @@ pub fn Unit.orders_since(self, before: Unit) -> List<Order> {
     orders.push(if @halt is some(halt) { :halt(halt) } else { :go })
   }
 
-  if @turn is some(way) and way != before.turn { orders.push(:turn(way)) }
+  if @turn != before.turn {
+    orders.push(if @turn is some(way) { :turn(way) } else { :follow })
+  }
+
   orders
 }
 
@@ -239,8 +246,8 @@ pub fn Parade.with_order(self, act: Act, order: Order) -> Parade fails Refusal {
   // Any other order is accepted, unless it calls off a halt that isn't there.
   claim succeeds == match order {
     :halt(halt) => not @unit(act).is_halted() and halt.after_paces >= @unit(act).paces_owed
-    :go => @unit(act).halt is not none
-    :turn(_) => true
+    :go | :go_and_follow => @unit(act).halt is not none
+    :turn(_) | :follow => true
   }
 
   // It changes that unit's plans as it says. It forgives no paces, and reaches no other unit.
@@ -249,6 +256,8 @@ pub fn Parade.with_order(self, act: Act, order: Order) -> Parade fails Refusal {
       :halt(halt) => Unit { ..@unit(act), halt }
       :go => Unit { ..@unit(act), halt: none }
       :turn(way) => Unit { ..@unit(act), turn: way }
+      :follow => Unit { ..@unit(act), turn: none }
+      :go_and_follow => Unit { ..@unit(act), halt: none, turn: none }
     }
   }
 

@@ -120,6 +120,12 @@ test "a unit that's in a fork stays on its street, and turns at the next one" {
   expect parade.later(lap).ways_at(:bakery) == Parade().ways_at(:bakery)
 }
 
+test "a unit whose turn is called off follows the one ahead, unless it has already turned" {
+  (beats, way) = each((4, Way.outer), (5, Way.inner))
+  parade = Parade().with_order(:dragon, :turn(:inner)).later(beats).with_order(:dragon, :follow)
+  expect parade.later(10).unit(:dragon).way_at(:library) == way
+}
+
 fn Unit.cells(self) -> List<Cell> {
   List.filled_by(@act.length, back => @cell_at((@front - back).floor_mod(lap)))
 }

@@ -160,13 +160,19 @@ fn turn_plan(unit: Unit, way: Way) -> Text {
 }
 
 pub fn order_effect(unit: Unit, orders: [Order]) -> Text {
-  plans = orders.map(order => match order {
+  "{unit_name(unit.act)} {plans(unit, orders)}"
+}
+
+fn plans(unit: Unit, orders: [Order]) -> Text {
+  parts = orders.map(order => match order {
     :halt(halt) => halt_plan(unit, halt)
     :go => "marches on"
     :turn(way) => turn_plan(unit, way)
+    :follow => "follows the unit ahead at the {unit.next_fork().name}"
+    :go_and_follow => plans(unit, [:go, :follow])
   })
 
-  "{unit_name(unit.act)} {plans.join(", and ")}"
+  parts.join(", and ")
 }
 
 pub fn marshal_joined(act: Act) -> Text {
