@@ -28,6 +28,9 @@ pub fn Player.score(self) -> Int { @errand_points + @show_points }
 // `marshal` is none once they have left, since anyone with their name is then another player.
 pub data Promise { due: Int, marshal: Text?, bonus: Int }
 
+// The last marshal to leave a unit, and which of its plans nobody has given an order about since.
+pub data Abandoned { marshal: Text, halt: Bool = true, turn: Bool = true }
+
 // Something that happened to a resident.
 pub type Event =
   | moved(Progress)
@@ -56,6 +59,7 @@ pub type Game {
   pub readonly show: Show = Show(),
   pub readonly requests: List<Text> = [],  // who has asked for a gap, oldest first
   pub readonly promises: Map<Text, Promise> = Map(),
+  pub readonly abandoned: Map<Act, Abandoned> = Map(),
   rng: Rng,
 }
   // The walkers are the residents, and each has either no load or the one that their errand names.
@@ -165,7 +169,7 @@ pub fn Game.add_resident(edit self, name: Name) {
   @neighborhood.add_walker(name, :square)
 }
 
-// A marshal's orders stand after they leave, since someone may be crossing in the gap they made.
+// A marshal's orders are left for `call_off`, since someone may still need the gap that they make.
 pub fn Game.remove_player(edit self, name: Str) {
   claim leaves_the_rest_alone(old self, self, name)
   claim not @players.has(name)
@@ -179,6 +183,10 @@ pub fn Game.remove_player(edit self, name: Str) {
         (old @promises).get(other)
           .map(was => if was.marshal == name { Promise { ..was, marshal: none } } else { was })
       }
+  }
+
+  if @players.get(name)?.role is some(:marshal(act)) {
+    @abandoned[act] = Abandoned { marshal: name }
   }
 
   @players.swap_remove(name)
@@ -258,6 +266,34 @@ pub fn Game.give_order(edit self, act: Act, order: Order) {
 
   @check_order(act, order)
   @neighborhood.give_order(act, order) catch refusal { fail Refusal.street(refusal) }
+  edit left = @abandoned.get(act) else return
+  match order {
+    :halt(_) | :go => left.halt = false
+    :turn(_) | :follow => left.turn = false
+    :go_and_follow => {
+      left.halt = false
+      left.turn = false
+    }
+  }
+}
+
+// Calls off as much of a unit's abandoned orders as nobody needs. If there was any, it returns the
+// marshal who left.
+pub fn Game.call_off(edit self, act: Act) -> Text? {
+  left = try @abandoned.get(act)
+  unit = @parade().unit(act)
+  has_halt = left.halt and unit.halt is not none
+  has_turn = left.turn and unit.turn is not none
+  is_called_off = (has_halt and has_turn and @try_order(act, :go_and_follow))
+    or (has_halt and @try_order(act, :go))
+    or (has_turn and @try_order(act, :follow))
+  if is_called_off { left.marshal } else { none }
+}
+
+// Returns whether the order was carried out.
+fn Game.try_order(edit self, act: Act, order: Order) -> Bool {
+  @give_order(act, order) catch _ { return false }
+  true
 }
 
 // Replaces a resident's plans, and so ends any promise to them.

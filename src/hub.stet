@@ -16,8 +16,9 @@ pub shared port Hub = SharedState<State>
 data Outbox { text: Text = "", has_overflowed: Bool = false }
 
 // A unit as it was before this beat's orders, and who gave the last of them. Once that marshal has
-// left, anyone with their name is another player.
-data Ordered { before: Unit, marshal: Text, has_left: Bool = false }
+// left, anyone with their name is another player. A call-off counts as an order of the one who
+// left.
+data Ordered { before: Unit, marshal: Text, has_left: Bool = false, is_call_off: Bool = false }
 
 // Each change copies the game, which takes some 15 microseconds when the town is full.
 pub type State {
@@ -78,6 +79,7 @@ pub fn State.join(edit self, name: Name, part: Part) -> Text {
 }
 
 pub fn State.leave(edit self, name: Str) {
+  role = @game.player(name).role
   @game.remove_player(name)
   @outboxes.remove(name)
   @watchers.swap_remove(name)
@@ -85,6 +87,8 @@ pub fn State.leave(edit self, name: Str) {
   for _, edit ordered in @ordered {
     if ordered.marshal == name { ordered.has_left = true }
   }
+
+  if role is :marshal(act) { @call_off(act) }
 }
 
 pub fn State.act(edit self, edit tx: Tx, name: Str, action: Action) -> Text {
@@ -146,13 +150,20 @@ fn State.note_order(edit self, marshal: Str, before: Unit) {
   @ordered[before.act] = Ordered { before: @ordered.get(before.act)?.before else before, marshal }
 }
 
+fn State.call_off(edit self, act: Act) {
+  before = @ordered.get(act)?.before else @game.parade().unit(act)
+  marshal = @game.call_off(act) else return
+  @ordered[act] = Ordered { before, marshal, has_left: true, is_call_off: true }
+}
+
 fn State.announce_orders(edit self, edit tx: Tx) {
   for act in Act.all {
-    Ordered { before, marshal, has_left } = @ordered.swap_remove(act) else continue
+    Ordered { before, marshal, has_left, is_call_off } = @ordered.swap_remove(act) else continue
     unit = @game.parade().unit(act)
     orders = unit.orders_since(before)
     if orders.is_empty() { continue }
-    news = "* {marshal}: {wording.order_effect(unit, orders)}\n"
+    source = if is_call_off { "{marshal} has left" } else { marshal }
+    news = "* {source}: {wording.order_effect(unit, orders)}\n"
     @tell_everyone(edit tx, news, except: if has_left { none } else { marshal })
   }
 }

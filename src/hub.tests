@@ -56,11 +56,13 @@ test "a newcomer hears of the orders of a marshal who had their name" {
   var state = State { game: Game(1) }, tx = Tx.for_test()
   _ = state.join("max", :marshal(:dragon))
   _ = state.act(edit tx, "max", :halt(3, none))
+  state.tick(edit tx)
+  _ = state.act(edit tx, "max", :go)
   state.leave("max")
   _ = state.join("max", :marshal(:brass))
   _ = state.act(edit tx, "max", :halt(1, none))
   state.tick(edit tx)
-  expect state.take_news("max") == "* max: unit 2 (dragon) halts for 3 beats\n"
+  expect state.take_news("max") == "* max: unit 2 (dragon) marches on\n"
 }
 
 test "a player who leaves takes up no room" {
@@ -90,8 +92,29 @@ const parts: List<Part> = [:marshal(:mayor), :marshal(:fiddles), :marshal(:whale
 type PartIndex = Int where 0 <= it < 4
 type Step = order(Who, Instruction) | reconnect(Who, PartIndex) | end_beat
 
-// An order that was accepted, with the words of its reply that follow the unit's name.
-data Accepted { act: Act, is_turn: Bool, plan: Text, marshal: Who, connection: Int }
+// An order that was accepted or called off, with the words that follow the unit's name.
+data Accepted { act: Act, is_turn: Bool, plan: Text, source: Text, connection: Int }
+
+// What a marshal's leaving calls off, when nobody needs it.
+fn call_offs(game: Game, who: Who, connection: Int) -> List<Accepted> {
+  unit = game.parade().unit(game.act_of(who.name) catch _ { return [] })
+  halt = Accepted {
+    act: unit.act,
+    is_turn: false,
+    plan: "marches on",
+    source: "{who.name} has left",
+    connection,
+  }
+
+  var orders = List<Accepted>()
+  if unit.halt is not none { orders.push(halt) }
+  if unit.turn is not none {
+    plan = "follows the unit ahead at the {unit.next_fork().name}"
+    orders.push(Accepted { ..halt, is_turn: true, plan })
+  }
+
+  orders
+}
 
 // The ticket's rule: what a connection should hear of the orders that were accepted on one beat.
 fn lines_due(accepted: [Accepted], before: Game, after: Game, connection: Int) -> Text {
@@ -109,7 +132,7 @@ fn lines_due(accepted: [Accepted], before: Game, after: Game, connection: Int) -
     if plans.is_empty() { continue }
     last = orders[orders.size - 1]
     if last.connection != connection {
-      lines.add("* {last.marshal.name}: unit {Int(act)} ({act.name}) {plans.join(", and ")}\n")
+      lines.add("* {last.source}: unit {Int(act)} ({act.name}) {plans.join(", and ")}\n")
     }
   }
 
@@ -134,11 +157,12 @@ test "whatever is ordered, each unit's changes are told once, ahead of the next 
           act: state.game.act_of(who.name),
           is_turn: instruction is :turn(_),
           plan: reply.split_text(") ").list()[1].trim_end(),
-          marshal: who,
+          source: who.name,
           connection: connections[Int(who)],
         })
       }
       :reconnect(who, part) => {
+        accepted.append(call_offs(state.game, who, connections[Int(who)]))
         state.leave(who.name)
         _ = state.join(who.name, parts[part]) catch _ { state.join(who.name, :resident) }
         connections[Int(who)] = Who.all.size + index

@@ -164,10 +164,10 @@ test "orders that change nothing in the end aren't announced" {
   })
 }
 
-test "each unit's orders make one line, in marching order, even if its marshal has left" {
+test "each unit's orders make one line, in marching order" {
   with_server(() => {
     join_ann_and_max("dragon")
-    _ = send("max", "turn inner\nhalt 2 at B\nhalt 3 at B\nquit\n")
+    _ = send("max", "turn inner\nhalt 2 at B\nhalt 3 at B\n")
     _ = join("marshal", "zed", "brass")
     _ = send("zed", "halt 1\n")
 
@@ -843,5 +843,113 @@ test "an order that would close a gap and break a promise is refused for the gap
     grant_on_beat_28()
     wait_for_beat(35)
     expect send("max", "go\n").ends_with("no, that would close the gap on ann at E\n")
+  })
+}
+
+// The unit's marshal and plans, as `units` shows them.
+fn row_of(unit: Str) -> Text {
+  rows = send("visitor", "units\n")
+  row = rows.lines().first_where(row => row.contains(" {unit} ")) else panic("no such unit")
+  row.words().list()[2..].join(" ")
+}
+
+// Max leads the dragon and gives these orders on beat 0. It ends on beat 1.
+fn order_the_dragon(orders: Str) {
+  join_ann_and_max("dragon")
+  _ = send("max", orders)
+  wait_for_beat(1)
+  expect receive("ann").starts_with("* max: unit 2 (dragon)")
+}
+
+const dragon_marches_on = "* max has left: unit 2 (dragon) marches on\n"
+
+test "a planned halt is called off when its marshal leaves, however the connection ends" {
+  last_line = each<Str?>("quit\n", "a".repeat(300), none)
+  with_server(() => {
+    order_the_dragon("halt 8 at E\n")
+    if last_line is some(line) { _ = send("max", line) } else { close("max") }
+    expect row_of("dragon") == "- marches"
+    expect receive("ann") == ""
+
+    wait_for_beat(2)
+    expect receive("ann") == dragon_marches_on
+    wait_for_beat(70)
+    scores = send("ann", "scores\n").lines()
+    expect scores[1].words().list() == ["ann", "resident", "0", "25", "25"]
+    expect scores[2] == "ok, beat 70: the show is unbroken for 70 beats"
+  })
+}
+
+test "the rest of a halt is called off too, and the unit still owes its ten paces" {
+  with_server(() => {
+    order_the_dragon("halt 8\n")
+    wait_for_beat(2)
+    close("max")
+    expect join("marshal", "kim", "dragon").starts_with("ok")
+    expect send("kim", "go\nhalt 1\n").lines()
+      == ["no, your unit has no halt to call off", "no, your unit has to march 10 more paces first"]
+
+    wait_for_beat(3)
+    for name in ["ann", "kim"] { expect receive(name) == dragon_marches_on }
+    expect send("kim", "halt 1\n") == "no, your unit has to march 8 more paces first\n"
+    wait_for_beat(70)
+    expect receive("ann") == ""
+  })
+}
+
+test "a turn that hasn't been taken is called off, and is announced after any halt" {
+  (orders, halt) = each(("halt 3 at E\nturn inner\n", "marches on, and "), ("turn inner\n", ""))
+  with_server(() => {
+    order_the_dragon(orders)
+    _ = send("max", "quit\n")
+    wait_for_beat(2)
+    expect receive("ann")
+      == "* max has left: unit 2 (dragon) {halt}follows the unit ahead at the library\n"
+
+    // The show would break if the dragon took the inner street.
+    wait_for_beat(70)
+    expect receive("ann") == ""
+  })
+}
+
+test "a unit that has turned keeps to that street when its marshal leaves" {
+  with_server(() => {
+    order_the_dragon("turn inner\n")
+    wait_for_beat(7)
+    _ = send("max", "quit\n")
+    wait_for_beat(17)
+    expect receive("ann").lines() == [
+      "* beat 5: the show is broken by unit 2 (dragon) turning off",
+      "* beat 17: the show is whole again",
+    ]
+  })
+}
+
+test "an order that's called off on its own beat isn't announced, and other units keep theirs" {
+  with_server(() => {
+    join_ann_and_max("dragon")
+    _ = join("marshal", "zed", "brass")
+    _ = send("zed", "halt 2 at B\n")
+    _ = send("max", "halt 8 at E\nquit\n")
+    halt = "halts for 2 beats at B, 25 paces from here"
+    expect row_of("brass") == "zed {halt}" and row_of("dragon") == "- marches"
+
+    wait_for_beat(1)
+    expect receive("ann") == "* zed: unit 1 (brass) {halt}\n"
+  })
+}
+
+test "a new marshal who gives an order on the same beat is named, and the order stands" {
+  with_server(() => {
+    order_the_dragon("halt 8 at E\n")
+    _ = send("max", "quit\n")
+    _ = join("marshal", "kim", "dragon")
+    _ = send("kim", "halt 2 at E\n")
+
+    wait_for_beat(2)
+    expect receive("ann") == "* kim: unit 2 (dragon) halts for 2 beats at E, 36 paces from here\n"
+    expect receive("kim") == ""
+    wait_for_beat(10)
+    expect row_of("dragon") == "kim halts for 2 beats at E, 27 paces from here"
   })
 }
