@@ -26,6 +26,8 @@ pub type State {
   outboxes: Table<Text, Outbox> = Table(),
   watchers: Set<Text> = Set(),
   ordered: Map<Act, Ordered> = Map(),
+  // marshals under whom an earlier one's order was called off this beat
+  unaware: Set<Text> = Set(),
   waits_told: Table<Text, Wait> = Table(),  // what each resident was last told of their latest wait
 }
 
@@ -79,16 +81,18 @@ pub fn State.join(edit self, name: Name, part: Part) -> Text {
 }
 
 pub fn State.leave(edit self, name: Str) {
-  role = @game.player(name).role
+  role = @game.players.get(name)?.role
   @game.remove_player(name)
   @outboxes.remove(name)
   @watchers.swap_remove(name)
   @waits_told.remove(name)
+  @unaware.swap_remove(name)
   for _, edit ordered in @ordered {
     if ordered.marshal == name { ordered.has_left = true }
   }
 
-  if role is :marshal(act) { @call_off(act) }
+  // A marshal's leaving reaches no other unit, but a resident may have needed any unit's orders.
+  _ = if role is some(:marshal(act)) { @call_off(act) } else { @call_off_all() }
 }
 
 pub fn State.act(edit self, edit tx: Tx, name: Str, action: Action) -> Text {
@@ -99,7 +103,9 @@ pub fn State.act(edit self, edit tx: Tx, name: Str, action: Action) -> Text {
     :turn(way) => @order(name, :turn(way))
     :grant(resident) => @grant(edit tx, name, resident)
     :follow(place) => {
-      route = @game.follow(name, place)
+      // The route mustn't count on an order that was only kept for the resident's last plans.
+      var route = @game.follow(name, place)
+      while @call_off_all() { route = @game.follow(name, place) }
       wording.following(@game, route)
     }
     :set_out(leg) => {
@@ -122,6 +128,7 @@ pub fn State.act(edit self, edit tx: Tx, name: Str, action: Action) -> Text {
     }
   }
 
+  _ = @call_off_all()
   if had_promise and not @game.promises.has(name) {
     wording.promise_given_up + reply
   } else {
@@ -150,10 +157,25 @@ fn State.note_order(edit self, marshal: Str, before: Unit) {
   @ordered[before.act] = Ordered { before: @ordered.get(before.act)?.before else before, marshal }
 }
 
-fn State.call_off(edit self, act: Act) {
+// This and `call_off_all` return whether anything was called off.
+fn State.call_off(edit self, act: Act) -> Bool {
   before = @ordered.get(act)?.before else @game.parade().unit(act)
-  marshal = @game.call_off(act) else return
-  @ordered[act] = Ordered { before, marshal, has_left: true, is_call_off: true }
+  marshal = @game.call_off(act) else return false
+  if @game.marshal_of(act) is some(successor) { @unaware.add(successor) }
+
+  // A new marshal who has given an order on this beat is still the one to name.
+  if @ordered.get(act)?.has_left else true {
+    @ordered[act] = Ordered { before, marshal, has_left: true, is_call_off: true }
+  }
+
+  true
+}
+
+// One unit's call-off may allow another's, so each starts the search again.
+fn State.call_off_all(edit self) -> Bool {
+  var has_called_off = false
+  while Act.all.any(act => @call_off(act)) { has_called_off = true }
+  has_called_off
 }
 
 fn State.announce_orders(edit self, edit tx: Tx) {
@@ -164,8 +186,14 @@ fn State.announce_orders(edit self, edit tx: Tx) {
     if orders.is_empty() { continue }
     source = if is_call_off { "{marshal} has left" } else { marshal }
     news = "* {source}: {wording.order_effect(unit, orders)}\n"
-    @tell_everyone(edit tx, news, except: if has_left { none } else { marshal })
+    @tell_everyone(
+      edit tx,
+      news,
+      except: if has_left or @unaware.has(marshal) { none } else { marshal },
+    )
   }
+
+  @unaware.clear()
 }
 
 fn State.announce_waits(edit self, edit tx: Tx) {
@@ -179,9 +207,13 @@ fn State.announce_waits(edit self, edit tx: Tx) {
 }
 
 fn State.tick(edit self, edit tx: Tx) {
+  _ = @call_off_all()  // A marshal's leaving may have freed another unit's abandoned orders.
   @announce_orders(edit tx)
   was_broken = @game.show.flaw is not none
   events = @game.tick()
+
+  // These belong to the new beat. They come first so that its maps and waits allow for them.
+  _ = @call_off_all()
 
   // The map goes next, so that it doesn't scroll the beat's other news off the screen.
   for name in @watchers.keys() { @tell(edit tx, name, wording.frame(@game, name)) }

@@ -343,7 +343,7 @@ test "whatever is sent at the same time, the gap isn't closed on someone in the 
   })
 }
 
-test "a halt outlasts its marshal, and a resident who leaves no longer holds the gap" {
+test "a halt outlasts its marshal for someone in the street, but not once she has left" {
   with_server(() => {
     step_out_in_front_of_the_fiddles()
     _ = send("max", "quit\n")
@@ -351,7 +351,9 @@ test "a halt outlasts its marshal, and a resident who leaves no longer holds the
     expect send("meg", "go\n") == "no, that would close the gap on ann at B\n"
     close("ann")
     wait(1s)
-    expect send("meg", "go\n").starts_with("ok")
+    expect row_of("fiddles") == "meg marches"
+    wait_for_beat(9)
+    expect receive("meg") == "* max has left: unit 9 (fiddles) marches on\n"
   })
 }
 
@@ -951,5 +953,105 @@ test "a new marshal who gives an order on the same beat is named, and the order 
     expect receive("kim") == ""
     wait_for_beat(10)
     expect row_of("dragon") == "kim halts for 2 beats at E, 27 paces from here"
+  })
+}
+
+test "a halt that someone in the street needs is called off on the first beat that it can be" {
+  with_server(() => {
+    step_out_in_front_of_the_fiddles()
+    _ = send("max", "quit\n")
+    expect row_of("fiddles") == "- halts for 5 beats"
+    wait_for_beat(9)
+    expect row_of("fiddles") == "- marches"
+    expect receive("ann") == ""
+
+    wait_for_beat(10)
+    expect receive("ann").lines()
+      == ["* max has left: unit 9 (fiddles) marches on", "* beat 10: you are across B"]
+  })
+}
+
+test "a turn is called off at once, while the halt that a promise needs is kept" {
+  with_server(() => {
+    grant_and_wait_a_beat()
+    expect send("max", "turn inner\n").starts_with("ok")
+    wait_for_beat(30)
+    _ = send("max", "quit\n")
+    _ = receive("ann")
+    expect row_of("dragon") == "- halts for 2 beats at E, 7 paces from here"
+
+    wait_for_beat(31)
+    expect receive("ann")
+      == "* max has left: unit 2 (dragon) follows the unit ahead at the bakery\n"
+    expect_delivery_on(61)
+  })
+}
+
+test "a halt that was kept for a promise is called off as soon as she gives that up" {
+  line = each("stop", "cross e", "follow park", "quit")
+  with_server(() => {
+    grant_and_wait_a_beat()
+    _ = send("max", "quit\n")
+    expect row_of("dragon").starts_with("- halts")
+    _ = send("ann", "{line}\n")
+    expect row_of("dragon") == "- marches"
+    wait_for_beat(30)
+    expect receive("zed") == dragon_marches_on
+  })
+}
+
+test "a route that gives up a promise doesn't count on the halt that was kept for it" {
+  with_server(() => {
+    grant_and_wait_a_beat()
+    _ = send("max", "quit\n")
+    with_halt = send("ann", "route square\n").lines()
+    directions = send("ann", "follow square\n").lines()[1..]
+    expect directions[0] != with_halt[0]
+    expect directions[..2] == send("ann", "route square\n").lines()[..2]
+  })
+}
+
+test "a new marshal's halt isn't called off, even if it's the one that was left" {
+  beats = each(2, 3)
+  with_server(() => {
+    grant_and_wait_a_beat()
+    _ = send("max", "quit\n")
+    _ = join("marshal", "meg", "dragon")
+    expect send("meg", "halt {beats} at E\n").starts_with("ok")
+    _ = send("ann", "stop\n")
+    wait_for_beat(31)
+    expect row_of("dragon") == "meg halts for {beats} beats at E, 6 paces from here"
+    expect not receive("ann").contains("has left")
+  })
+}
+
+test "a halt that was left is called off under a new marshal, who keeps her turn and is told" {
+  commands =
+    each([("meg", "turn inner\n"), ("ann", "stop\n")], [("ann", "stop\n"), ("meg", "turn inner\n")])
+  with_server(() => {
+    grant_and_wait_a_beat()
+    _ = send("max", "quit\n")
+    _ = join("marshal", "meg", "dragon")
+    for (name, line) in commands { expect send(name, line).contains("ok, ") }
+    expect row_of("dragon") == "meg marches, takes the inner street at the bakery"
+
+    wait_for_beat(30)
+    news = "* meg: unit 2 (dragon) marches on, and takes the inner street at the bakery\n"
+    for name in ["ann", "meg"] { expect receive(name) == news }
+  })
+}
+
+test "whoever comes first as one marshal leaves and another arrives, the newcomer's order stands" {
+  with_server(() => {
+    grant_and_wait_a_beat()
+    commands = [("max", "quit\n"), ("meg", "marshal meg dragon\nhalt 3 at E\n"), ("ann", "stop\n")]
+    replies = simulate(only: [], () => tasks.map(commands, ((name, text)) => send(name, text)))
+
+    wait_for_beat(30)
+    if replies[1].contains("ok, you lead") {
+      expect row_of("dragon") == "meg halts for 3 beats at E, 7 paces from here"
+    } else {
+      expect row_of("dragon") == "- marches" and receive("ann") == dragon_marches_on
+    }
   })
 }
