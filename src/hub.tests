@@ -1,4 +1,4 @@
-import ./parade { HaltBeats }
+import ./parade { HaltBeats, Parade }
 import ./town { Crossing, Load, Way }
 
 test "a player who doesn't read is told once that they missed news, and stays in the game" {
@@ -285,4 +285,149 @@ test "whatever is ordered, whoever waits has last been told the true time, and n
 
 test "someone who waits is told when a turn moves their gap" {
   check_waits(:e, [(:fiddles, :turn(:outer), :keep, 1)])
+}
+
+type Turn =
+  | order(Act, Instruction)
+  | grant(Load, first: Act)
+  | replace_marshal(Act)
+  | replace_those_with_orders
+  | follow(Load)
+  | stop(Load)
+
+// The units whose halt or turn was given by a marshal who has left, and the units as the players
+// last heard of them.
+type Departures { state: State, halts: Set<Act> = Set(), turns: Set<Act> = Set(), heard: Parade }
+
+// Checks that the parade is as expected, apart from orders that were left and are now gone.
+fn Departures.check_changes(self, expected: Parade) {
+  for was in expected.units {
+    now = @state.game.parade().unit(was.act)
+    expect now.halt == was.halt or (now.halt is none and @halts.has(was.act))
+    expect now.turn == was.turn or (now.turn is none and @turns.has(was.act))
+    expect now.front == was.front and now.paces_owed == was.paces_owed
+  }
+}
+
+fn Departures.check_is_needed(self, act: Act) {
+  game = @state.game
+  has_halt = @halts.has(act) and game.parade().unit(act).halt is not none
+  has_turn = @turns.has(act) and game.parade().unit(act).turn is not none
+  if has_halt { expect game.check_order(act, :go) fails _ }
+  if has_turn { expect game.check_order(act, :follow) fails _ }
+  if has_halt and has_turn { expect game.check_order(act, :go_and_follow) fails _ }
+}
+
+fn Departures.check(self, expected: Parade) {
+  @check_changes(expected)
+  for act in Act.all { @check_is_needed(act) }
+}
+
+// The newcomer has the same name.
+fn Departures.replace_marshal(edit self, edit tx: Tx, act: Act) {
+  before = @state.game.parade()
+  @state.leave(act.name)
+  @halts.add(act)
+  @turns.add(act)
+  @check_is_needed(act)
+  expect Act.all.all(
+    other => other == act or @state.game.parade().unit(other) == before.unit(other)
+  )
+
+  _ = @state.join(act.name, :marshal(act))
+  _ = @state.act(edit tx, act.name, :watch(false))
+  @check(before)
+}
+
+fn Departures.play(edit self, edit tx: Tx, turn: Turn) {
+  before = @state.game
+  match turn {
+    :order(act, instruction) => {
+      _ = @state.act(edit tx, act.name, instruction.action()) catch _ { return }
+      if instruction is :turn(_) { @turns.swap_remove(act) } else { @halts.swap_remove(act) }
+      @check(before.parade().with_order(act, match instruction {
+        :halt(beats, crossing) => before.halt_order(act, beats, crossing)
+        :go => :go
+        :turn(way) => :turn(way)
+      }))
+    }
+    :grant(load, first) => {
+      _ = @state.act(edit tx, load.name, :ask_for_gap) catch _ { "" }
+      for offset in 0..Act.all.size {
+        act = Act.all[(Int(first) + offset) % Act.all.size]
+        var granted = copy @state.game
+        _ = granted.grant(act.name, load.name) catch _ { continue }
+        _ = @state.act(edit tx, act.name, :grant(load.name))
+        @halts.swap_remove(act)
+        return @check(granted.parade())
+      }
+    }
+    :replace_marshal(act) => @replace_marshal(edit tx, act)
+    :replace_those_with_orders => {
+      for unit in before.parade().units {
+        if unit.halt is not none or unit.turn is not none { @replace_marshal(edit tx, unit.act) }
+      }
+    }
+    :follow(load) | :stop(load) => {
+      _ = @state.act(edit tx, load.name, if turn is :stop(_) { :stop } else { :follow(none) })
+      @check(before.parade())
+    }
+  }
+}
+
+fn Departures.end_beat(edit self, edit tx: Tx) {
+  before = @state.game.parade()
+  @state.tick(edit tx)
+  @check(before.next())
+  expect @state.game.promises.all((_, promise) => @state.game.beat < promise.due)
+
+  news = @state.take_news("cake")
+  for unit in before.units {
+    lines = if unit == @heard.unit(unit.act) { 0 } else { 1 }
+    expect news.count(": unit {Int(unit.act)} ") == lines
+  }
+
+  @heard = before.next()
+}
+
+type Turns = List<(Turn, Beats)> where it.size <= 30
+
+test "whoever leaves, just their orders go, as soon as nobody needs them, and that's told once" (
+  first: Act,
+  turns: Turns,
+) {
+  var tx = Tx.for_test()
+  state = with_every_unit_and_load(edit tx)
+  var trial = Departures { heard: state.game.parade(), state }
+  for load in [Load.cake, Load.grandparent] { trial.play(edit tx, :grant(load, first)) }
+  expect not trial.state.game.promises.is_empty()
+
+  for (turn, beats) in turns {
+    trial.play(edit tx, turn)
+    for _ in 0..beats { trial.end_beat(edit tx) }
+  }
+}
+
+test "a marshal's leaving reaches no other unit, but a halt that it frees goes when the beat ends" {
+  var state = State { game: Game(1) }, tx = Tx.for_test()
+  _ = state.join("ann", :resident)
+  _ = state.join("max", :marshal(:dragon))
+  _ = state.join("zed", :marshal(:roses))
+  _ = state.act(edit tx, "ann", :follow(none))
+  for _ in 0..14 { state.tick(edit tx) }
+
+  // Max's halt only makes up for the delay that zed's turn causes.
+  _ = state.act(edit tx, "zed", :turn(:inner))
+  _ = state.act(edit tx, "ann", :ask_for_gap)
+  _ = state.act(edit tx, "max", :grant("ann"))
+  state.tick(edit tx)
+  _ = state.take_news("ann")
+  for name in ["max", "zed"] { state.leave(name) }
+  expect state.game.parade().unit(:dragon).halt is not none
+
+  state.tick(edit tx)
+  expect state.take_news("ann").lines() == [
+    "* max has left: unit 2 (dragon) marches on",
+    "* zed has left: unit 4 (roses) follows the unit ahead at the library",
+  ]
 }
