@@ -159,20 +159,18 @@ fn turn_plan(unit: Unit, way: Way) -> Text {
   "takes the {way.name} street at the {unit.next_fork().name}"
 }
 
-pub fn order_effect(unit: Unit, orders: [Order]) -> Text {
-  "{unit_name(unit.act)} {plans(unit, orders)}"
-}
+fn follow_plan(unit: Unit) -> Text { "follows the unit ahead at the {unit.next_fork().name}" }
 
-fn plans(unit: Unit, orders: [Order]) -> Text {
-  parts = orders.map(order => match order {
+pub fn order_effect(unit: Unit, orders: [Order]) -> Text {
+  plans = orders.map(order => match order {
     :halt(halt) => halt_plan(unit, halt)
     :go => "marches on"
     :turn(way) => turn_plan(unit, way)
-    :follow => "follows the unit ahead at the {unit.next_fork().name}"
-    :go_and_follow => plans(unit, [:go, :follow])
+    :follow => follow_plan(unit)
+    :go_and_follow => "marches on, and {follow_plan(unit)}"
   })
 
-  parts.join(", and ")
+  "{unit_name(unit.act)} {plans.join(", and ")}"
 }
 
 pub fn marshal_joined(act: Act) -> Text {
