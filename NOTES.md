@@ -47,8 +47,9 @@
 - When a marshal leaves, their unit's halt and its untaken turn are called off as soon as they can be,
   which is when that closes no gap on anyone and breaks no promise (rules 3 and 11). Both go together
   if they can, or else the halt alone, or else the turn alone. The 10 paces count as after `go`.
-- What has to wait is tried again whenever a beat falls, a command is carried out or a resident leaves,
-  and last when the beat ends. Units are tried one at a time, in marching order.
+- What has to wait is tried again at once when a beat falls, an order is given, or a resident leaves or
+  changes plans. If another marshal's leaving frees it, it goes by the end of that beat. Units are
+  tried one at a time, in marching order.
 - That goes on under a new marshal. Their accepted `halt` or `grant` makes the halt theirs, and their
   `turn` the turn, even if it's the same as the one that was left.
 - If a `follow` lets an order be called off, its route is planned without that order.

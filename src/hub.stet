@@ -97,6 +97,7 @@ pub fn State.leave(edit self, name: Str) {
 
 pub fn State.act(edit self, edit tx: Tx, name: Str, action: Action) -> Text {
   had_promise = @game.promises.has(name)
+  parade_before = @game.parade()
   reply = match action {
     :halt(beats, before) => @order(name, @game.halt_order(@game.act_of(name), beats, before))
     :go => @order(name, :go)
@@ -128,7 +129,8 @@ pub fn State.act(edit self, edit tx: Tx, name: Str, action: Action) -> Text {
     }
   }
 
-  _ = @call_off_all()
+  // No other command can free an abandoned order, and trying them all is slow.
+  if had_promise or @game.parade() != parade_before { _ = @call_off_all() }
   if had_promise and not @game.promises.has(name) {
     wording.promise_given_up + reply
   } else {

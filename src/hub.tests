@@ -324,7 +324,7 @@ fn Departures.check(self, expected: Parade) {
 }
 
 // The newcomer has the same name.
-fn Departures.replace_marshal(edit self, edit tx: Tx, act: Act) {
+fn Departures.replace_marshal(edit self, act: Act) {
   before = @state.game.parade()
   @state.leave(act.name)
   @halts.add(act)
@@ -335,7 +335,7 @@ fn Departures.replace_marshal(edit self, edit tx: Tx, act: Act) {
   )
 
   _ = @state.join(act.name, :marshal(act))
-  _ = @state.act(edit tx, act.name, :watch(false))
+  _ = @state.call_off_all()  // The beat's end would do this.
   @check(before)
 }
 
@@ -362,10 +362,10 @@ fn Departures.play(edit self, edit tx: Tx, turn: Turn) {
         return @check(granted.parade())
       }
     }
-    :replace_marshal(act) => @replace_marshal(edit tx, act)
+    :replace_marshal(act) => @replace_marshal(act)
     :replace_those_with_orders => {
       for unit in before.parade().units {
-        if unit.halt is not none or unit.turn is not none { @replace_marshal(edit tx, unit.act) }
+        if unit.halt is not none or unit.turn is not none { @replace_marshal(unit.act) }
       }
     }
     :follow(load) | :stop(load) => {
