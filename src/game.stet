@@ -98,6 +98,9 @@ pub type Game {
     identical(@promises, old @promises)
   }
 
+  // Only a marshal's leaving makes an order abandoned.
+  claim every method except [remove_player] { abandons_nothing(old self, self) }
+
 pub fn Game.new(seed: Int) -> Game { Game { rng: random.new(seed) } }
 
 pub fn Game.parade(self) -> Parade { @neighborhood.parade }
@@ -173,6 +176,16 @@ pub fn Game.add_resident(edit self, name: Name) {
 pub fn Game.remove_player(edit self, name: Str) {
   claim leaves_the_rest_alone(old self, self, name)
   claim not @players.has(name)
+
+  // A marshal abandons all of their own unit's orders, and no other's.
+  claim every act: Act {
+    @abandoned.get(act)
+      == if (old @players).get(name)?.role == :marshal(act) {
+        Abandoned { marshal: name, halt: true, turn: true }
+      } else {
+        (old @abandoned).get(act)
+      }
+  }
 
   // A promise outlasts the marshal who gave it, but nobody is then owed its bonus.
   claim every other: Text {
@@ -264,6 +277,19 @@ pub fn Game.give_order(edit self, act: Act, order: Order) {
 
   claim identical(@neighborhood.walkers, old @neighborhood.walkers)
 
+  // A new halt or turn is never an abandoned one. Any other that was abandoned still is.
+  claim every other: Act {
+    has_abandoned_halt(self, other)
+      == (has_abandoned_halt(old self, other)
+        and not (succeeds and other == act and order is :halt(_) | :go | :go_and_follow))
+  }
+
+  claim every other: Act {
+    has_abandoned_turn(self, other)
+      == (has_abandoned_turn(old self, other)
+        and not (succeeds and other == act and order is :turn(_) | :follow | :go_and_follow))
+  }
+
   @check_order(act, order)
   @neighborhood.give_order(act, order) catch refusal { fail Refusal.street(refusal) }
   edit left = @abandoned.get(act) else return
@@ -280,10 +306,33 @@ pub fn Game.give_order(edit self, act: Act, order: Order) {
 // Calls off as much of a unit's abandoned orders as nobody needs. If there was any, it returns the
 // marshal who left.
 pub fn Game.call_off(edit self, act: Act) -> Text? {
+  spec was = (old self).parade().unit(act)
+
+  // It takes away only this unit's abandoned orders. The unit keeps its street, and what it owes.
+  claim every other: Act {
+    if other != act { @parade().unit(other) == (old self).parade().unit(other) }
+  }
+
+  claim @parade().unit(act).is_same_but_for_plans(was)
+  claim @parade().unit(act).halt == was.halt
+    or (@parade().unit(act).halt is none and has_abandoned_halt(old self, act))
+  claim @parade().unit(act).turn == was.turn
+    or (@parade().unit(act).turn is none and has_abandoned_turn(old self, act))
+  claim (result is none) == (@parade().unit(act) == was)
+
+  // Whatever it keeps can't go without closing a gap on someone or breaking a promise.
+  claim if has_abandoned_halt(self, act) { not is_allowed(self, act, :go) }
+  claim if has_abandoned_turn(self, act) { not is_allowed(self, act, :follow) }
+  claim if has_abandoned_halt(self, act) and has_abandoned_turn(self, act) {
+    not is_allowed(self, act, :go_and_follow)
+  }
+
   left = try @abandoned.get(act)
   unit = @parade().unit(act)
   has_halt = left.halt and unit.halt is not none
   has_turn = left.turn and unit.turn is not none
+  proof parade.call_offs_add_up(@parade(), act, :go, :follow)
+  proof parade.call_offs_add_up(@parade(), act, :follow, :go)
   is_called_off = (has_halt and has_turn and @try_order(act, :go_and_follow))
     or (has_halt and @try_order(act, :go))
     or (has_turn and @try_order(act, :follow))
@@ -377,6 +426,10 @@ pub fn Game.grant(edit self, marshal: Str, name: Str) -> Offer {
       and promise.marshal == marshal
       and promise.due == @beat + result.route.arrives
       and promise.bonus == min(result.saving, errand.kind.points)
+  }
+
+  claim if succeeds {
+    @players[marshal].role is :marshal(unit) and not has_abandoned_halt(self, unit)
   }
 
   act = @act_of(marshal)
@@ -770,6 +823,28 @@ spec fn is_late(game: Game, name: Text, parade: Parade) -> Bool {
 
 spec fn keeps_promises(game: Game, parade: Parade) -> Bool {
   every name, _ in game.promises { not is_late(game, name, parade) }
+}
+
+// Whether the unit can obey the order, and it would close no gap and break no promise.
+spec fn is_allowed(game: Game, act: Act, order: Order) -> Bool {
+  game.parade().with_order(act, order) returns ordered
+    and (every _, walker in game.neighborhood.walkers { is_safe(walker, ordered) })
+    and keeps_promises(game, ordered)
+}
+
+spec fn has_abandoned_halt(game: Game, act: Act) -> Bool {
+  game.abandoned.get(act) is some(left) and left.halt and game.parade().unit(act).halt is not none
+}
+
+spec fn has_abandoned_turn(game: Game, act: Act) -> Bool {
+  game.abandoned.get(act) is some(left) and left.turn and game.parade().unit(act).turn is not none
+}
+
+spec fn abandons_nothing(before: Game, after: Game) -> Bool {
+  every act: Act {
+    (has_abandoned_halt(before, act) or not has_abandoned_halt(after, act))
+      and (has_abandoned_turn(before, act) or not has_abandoned_turn(after, act))
+  }
 }
 
 // Whether the parade, the show, its points and everyone's spot and plans are as they were.

@@ -81,6 +81,15 @@ pub fn State.join(edit self, name: Name, part: Part) -> Text {
 }
 
 pub fn State.leave(edit self, name: Str) {
+  // A marshal's leaving changes no unit but their own.
+  claim if (old @game.players).get(name)?.role is some(:marshal(own)) {
+    every other: Act {
+      if other != own {
+        @game.parade().unit(other) == (old @game).parade().unit(other)
+      }
+    }
+  }
+
   role = @game.players.get(name)?.role
   @game.remove_player(name)
   @outboxes.remove(name)

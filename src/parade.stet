@@ -174,6 +174,13 @@ pub fn Unit.orders_since(self, before: Unit) -> List<Order> {
   orders
 }
 
+pub spec fn Unit.is_same_but_for_plans(self, other: Unit) -> Bool {
+  @act == other.act
+    and @front == other.front
+    and @paces_owed == other.paces_owed
+    and @ways == other.ways
+}
+
 // How far behind the mayor's front a unit's front is.
 spec fn depth(units: [Unit; unit_count], index: Int) -> Int {
   require 0 <= index < unit_count
@@ -268,6 +275,16 @@ pub fn Parade.with_order(self, act: Act, order: Order) -> Parade fails Refusal {
   var units = @units
   units[Int(act)].obey(order)
   Parade { units }
+}
+
+// Calling off a halt and a turn one by one, in either order, is the same as calling off both.
+pub proof fn call_offs_add_up(parade: Parade, act: Act, first: Order, second: Order) {
+  require (first == :go and second == :follow) or (first == :follow and second == :go)
+
+  claim if parade.with_order(act, first) returns half
+      and half.with_order(act, second) returns whole {
+    parade.with_order(act, :go_and_follow) returns both and identical(both, whole)
+  }
 }
 
 pub proof fn units_never_overlap(parade: Parade, act: Act, other: Act, pace: Pace) {
