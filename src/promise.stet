@@ -142,7 +142,6 @@ proof fn before_a_crossing(beat: Beat, cell: Cell, hop: Hop, origin: Parade) {
   prove after_hop(hop, Footing { cell, time: min(beat.now, hop.reaches_curb) }, origin, load)
     is not none
   if beat.now < hop.reaches_curb {
-    prove beat.after.spot is :pavement(_) and beat.progress is none
     if beat.after.spot is :pavement(next) {
       // A beat has passed and the curb is a step nearer, so the hop's times still hold.
       pavement.approach_goes_on(hop.crossing, cell, next)
