@@ -3,7 +3,8 @@
 
 Every resident has to finish a cake and a grandparent while ten marshals give random orders, and
 no map that's drawn may show a resident on top of the parade. The marshals join last, and nobody
-may wait past the beat that they were last told.
+may wait past the beat that they were last told. At the end the marshals' connections all drop, and
+their orders have to go with them.
 
 Then, in a new town, every resident asks for gaps while the marshals send `offers` and `grant` as
 fast as they can. The beat has to keep time, and every promise has to be kept.
@@ -92,6 +93,20 @@ async def finish_while(work, background):
     await asyncio.gather(background, return_exceptions=True)
 
 
+async def drop_with_orders(marshals, visitor):
+    for client in marshals:
+        client.writer.write(b"halt 8 at e\nturn inner\n")
+    while all(row.endswith(" marches\n") for row in await visitor.do("units")):
+        pass
+
+    for client in marshals:
+        client.writer.transport.abort()
+    rows = await visitor.do("units")
+    while any(row.split()[2] != "-" for row in rows):
+        rows = await visitor.do("units")
+    assert all(row.endswith(" marches\n") for row in rows), rows
+
+
 async def play():
     marshals = [await Client.connect() for _ in UNITS]
     residents = [await Client.connect() for _ in range(RESIDENTS)]
@@ -108,6 +123,7 @@ async def play():
     rows = [row.split() for row in (await visitor.do("scores"))[1:]]
     paid = sorted((role, int(points)) for _, role, points, _, _ in rows)
     assert paid == [("marshal", 25 * RESIDENTS)] * len(UNITS) + [("resident", 50)] * RESIDENTS, paid
+    await drop_with_orders(marshals, visitor)
 
 
 async def ask_for_gaps(name, delay, kept):
