@@ -80,7 +80,8 @@
   player hears it. Someone who has since joined under the same name is another player.
 - A call-off is announced in that line, for the beat on which it happens. The line then begins
   `* NAME has left:`, for the last marshal to leave the unit, and everyone hears it. But if the unit's
-  new marshal gives an order on that beat, before or after the call-off, the line names them as usual.
+  new marshal gives an order on that beat, before or after the call-off, the line names them as usual,
+  and they hear it only if the call-off came after they took the unit.
 - Everyone hears when the show breaks or mends. Marshals also hear who waits at a curb with a load,
   and who finishes an errand.
 - A player keeps one role for their connection. A name is 1 to 16 ASCII letters or digits, and case

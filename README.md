@@ -95,6 +95,19 @@ and you may ask again. When you arrive with it, the marshal who gave it earns a 
 beat that the offer saved, up to the errand's 20 or 30. If they have left, the promise still holds,
 and nobody earns that.
 
+**When a marshal leaves,** however their connection ends, their unit goes back to following the one
+ahead. A planned halt, the rest of a halt that it's standing for and a turn that it hasn't yet taken
+are all called off. It keeps to a street that it has turned into, and owes its 10 paces between halts
+as it would after `go`. The others hear when the beat ends:
+
+```
+* max has left: unit 2 (dragon) marches on, and follows the unit ahead at the library
+```
+
+A halt or a turn that's needed by someone in the street, or for a promise, stays until it no longer
+is, and is called off and announced then. That happens even under a new marshal, but never to an order
+of theirs. If they give an order on that beat, the line names them in the usual way.
+
 **The show** pays every player after each 10 unbroken beats: 1 point, then 2, and so on up to 5. A
 break starts that over. It's broken while a unit is more than 7 paces behind the one ahead or on a
 different street from it, and on any beat when four units stand still. The gap in front of the mayor
@@ -112,6 +125,11 @@ type and read, and most are about calls that return.
 - Whenever no unit is halted, some unit moves.
 - An order changes only its own unit's plans. One that the unit could obey is refused exactly when
   it would close a gap on someone or break a promise. Any other is refused too, and a refusal changes no unit.
+- A marshal's leaving changes no unit but their own.
+- A call-off takes away only a halt or a turn that the unit had when a marshal left it, and never one
+  that was ordered or granted since. The unit keeps its place, its street and the paces that it owes.
+- A call-off keeps an order only if taking it away would close a gap on someone or break a promise.
+  That it's tried when a marshal leaves, and again as soon as it could succeed, is only tested.
 
 **Pedestrians**
 - A pedestrian steps out only if the crossing will be clear for as long as their load takes, and
@@ -128,15 +146,16 @@ type and read, and most are about calls that return.
 - A suggested route's crossings join up, from where you are to where you asked to go. It leaves time
   to walk to each curb, and each gap lasts for the whole crossing with the load that you have.
 - If you follow it and no new order is given, you're at each curb, step out and arrive on the
-  promised beats. Others who join, leave or set out don't disturb you. That `follow` hands you this
-  route, and prints its times, is only tested.
+  promised beats. Others who join, leave or set out don't disturb you, unless that gets an order
+  called off, which counts as a new one. That `follow` hands you this route, and prints its times,
+  is only tested.
 
 **Requests and promises**
 - Whoever has an open request has a load and no promise. Only a grant makes a promise, and only to
   someone who has asked.
 - A promise lasts until you hand over your load, make other plans or leave, and its beat never
   changes. While you have it, that beat hasn't come. So if you keep it, you arrive by then, whatever
-  is ordered or granted. That the route of a fresh `follow` is in time is checked on every call.
+  is ordered, granted or called off. That the route of a fresh `follow` is in time is checked on every call.
 - An order breaks a promise exactly when no gaps at that resident's crossings would get them there by
   its beat.
 - A granted offer's route leads to the errand's end, through gaps that are there once the halt is
@@ -177,11 +196,11 @@ it: that each block is all pavement, is complete, and has a step nearer from eve
 - That an offer is the best halt that would be accepted, with its saving and its warning, against a
   model that tries each in a copy of the game, and that `grant` gives just what `offers` listed.
 - When a request opens and closes, which are listed, and which refusal an order gets.
-- Who hears of orders, and when, against a model of the rule.
+- Who hears of orders and call-offs, and when, against a model of the rule.
 - That someone who waits has last been told the beat on which they will step out, and hears it once.
 - The protocol, on a simulated network, including that a marshal's command reaches their own unit.
   test/full_town.py also plays the built server with 200 players at once, and needs Python 3. It
-  times the beat while marshals flood the server with `offers` and `grant`.
+  times the beat while marshals flood the server with `offers` and `grant`, and leave and rejoin.
 
 ## The code
 
