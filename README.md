@@ -115,21 +115,27 @@ doesn't count. So a halt for a cake is free, but a whole gap for a grandparent h
 
 ## What's proved
 
-The proofs are about the game's state. They stop short of the connections and the text that players
-type and read, and most are about calls that return.
+The proofs are about the game's state. They don't cover the connections, or the text that players type
+and read. Nor do they rule out a panic, except where that's said.
 
 **The parade**
 - Units keep their order, and no two ever share a cell. A unit keeps to its street in a fork.
 - Once a halt has begun, it runs down on every beat, and another is refused while it lasts. A unit
   that has stood for a halt has to march before the next begins, and standing in a jam doesn't count.
 - Whenever no unit is halted, some unit moves.
-- An order changes only its own unit's plans. One that the unit could obey is refused exactly when
-  it would close a gap on someone or break a promise. Any other is refused too, and a refusal changes no unit.
-- A marshal's leaving changes no unit but their own.
-- A call-off takes away only a halt or a turn that the unit had when a marshal left it, and never one
-  that was ordered or granted since. The unit keeps its place, its street and the paces that it owes.
-- A call-off keeps an order only if taking it away would close a gap on someone or break a promise.
-  That it's tried when a marshal leaves, and again as soon as it could succeed, is only tested.
+- An order changes only its own unit's plans. It's refused exactly when the unit can't obey it, or it
+  would close the gap on someone in the street, or break a promise. A refusal changes no unit.
+
+**When a marshal leaves**
+- Their leaving changes no unit but their own.
+- The game calls off only a halt or a turn that a marshal left behind, and never one that was ordered
+  or granted since. The unit keeps its place, its street and the paces that it owes.
+- A call-off never closes the gap on someone in the street, or breaks a promise.
+
+That the orders they left do get called off, as soon as nobody needs them, is only tested.
+
+A call-off counts as a new order in every rule here, so it can move the gaps that you were shown. One
+that had to wait can come on any beat, or straight after any player's command or leaving.
 
 **Pedestrians**
 - A pedestrian steps out only if the crossing will be clear for as long as their load takes, and
@@ -146,9 +152,8 @@ type and read, and most are about calls that return.
 - A suggested route's crossings join up, from where you are to where you asked to go. It leaves time
   to walk to each curb, and each gap lasts for the whole crossing with the load that you have.
 - If you follow it and no new order is given, you're at each curb, step out and arrive on the
-  promised beats. Others who join, leave or set out don't disturb you, unless that gets an order
-  called off, which counts as a new one. That `follow` hands you this route, and prints its times,
-  is only tested.
+  beats that it gave. Other pedestrians never get in your way. That `follow` hands you this route,
+  and prints its times, is only tested.
 
 **Requests and promises**
 - Whoever has an open request has a load and no promise. Only a grant makes a promise, and only to
@@ -158,8 +163,10 @@ type and read, and most are about calls that return.
   is ordered, granted or called off. That the route of a fresh `follow` is in time is checked on every call.
 - An order breaks a promise exactly when no gaps at that resident's crossings would get them there by
   its beat.
-- A granted offer's route leads to the errand's end, through gaps that are there once the halt is
-  ordered. That it's the best offer, and how much it saves, are only tested.
+- The route that's found for a grant leads to the errand's end, through gaps that are there with its
+  halt and the standing orders. If the grant sets off a call-off, that route may already be out of date
+  (see REVIEWS.md), though the promised beat holds. That it's the best offer, and how much it saves,
+  are only tested.
 
 **Players**
 - Nobody can join under a name that's in use, or as a unit's second marshal.
