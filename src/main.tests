@@ -1000,17 +1000,6 @@ test "a halt that was kept for a promise is called off as soon as she gives that
   })
 }
 
-test "a route that gives up a promise doesn't count on the halt that was kept for it" {
-  with_server(() => {
-    grant_and_wait_a_beat()
-    _ = send("max", "quit\n")
-    with_halt = send("ann", "route square\n").lines()
-    directions = send("ann", "follow square\n").lines()[1..]
-    expect directions[0] != with_halt[0]
-    expect directions[..2] == send("ann", "route square\n").lines()[..2]
-  })
-}
-
 test "a new marshal's halt isn't called off, even if it's the one that was left" {
   beats = each(2, 3)
   with_server(() => {
@@ -1053,5 +1042,126 @@ test "whoever comes first as one marshal leaves and another arrives, the newcome
     } else {
       expect row_of("dragon") == "- marches" and receive("ann") == dragon_marches_on
     }
+  })
+}
+
+// Ann and bob both stand at the bakery with a cake. It ends on beat 28.
+fn grant_ann_with_bob_beside_her() {
+  for name in ["ann", "bob"] { _ = send(name, "resident {name}\nfollow\n") }
+  _ = join("marshal", "max", "dragon")
+  wait_for_beat(28)
+  _ = send("ann", "ask\n")
+  expect send("max", "grant ann\n").contains("ok, {dragons_halt}")
+}
+
+fn expect_bob_to_arrive_on(number: Int) {
+  wait_for_beat(number)
+  expect receive("bob").contains("* beat {number}: the cake is at the ")
+}
+
+test "a halt that was left stays for a route that counts on it, until he no longer needs it" {
+  with_server(() => {
+    grant_ann_with_bob_beside_her()
+    _ = send("max", "halt 8 at E\nquit\n")
+    wait_for_beat(36)
+    directions = send("bob", "follow\n")
+    expect directions.contains("  cross F: ") and directions.contains("arrive on beat 50\n")
+
+    wait_for_beat(42)
+    expect row_of("dragon").starts_with("- halts")
+    wait_for_beat(43)
+    expect row_of("dragon") == "- marches"
+    wait_for_beat(45)
+    expect receive("bob").lines().last_items(4) == [
+      "* beat 42: you step out at F",
+      "* beat 42: the show is broken by a hole in front of unit 2 (dragon)",
+      "* max has left: unit 2 (dragon) marches on",
+      "* beat 45: the show is whole again",
+    ]
+
+    expect_bob_to_arrive_on(50)
+    expect_delivery_on(61)
+  })
+}
+
+// Max leaves on beat 28. On beat 29 bob sets out, and then ann gives up her promise.
+fn keep_the_halt_for_bob_alone() {
+  grant_ann_with_bob_beside_her()
+  _ = send("max", "quit\n")
+  wait_for_beat(29)
+  expect send("bob", "follow\n").contains("arrive on beat 50\n")
+  _ = send("ann", "stop\n")
+  expect row_of("dragon") == "- halts for 2 beats at E, 8 paces from here"
+}
+
+test "a halt that was left stays for a route when the promise that kept it is given up" {
+  with_server(() => {
+    keep_the_halt_for_bob_alone()
+    expect not send("bob", "errand\n").contains("promised")
+    wait_for_beat(35)
+    expect receive("bob").ends_with("* beat 35: you step out at E\n")
+    expect_bob_to_arrive_on(50)
+  })
+}
+
+test "a halt that was kept for a route is called off as soon as he has other plans, or leaves" {
+  line = each("stop", "cross e", "walk bakery", "follow bakery", "quit")
+  with_server(() => {
+    keep_the_halt_for_bob_alone()
+    expect not send("bob", "{line}\n").contains("promise")
+    expect row_of("dragon") == "- marches"
+    wait_for_beat(30)
+    expect receive("ann") == dragon_marches_on
+    if line != "quit" { expect receive("bob").starts_with(dragon_marches_on) }
+  })
+}
+
+test "a route binds no marshal" {
+  with_server(() => {
+    keep_the_halt_for_bob_alone()
+    _ = join("marshal", "kim", "dragon")
+    expect send("kim", "go\n") == "ok, unit 2 (dragon) marches on\n"
+    expect_bob_to_arrive_on(99)
+  })
+}
+
+test "a route that was taken before the marshal left keeps nothing" {
+  with_server(() => {
+    grant_ann_with_bob_beside_her()
+    expect send("bob", "follow\n").contains("arrive on beat 50\n")
+    _ = send("max", "quit\n")
+    wait_for_beat(29)
+    _ = send("ann", "stop\n")
+    expect_bob_to_arrive_on(99)
+  })
+}
+
+test "when a second marshal leaves, a route keeps the first one's halt, unless she made it hers" {
+  (orders, arrives) = each(("", 50), ("turn inner\n", 50), ("halt 2 at E\n", 99))
+  with_server(() => {
+    keep_the_halt_for_bob_alone()
+    expect not send("kim", "marshal kim dragon\n{orders}quit\n").contains("\nno")
+    expect_bob_to_arrive_on(arrives)
+  })
+}
+
+test "a `follow` that gives up a promise keeps the halt that its own route needs" {
+  with_server(() => {
+    grant_ann_with_bob_beside_her()
+    _ = send("max", "quit\n")
+    wait_for_beat(29)
+    _ = receive("ann")
+    suggestion = send("ann", "route square\n").lines()
+    expect suggestion[0].starts_with("  cross E: ") and suggestion[2].contains("in 19 beats")
+    expect send("ann", "follow square\n").lines() == [
+      "  you give up your promise",
+      suggestion[0],
+      suggestion[1],
+      "ok, you set out, to be at the square in 19 beats",
+    ]
+
+    expect send("ann", "route square\n").lines() == suggestion
+    wait_for_beat(48)
+    expect receive("ann").ends_with("* beat 48: you are at the square\n")
   })
 }
