@@ -1,5 +1,5 @@
 import ./parade { HaltBeats, Parade }
-import ./town { Crossing, Load, Way }
+import ./town { Crossing, Load, Place, Way }
 
 test "a player who doesn't read is told once that they missed news, and stays in the game" {
   var state = State { game: Game(1) }, tx = Tx.for_test()
@@ -430,4 +430,106 @@ test "a marshal's leaving reaches no other unit, but a halt that it frees goes w
     "* max has left: unit 2 (dragon) marches on",
     "* zed has left: unit 4 (roses) follows the unit ahead at the library",
   ]
+}
+
+type Resident = ann | bob | cy
+
+type Move =
+  | order(Act, Instruction)
+  | grant(Resident, first: Act)
+  | replace_marshals
+  | follow(Resident, Place?)
+  | stop(Resident)
+
+// `due` has the beat that each resident's directions gave, while they keep to them and no marshal
+// has since given an order or left.
+type Journeys { state: State, due: Map<Resident, Int> = Map() }
+
+// Each unit has a marshal, who is named after it, and the residents stand at the bakery with cakes.
+fn Journeys.new(edit tx: Tx, seed: Int, pause: town.Pace) -> Journeys {
+  var state = State { game: Game(seed) }
+  for act in Act.all { _ = state.join(act.name, :marshal(act)) }
+  for who in Resident.all {
+    _ = state.join(who.name, :resident)
+    _ = state.act(edit tx, who.name, :follow(none))
+  }
+
+  for _ in 0..14 + pause { state.tick(edit tx) }
+  Journeys { state }
+}
+
+fn arrival_in(directions: Str) -> Int {
+  rest = directions.cut_text("arrive on beat ").1 else panic("those aren't directions")
+  rest.lines()[0].to_int() else panic("not a number")
+}
+
+fn Journeys.suggestion(self, who: Resident, place: Place?) -> Text {
+  wording.answer(@state.game, who.name, :route(place))
+}
+
+fn Journeys.play(edit self, edit tx: Tx, move: Move) {
+  match move {
+    :order(act, instruction) => {
+      _ = @state.act(edit tx, act.name, instruction.action()) catch _ { return }
+      @due.clear()
+    }
+    :grant(who, first) => {
+      _ = @state.act(edit tx, who.name, :ask_for_gap) catch _ { "" }
+      _ = @state.take_news(who.name)
+      for offset in 0..Act.all.size {
+        act = Act.all[(Int(first) + offset) % Act.all.size]
+        _ = @state.act(edit tx, act.name, :grant(who.name)) catch _ { continue }
+        @due.clear()
+        @due[who] = arrival_in(@state.take_news(who.name))
+        return
+      }
+    }
+    :replace_marshals => {
+      for act in Act.all {
+        @state.leave(act.name)
+        _ = @state.join(act.name, :marshal(act))
+      }
+
+      @due.clear()
+    }
+    :follow(who, place) => {
+      suggested = arrival_in(@suggestion(who, place))
+      @due[who] = arrival_in(@state.act(edit tx, who.name, :follow(place)))
+      expect @due[who] <= suggested
+      expect @due[who] == arrival_in(@suggestion(who, place))
+    }
+    :stop(who) => {
+      _ = @state.act(edit tx, who.name, :stop)
+      @due.swap_remove(who)
+    }
+  }
+}
+
+fn Journeys.end_beat(edit self, edit tx: Tx) {
+  @state.tick(edit tx)
+  @due.retain((who, _) => not @state.game.walker_of(who.name).legs.is_empty())
+  expect @due.all((_, due) => @state.game.beat < due)
+}
+
+fn check_journeys(seed: Int, pause: town.Pace, moves: [(Move, Beats)]) {
+  var tx = Tx.for_test()
+  var journeys = Journeys(edit tx, seed, pause)
+  for (move, beats) in moves {
+    journeys.play(edit tx, move)
+    for _ in 0..beats { journeys.end_beat(edit tx) }
+  }
+
+  while not journeys.due.is_empty() { journeys.end_beat(edit tx) }
+}
+
+type Moves = List<(Move, Beats)> where it.size <= 20
+
+test "whatever was left behind, directions are the quickest, and hold until a marshal acts" (
+  seed: u32,
+  pause: town.Pace,
+  first: Act,
+  moves: Moves,
+) {
+  opening: Moves = [(:grant(:ann, first), 0), (:replace_marshals, 0)]
+  check_journeys(seed, pause, opening + moves)
 }
