@@ -1,11 +1,7 @@
 # Notes
 
 ## Open questions
-- **Is a call-off that had to wait a new order, for rules 4 and 9?** I take it as one, given when it
-  happens. Until then `route`, `gaps`, `offers` and the times of waits count on the order that was left
-  behind. So someone with no promise can lose a gap that they were shown after its marshal had left.
-- **Should a marshal hear the line that names them, if it covers a call-off too?** They do if it
-  happened while they led the unit, since nothing else would tell them of it (rule 8).
+None.
 
 ## Rules that must always hold
 1. Parade units keep their order and never overlap.
@@ -27,6 +23,10 @@
 14. In a full town, the beat keeps time however often marshals send `offers` and `grant`.
 15. A marshal's leaving changes no orders but their own unit's.
 16. Once I have taken a unit, an earlier marshal's leaving never calls off an order of mine.
+17. If I keep to a route that I was set on, and no marshal then gives an order or leaves, I arrive by
+    the beat that it gave.
+18. With nothing in between, `follow` is never slower than `route` said, and `route` straight after a
+    `follow` finds nothing quicker.
 
 ## Other rules
 - A name and its score last for one connection, and the name is then free for anyone.
@@ -45,14 +45,21 @@
 - `halt N at X` waits for the next lap if the unit's front has reached X. If the unit takes a fork's
   other street, it halts there, level with X.
 - When a marshal leaves, their unit's halt and its untaken turn are called off as soon as they can be,
-  which is when that closes no gap on anyone and breaks no promise (rules 3 and 11). Both go together
-  if they can, or else the halt alone, or else the turn alone. The 10 paces count as after `go`.
+  which is when that closes no gap on anyone, breaks no promise and delays no route that was taken
+  since (rules 3, 11 and 17). Both go together if they can, or else the halt alone, or else the turn
+  alone. The 10 paces count as after `go`.
+- A delay to a route is measured against when its resident would arrive under the standing orders, even
+  if later orders have moved that from the beat that the route gave.
+- An order counts as left when the marshal who gave it leaves. A later marshal who takes the unit and
+  leaves without replacing that order doesn't change whose routes keep it.
+- A call-off that had to wait is a new order when it happens, for rules 4 and 9. Until then `route`,
+  `gaps`, `offers` and the times of waits count on the order that was left.
 - What has to wait is tried again at once when a beat falls, an order is given, or a resident leaves or
   changes plans. If another marshal's leaving frees it, it goes by the end of that beat. Units are
   tried one at a time, in marching order.
 - That goes on under a new marshal. Their accepted `halt` or `grant` makes the halt theirs, and their
   `turn` the turn, even if it's the same as the one that was left.
-- If a `follow` lets an order be called off, its route is planned without that order.
+- If a `follow` lets an order be called off, its route is planned again without that order.
 - `walk`, `cross`, `follow` and `stop` replace a resident's plans, but nobody turns back in the street.
 - After a new order, a resident keeps to the crossings that they set out for, and still waits for a
   gap that lasts. Another `follow` plans afresh.

@@ -108,6 +108,11 @@ A halt or a turn that's needed by someone in the street, or for a promise, stays
 is, and is called off and announced then. That happens even under a new marshal, but never to an order
 of theirs. If they give an order on that beat, the line names them in the usual way.
 
+It also stays if you were set on a route after its marshal left, by `follow` or a grant, while calling
+it off would make you arrive later, keeping to your crossings. That ends when you arrive, replace your
+plans or leave, and a new `follow` keeps what its own route needs. This is no promise: it binds no
+marshal, and earns nothing. A route that you took before the marshal left keeps nothing.
+
 **The show** pays every player after each 10 unbroken beats: 1 point, then 2, and so on up to 5. A
 break starts that over. It's broken while a unit is more than 7 paces behind the one ahead or on a
 different street from it, and on any beat when four units stand still. The gap in front of the mayor
@@ -131,10 +136,12 @@ and read. Nor do they rule out a panic, except where that's said.
 - The game calls off only a halt or a turn that a marshal left behind, and never one that was ordered
   or granted since. The unit keeps its place, its street and the paces that it owes.
 - A call-off never closes the gap on someone in the street, or breaks a promise.
+- If you keep to a route from `follow` or a grant, and no marshal has left since, no call-off makes you
+  arrive later. That covers an arrival in the next 350 beats, which is as far as routes look.
 
 That the orders they left do get called off, as soon as nobody needs them, is only tested.
 
-A call-off counts as a new order in every rule here, so it can move the gaps that you were shown. One
+A call-off counts as a new order in every other rule here, so it can move the gaps that you were shown. One
 that had to wait can come on any beat, or straight after any player's command or leaving.
 
 **Pedestrians**
@@ -195,6 +202,9 @@ it: that each block is all pavement, is complete, and has a step nearer from eve
 
 - That there's always a route, so that any errand can be finished with no help, and that it's the
   quickest (against a cell-by-cell model).
+- That you arrive by the beat that your directions printed, unless a marshal then gives an order or
+  leaves. That `follow` is never slower than `route` said, and that `route` finds nothing quicker
+  straight after a `follow`.
 - The numbers that the claims take from the code: 8 beats for a halt, 10 paces between two, the
   beats that each load takes and the points that each errand pays.
 - The jams, who follows a turn, and the return of the mayor's wide gap.

@@ -37,41 +37,64 @@ pub spec fn is_in_time(walker: Walker, parade: Parade, beats: Int) -> Bool {
   fits(walker.legs, footing_of(walker), parade, walker.load, beats)
 }
 
-// Whether the walker comes to the end of a walk within `beats`, by taking the first gap that lasts
-// at each crossing before it.
+// Whether the walker comes to the end of a walk within `beats`.
 pub fn is_met(walker: Walker, forecast: Forecast, beats: Int) -> Bool {
   require beats <= forecast.length
 
   claim result == is_in_time(walker, forecast.now, beats)
 
+  arrival(walker, forecast) is some(time) and time <= beats
+}
+
+// When the walker comes to the end of a walk, by taking the first gap that lasts at each crossing
+// before it. Returns none if they have no walk planned, or it ends after the forecast does.
+pub fn arrival(walker: Walker, forecast: Forecast) -> Int? {
+  claim if result is some(time) { 1 <= time <= forecast.length }
+  claim every beats in 1..=forecast.length {
+    is_in_time(walker, forecast.now, beats) == (result is some(time) and time <= beats)
+  }
+
   var cell = walker.footing().0, time = walker.footing().1
   for index, leg in walker.legs {
-    invariant is_in_time(walker, forecast.now, beats)
-      == fits(walker.legs[index..], Footing { cell, time }, forecast.now, walker.load, beats)
+    invariant every beats in 1..=forecast.length {
+      is_in_time(walker, forecast.now, beats)
+        == fits(walker.legs[index..], Footing { cell, time }, forecast.now, walker.load, beats)
+    }
 
     match leg {
-      :walk(place) => return pavement.steps_to(place.door(), cell) is some(steps)
-        and time + max(steps, 1) <= beats
+      :walk(place) => {
+        time += max(try pavement.steps_to(place.door(), cell), 1)
+        return if time <= forecast.length { time } else { none }
+      }
       :cross(crossing) => {
-        approach = pavement.approach(crossing, cell) else return false
-        steps_out = forecast.first_gap(crossing, time + approach.steps + 1, walker.load.beats)
-          else return false
+        approach = try pavement.approach(crossing, cell)
+        steps_out = try forecast.first_gap(crossing, time + approach.steps + 1, walker.load.beats)
         cell = approach.far
         time = steps_out + walker.load.beats
 
         // No later gap at this crossing could get them there when the first doesn't.
-        proof sooner_is_no_worse(
-          walker.legs[index + 1..],
-          Footing { cell, time },
-          forecast.now,
-          walker.load,
-          beats,
-        )
+        prove every beats in 1..=forecast.length {
+          is_in_time(walker, forecast.now, beats) == fits(
+            walker.legs[index + 1..],
+            Footing { cell, time },
+            forecast.now,
+            walker.load,
+            beats,
+          )
+        } by {
+          sooner_is_no_worse(
+            walker.legs[index + 1..],
+            Footing { cell, time },
+            forecast.now,
+            walker.load,
+            beats,
+          )
+        }
       }
     }
   }
 
-  false
+  none
 }
 
 // So the first gap that lasts is as good as any.

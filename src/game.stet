@@ -28,8 +28,9 @@ pub fn Player.score(self) -> Int { @errand_points + @show_points }
 // `marshal` is none once they have left, since anyone with their name is then another player.
 pub data Promise { due: Int, marshal: Text?, bonus: Int }
 
-// The last marshal to leave a unit, and which of its plans nobody has given an order about since.
-pub data Abandoned { marshal: Text, halt: Bool = true, turn: Bool = true }
+// The last marshal to leave a unit, and the numbers of the departures that left its halt and its
+// turn behind. Each is none once someone has given an order about it.
+pub data Abandoned { marshal: Text, halt: Int?, turn: Int? }
 
 // Something that happened to a resident.
 pub type Event =
@@ -60,6 +61,9 @@ pub type Game {
   pub readonly requests: List<Text> = [],  // who has asked for a gap, oldest first
   pub readonly promises: Map<Text, Promise> = Map(),
   pub readonly abandoned: Map<Act, Abandoned> = Map(),
+  pub readonly departures: Int = 0,  // how many times a marshal has left
+  // who is following a route, and how many departures there had been when they were set on it
+  pub readonly routes: Map<Text, Int> = Map(),
   rng: Rng,
 }
   // The walkers are the residents, and each has either no load or the one that their errand names.
@@ -93,13 +97,25 @@ pub type Game {
     pay_cheer,
   ] { is_no_further(old self, self) }
 
-  // Each of these says what it does to promises, and nothing else touches one.
-  claim every method except [tick, move_on, grant, direct, follow, remove_player] {
-    identical(@promises, old @promises)
+  // Each of these says what it does to promises and routes, and nothing else touches either.
+  claim every method except [tick, move_on, grant, direct, set_on_route, follow, remove_player] {
+    identical(@promises, old @promises) and identical(@routes, old @routes)
   }
 
   // Only a marshal's leaving makes an order abandoned.
-  claim every method except [remove_player] { abandons_nothing(old self, self) }
+  claim every method except [remove_player] {
+    abandons_nothing(old self, self) and @departures == old @departures
+  }
+
+  // A route that's taken now counts on every order that has been left, and on none that's left
+  // later.
+  claim every _, left in @abandoned {
+    (left.halt else @departures) <= @departures and (left.turn else @departures) <= @departures
+  }
+
+  claim every name, departures in @routes {
+    departures <= @departures and @neighborhood.walkers.has(name)
+  }
 
 pub fn Game.new(seed: Int) -> Game { Game { rng: random.new(seed) } }
 
@@ -178,10 +194,16 @@ pub fn Game.remove_player(edit self, name: Str) {
   claim not @players.has(name)
 
   // A marshal abandons all of their own unit's orders, and no other's.
+  claim @departures
+    == old @departures + if (old @players).get(name)?.role is some(:marshal(_)) { 1 } else { 0 }
   claim every act: Act {
     @abandoned.get(act)
       == if (old @players).get(name)?.role == :marshal(act) {
-        Abandoned { marshal: name, halt: true, turn: true }
+        Abandoned {
+          marshal: name,
+          halt: (old @abandoned).get(act)?.halt else @departures,
+          turn: (old @abandoned).get(act)?.turn else @departures,
+        }
       } else {
         (old @abandoned).get(act)
       }
@@ -199,12 +221,19 @@ pub fn Game.remove_player(edit self, name: Str) {
   }
 
   if @players.get(name)?.role is some(:marshal(act)) {
-    @abandoned[act] = Abandoned { marshal: name }
+    // An order that an earlier marshal left keeps its number, and so the routes that count on it.
+    @departures += 1
+    @abandoned[act] = Abandoned {
+      marshal: name,
+      halt: @abandoned.get(act)?.halt else @departures,
+      turn: @abandoned.get(act)?.turn else @departures,
+    }
   }
 
   @players.swap_remove(name)
   @neighborhood.remove_walker(name)
   @promises.swap_remove(name)
+  @routes.swap_remove(name)
   @requests.retain(asker => asker != name)
   for _, edit promise in @promises {
     if promise.marshal == name { promise.marshal = none }
@@ -239,9 +268,12 @@ pub fn Game.halt_order(self, act: Act, beats: HaltBeats, before: Crossing?) -> O
 }
 
 // Fails just as giving the order would.
-pub fn Game.check_order(self, act: Act, order: Order) {
+pub fn Game.check_order(self, act: Act, order: Order) { _ = @parade_after(act, order) }
+
+fn Game.parade_after(self, act: Act, order: Order) -> Parade {
   ordered = @neighborhood.parade_after(act, order) catch refusal { fail Refusal.street(refusal) }
   if @first_late(ordered) is some(name) { fail Refusal.breaks_promise(name) }
+  ordered
 }
 
 // The first resident, alphabetically, whom this parade would keep past their promised beat.
@@ -294,11 +326,11 @@ pub fn Game.give_order(edit self, act: Act, order: Order) {
   @neighborhood.give_order(act, order) catch refusal { fail Refusal.street(refusal) }
   edit left = @abandoned.get(act) else return
   match order {
-    :halt(_) | :go => left.halt = false
-    :turn(_) | :follow => left.turn = false
+    :halt(_) | :go => left.halt = none
+    :turn(_) | :follow => left.turn = none
     :go_and_follow => {
-      left.halt = false
-      left.turn = false
+      left.halt = none
+      left.turn = none
     }
   }
 }
@@ -320,29 +352,77 @@ pub fn Game.call_off(edit self, act: Act) -> Text? {
     or (@parade().unit(act).turn is none and has_abandoned_turn(old self, act))
   claim (result is none) == (@parade().unit(act) == was)
 
-  // Whatever it keeps can't go without closing a gap on someone or breaking a promise.
-  claim if has_abandoned_halt(self, act) { not is_allowed(self, act, :go) }
-  claim if has_abandoned_turn(self, act) { not is_allowed(self, act, :follow) }
-  claim if has_abandoned_halt(self, act) and has_abandoned_turn(self, act) {
-    not is_allowed(self, act, :go_and_follow)
+  // Whatever it keeps can't go without closing a gap on someone, breaking a promise, or delaying
+  // someone who was set on a route after it was left.
+  claim keeps_only_what_is_needed(self, act)
+
+  // It delays nobody who was set on their route after the last marshal left.
+  claim every name, walker in @neighborhood.walkers {
+    if @routes.get(name) == @departures { not is_delayed(walker, (old self).parade(), @parade()) }
   }
 
-  left = try @abandoned.get(act)
-  unit = @parade().unit(act)
-  has_halt = left.halt and unit.halt is not none
-  has_turn = left.turn and unit.turn is not none
-  proof parade.call_offs_add_up(@parade(), act, :go, :follow)
-  proof parade.call_offs_add_up(@parade(), act, :follow, :go)
-  is_called_off = (has_halt and has_turn and @try_order(act, :go_and_follow))
-    or (has_halt and @try_order(act, :go))
-    or (has_turn and @try_order(act, :follow))
-  if is_called_off { left.marshal } else { none }
+  // A halt may have been needed only because of the turn, or the turn because of the halt.
+  var is_called_off = false
+  while @next_call_off(act) is some(order) {
+    invariant every name, walker in @neighborhood.walkers {
+      if @routes.get(name) == @departures { not is_delayed(walker, (old self).parade(), @parade()) }
+    }
+
+    @give_order(act, order) catch _ { panic("the order has just been checked") }
+    is_called_off = true
+  }
+
+  if is_called_off { @abandoned[act].marshal } else { none }
 }
 
-// Returns whether the order was carried out.
-fn Game.try_order(edit self, act: Act, order: Order) -> Bool {
-  @give_order(act, order) catch _ { return false }
-  true
+fn Game.next_call_off(self, act: Act) -> Order? {
+  claim if result is none { keeps_only_what_is_needed(self, act) }
+
+  if @can_call_off(act, :go_and_follow) { return :go_and_follow }
+  if @can_call_off(act, :go) { return :go }
+  if @can_call_off(act, :follow) { :follow } else { none }
+}
+
+fn Game.can_call_off(self, act: Act, order: Order) -> Bool {
+  claim result
+    == (@abandoned_since(act, order) is some(departure)
+      and not is_needed(self, act, order, departure))
+
+  departure = @abandoned_since(act, order) else return false
+  ordered = @parade_after(act, order) catch _ { return false }
+  not @delays_a_route(ordered, departure)
+}
+
+// The first departure to have left behind something that the order calls off. It's none unless all
+// that the order calls off is there, and abandoned.
+fn Game.abandoned_since(self, act: Act, order: Order) -> Int? {
+  left = try @abandoned.get(act)
+  unit = @parade().unit(act)
+  halt = if unit.halt is none { none } else { left.halt }
+  turn = if unit.turn is none { none } else { left.turn }
+  match order {
+    :go => halt
+    :follow => turn
+    :go_and_follow => min(try halt, try turn)
+    :halt(_) | :turn(_) => none
+  }
+}
+
+// Whether anyone who has been set on a route since that departure would arrive later with this
+// parade, keeping to their crossings.
+fn Game.delays_a_route(self, parade: Parade, departure: Int) -> Bool {
+  claim result == delays_a_follower(self, parade, departure)
+
+  if @routes.all((_, departures) => departures < departure) { return false }
+  (standing, changed) = (Forecast(@parade()), Forecast(parade))
+  for name, departures in @routes {
+    if departures < departure { continue }
+    walker = @neighborhood.walkers[name]
+    due = deadline.arrival(walker, standing) else continue
+    if not deadline.is_met(walker, changed, due) { return true }
+  }
+
+  false
 }
 
 // Replaces a resident's plans, and so ends any promise to them.
@@ -363,6 +443,13 @@ pub fn Game.direct(edit self, name: Str, legs: [Leg]) {
   if not @neighborhood.walkers.has(name) { fail Refusal.not_a_resident }
   @neighborhood.direct(name, legs) catch refusal { fail Refusal.street(refusal) }
   @promises.swap_remove(name)
+  @routes.swap_remove(name)
+}
+
+// As `direct`, but any order that has been left by now will stay for as long as the route needs it.
+fn Game.set_on_route(edit self, name: Str, route: Route) {
+  @direct(name, route.legs())
+  @routes[name] = @departures
 }
 
 // Sets a resident on the suggested route. A promise is kept if that leads to the errand's end.
@@ -377,9 +464,11 @@ pub fn Game.follow(edit self, name: Str, place: Place?) -> Route {
       }
   }
 
+  claim if succeeds { is_set_on(self, name, result) }
+
   route = @route_for(name, place)
   promise = if route.destination == @errand_of(name).to { @promises.get(name) } else { none }
-  @direct(name, route.legs())
+  @set_on_route(name, route)
   if promise is some(kept) {
     if @beat + route.arrives > kept.due { panic("the quickest route is no slower than the last") }
     proof deadline.route_is_in_time(@neighborhood.walkers[name], route, @parade(), kept.due - @beat)
@@ -432,11 +521,13 @@ pub fn Game.grant(edit self, marshal: Str, name: Str) -> Offer {
     @players[marshal].role is :marshal(unit) and not has_abandoned_halt(self, unit)
   }
 
+  claim if succeeds { is_set_on(self, name, result.route) }
+
   act = @act_of(marshal)
   if not @requests.has(name) { fail Refusal.has_not_asked(name) }
   granted = offer.best(self, act, name) else fail Refusal.no_halt_helps(name)
   @give_order(act, @halt_order(act, granted.beats, granted.before))
-  @direct(name, granted.route.legs())
+  @set_on_route(name, granted.route)
   @requests.retain(asker => asker != name)
   bonus = min(granted.saving, @errand_of(name).kind.points)
   proof deadline.route_is_in_time(
@@ -476,6 +567,16 @@ pub fn Game.tick(edit self) -> List<(Text, Event)> {
     } else {
       not @promises.has(name) and @beat <= promise.due
     }
+  }
+
+  // A route lasts until its walk ends.
+  claim every name, before in old @neighborhood.walkers {
+    @routes.get(name)
+      == if end_of_walk(before, @neighborhood.walkers[name]) is none {
+        (old @routes).get(name)
+      } else {
+        none
+      }
   }
 
   // Each marshal gains half of what the residents do, and the bonuses of their promises that ended.
@@ -537,6 +638,11 @@ fn Game.move_on(edit self) -> (Map<Text, Progress>, Map<Text, Promise>) {
     }
   }
 
+  claim every name: Text {
+    @routes.get(name)
+      == if arrival(result.0.get(name)) is none { (old @routes).get(name) } else { none }
+  }
+
   claim result.1.values() == (old @promises).filter((name, _) => not @promises.has(name)).values()
 
   spec parade_before = @parade()
@@ -564,6 +670,7 @@ fn Game.move_on(edit self) -> (Map<Text, Progress>, Map<Text, Promise>) {
 
   kept = @promises.filter((name, _) => news.get(name) is some(:arrived(_)))
   @promises.retain((name, _) => not kept.has(name))
+  @routes.retain((name, _) => news.get(name) is not some(:arrived(_)))
   (news, kept)
 }
 
@@ -832,12 +939,62 @@ spec fn is_allowed(game: Game, act: Act, order: Order) -> Bool {
     and keeps_promises(game, ordered)
 }
 
+// Whether the walker, keeping to their crossings, would miss a beat with one parade that they make
+// with the other. It looks as far ahead as a route does.
+spec fn is_delayed(walker: Walker, standing: Parade, changed: Parade) -> Bool {
+  any beats in 1..=forecast.horizon {
+    deadline.is_in_time(walker, standing, beats) and not deadline.is_in_time(walker, changed, beats)
+  }
+}
+
+// Whether the route is the resident's plan, and no marshal has left since it became so.
+spec fn is_set_on(game: Game, name: Text, taken: Route) -> Bool {
+  game.neighborhood.walkers.get(name) is some(walker)
+    and route.are_legs_of(walker.legs, taken)
+    and game.routes.get(name) == game.departures
+}
+
+spec fn delays_a_follower(game: Game, parade: Parade, departure: Int) -> Bool {
+  any name, departures in game.routes {
+    departures >= departure
+      and game.neighborhood.walkers.get(name) is some(walker)
+      and is_delayed(walker, game.parade(), parade)
+  }
+}
+
+// Whether the call-off isn't allowed, or would delay someone who was set on a route since that
+// departure.
+spec fn is_needed(game: Game, act: Act, call_off: Order, departure: Int) -> Bool {
+  not is_allowed(game, act, call_off)
+    or (game.parade().with_order(act, call_off) returns ordered
+      and delays_a_follower(game, ordered, departure))
+}
+
+spec fn keeps_only_what_is_needed(game: Game, act: Act) -> Bool {
+  unit = game.parade().unit(act)
+  left = game.abandoned.get(act) else return true
+  (if unit.halt is not none and left.halt is some(halt) { is_needed(game, act, :go, halt) })
+    and (if unit.turn is not none and left.turn is some(turn) {
+      is_needed(game, act, :follow, turn)
+    })
+    and if unit.halt is not none
+        and unit.turn is not none
+        and left.halt is some(halt)
+        and left.turn is some(turn) {
+          is_needed(game, act, :go_and_follow, min(halt, turn))
+        }
+}
+
 spec fn has_abandoned_halt(game: Game, act: Act) -> Bool {
-  game.abandoned.get(act) is some(left) and left.halt and game.parade().unit(act).halt is not none
+  game.abandoned.get(act) is some(left)
+    and left.halt is not none
+    and game.parade().unit(act).halt is not none
 }
 
 spec fn has_abandoned_turn(game: Game, act: Act) -> Bool {
-  game.abandoned.get(act) is some(left) and left.turn and game.parade().unit(act).turn is not none
+  game.abandoned.get(act) is some(left)
+    and left.turn is not none
+    and game.parade().unit(act).turn is not none
 }
 
 spec fn abandons_nothing(before: Game, after: Game) -> Bool {
@@ -861,6 +1018,7 @@ spec fn leaves_the_rest_alone(before: Game, after: Game, name: Str) -> Bool {
   after.parade() == before.parade() and every other: Text {
     other == name
       or (after.players.get(other) == before.players.get(other)
+        and after.routes.get(other) == before.routes.get(other)
         and after.neighborhood.walkers.get(other) == before.neighborhood.walkers.get(other))
   }
 }

@@ -106,6 +106,7 @@ pub fn State.leave(edit self, name: Str) {
 
 pub fn State.act(edit self, edit tx: Tx, name: Str, action: Action) -> Text {
   had_promise = @game.promises.has(name)
+  had_route = @game.routes.has(name)
   parade_before = @game.parade()
   reply = match action {
     :halt(beats, before) => @order(name, @game.halt_order(@game.act_of(name), beats, before))
@@ -113,7 +114,7 @@ pub fn State.act(edit self, edit tx: Tx, name: Str, action: Action) -> Text {
     :turn(way) => @order(name, :turn(way))
     :grant(resident) => @grant(edit tx, name, resident)
     :follow(place) => {
-      // The route mustn't count on an order that was only kept for the resident's last plans.
+      // Their last plans may have kept an order that this route doesn't, and is quicker without.
       var route = @game.follow(name, place)
       while @call_off_all() { route = @game.follow(name, place) }
       wording.following(@game, route)
@@ -139,7 +140,7 @@ pub fn State.act(edit self, edit tx: Tx, name: Str, action: Action) -> Text {
   }
 
   // No other command can free an abandoned order, and trying them all is slow.
-  if had_promise or @game.parade() != parade_before { _ = @call_off_all() }
+  if had_route or @game.parade() != parade_before { _ = @call_off_all() }
   if had_promise and not @game.promises.has(name) {
     wording.promise_given_up + reply
   } else {

@@ -1,3 +1,4 @@
+import ./neighborhood { Neighborhood }
 import ./parade { HaltBeats, Parade }
 import ./town { Crossing, Load, Place, Way }
 
@@ -295,9 +296,14 @@ type Turn =
   | follow(Load)
   | stop(Load)
 
-// The units whose halt or turn was given by a marshal who has left, and the units as the players
-// last heard of them.
-type Departures { state: State, halts: Set<Act> = Set(), turns: Set<Act> = Set(), heard: Parade }
+// The units whose halt or turn was given by a marshal who has left, each with the residents who
+// have been set on a route since, and the units as the players last heard of them.
+type Departures {
+  state: State,
+  halts: Map<Act, Set<Load>> = Map(),
+  turns: Map<Act, Set<Load>> = Map(),
+  heard: Parade,
+}
 
 // Checks that the parade is as expected, apart from orders that were left and are now gone.
 fn Departures.check_changes(self, expected: Parade) {
@@ -309,13 +315,40 @@ fn Departures.check_changes(self, expected: Parade) {
   }
 }
 
+// Plays on with no new orders, to see how long the resident's plans take.
+fn beats_to_arrive(take future: Neighborhood, name: Str) -> Int {
+  var beats = 0
+  while not future.walkers[name].legs.is_empty() {
+    _ = future.tick()
+    beats += 1
+  }
+
+  beats
+}
+
+// Whether a marshal would be refused this call-off, or it would delay one of these residents.
+fn is_needed(game: Game, act: Act, call_off: Order, followers: Set<Load>) -> Bool {
+  var changed = copy game
+  changed.give_order(act, call_off) catch _ { return true }
+  followers.any(load => {
+    beats_to_arrive(changed.neighborhood, load.name) > beats_to_arrive(game.neighborhood, load.name)
+  })
+}
+
 fn Departures.check_is_needed(self, act: Act) {
   game = @state.game
   has_halt = @halts.has(act) and game.parade().unit(act).halt is not none
   has_turn = @turns.has(act) and game.parade().unit(act).turn is not none
-  if has_halt { expect game.check_order(act, :go) fails _ }
-  if has_turn { expect game.check_order(act, :follow) fails _ }
-  if has_halt and has_turn { expect game.check_order(act, :go_and_follow) fails _ }
+  if has_halt { expect is_needed(game, act, :go, @halts[act]) }
+  if has_turn { expect is_needed(game, act, :follow, @turns[act]) }
+  if has_halt and has_turn {
+    expect is_needed(game, act, :go_and_follow, @halts[act].union(@turns[act]))
+  }
+}
+
+fn Departures.note_route(edit self, load: Load) {
+  for _, edit followers in @halts { followers.add(load) }
+  for _, edit followers in @turns { followers.add(load) }
 }
 
 fn Departures.check(self, expected: Parade) {
@@ -327,8 +360,8 @@ fn Departures.check(self, expected: Parade) {
 fn Departures.replace_marshal(edit self, act: Act) {
   before = @state.game.parade()
   @state.leave(act.name)
-  @halts.add(act)
-  @turns.add(act)
+  if not @halts.has(act) { @halts[act] = Set() }
+  if not @turns.has(act) { @turns[act] = Set() }
   @check_is_needed(act)
   expect Act.all.all(
     other => other == act or @state.game.parade().unit(other) == before.unit(other)
@@ -359,6 +392,7 @@ fn Departures.play(edit self, edit tx: Tx, turn: Turn) {
         _ = granted.grant(act.name, load.name) catch _ { continue }
         _ = @state.act(edit tx, act.name, :grant(load.name))
         @halts.swap_remove(act)
+        @note_route(load)
         return @check(granted.parade())
       }
     }
@@ -370,6 +404,7 @@ fn Departures.play(edit self, edit tx: Tx, turn: Turn) {
     }
     :follow(load) | :stop(load) => {
       _ = @state.act(edit tx, load.name, if turn is :stop(_) { :stop } else { :follow(none) })
+      if turn is :follow(_) { @note_route(load) }
       @check(before.parade())
     }
   }

@@ -1137,10 +1137,16 @@ test "a route that was taken before the marshal left keeps nothing" {
 }
 
 test "when a second marshal leaves, a route keeps the first one's halt, unless she made it hers" {
-  (orders, arrives) = each(("", 50), ("turn inner\n", 50), ("halt 2 at E\n", 99))
+  (unit, orders, arrives) = each(
+    ("whale", "", 50),
+    ("dragon", "", 50),
+    ("dragon", "turn inner\n", 50),
+    ("dragon", "halt 2 at E\n", 99),
+  )
+
   with_server(() => {
     keep_the_halt_for_bob_alone()
-    expect not send("kim", "marshal kim dragon\n{orders}quit\n").contains("\nno")
+    expect not send("kim", "marshal kim {unit}\n{orders}quit\n").contains("\nno")
     expect_bob_to_arrive_on(arrives)
   })
 }
