@@ -9,10 +9,12 @@ with scenarios
 // A beat is long here, so that many commands fit between two.
 const beat = 10s
 
-fn with_server(scenario: fn()) {
+fn with_server(scenario: fn()) { with_settings(beat, seed: 1, scenario) }
+
+fn with_settings(beat_length: Duration, seed: Int, scenario: fn()) {
   scenarios.run(
     main,
-    settings: ["--listen", "127.0.0.1:8090", "--beat", "{beat}", "--seed", "1"],
+    settings: ["--listen", "127.0.0.1:8090", "--beat", "{beat_length}", "--seed", "{seed}"],
     scenario,
   )
 }
@@ -30,8 +32,8 @@ fn join(role: Str, name: Str, unit: Str = "") -> Text {
 }
 
 // Waits until just after this beat has fallen.
-fn wait_for_beat(number: Int) {
-  wait(beat * number + 1s - Duration.from_ms(checkpoint().since))
+fn wait_for_beat(number: Int, beat_length: Duration = beat) {
+  wait(beat_length * number + beat_length / 10 - Duration.from_ms(checkpoint().since))
 }
 
 test "a visitor is welcomed, and can look round and leave" {
@@ -1169,5 +1171,22 @@ test "a `follow` that gives up a promise keeps the halt that its own route needs
     expect send("ann", "route square\n").lines() == suggestion
     wait_for_beat(48)
     expect receive("ann").ends_with("* beat 48: you are at the square\n")
+  })
+}
+
+test "a marshal whose connection closes behind 500 blank lines gives up the unit and its halt" {
+  blank = each("\n", "    \n")
+  with_settings(1s, seed: 1, () => {
+    join_ann_and_max("dragon")
+    expect send("max", "halt 8 at E\n" + blank.repeat(500))
+      == "ok, unit 2 (dragon) halts for 8 beats at E, 37 paces from here\n"
+    wait_for_beat(1, 1s)
+    close("max")
+
+    wait_for_beat(3, 1s)
+    expect row_of("dragon") == "- marches"
+    expect join("marshal", "kim", "dragon").starts_with("ok")
+    wait_for_beat(45, 1s)
+    expect send("ann", "scores\n").ends_with("ok, beat 45: the show is unbroken for 45 beats\n")
   })
 }
