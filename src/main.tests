@@ -1190,3 +1190,32 @@ test "a marshal whose connection closes behind 500 blank lines gives up the unit
     expect send("ann", "scores\n").ends_with("ok, beat 45: the show is unbroken for 45 beats\n")
   })
 }
+
+type LineCount = Int where 1 <= it <= 100
+
+// More wouldn't fit in the network. See test/blank_lines.py.
+type Spaces = Int where 0 <= it <= 100
+type Unread = blank(Spaces) | question | refused | typo
+type Backlog = List<(Unread, LineCount)> where it.size <= 5
+
+test "whatever lines are still unread, a player has left within a second of a close" (
+  is_marshal: Bool,
+  backlog: Backlog,
+) {
+  role = if is_marshal { "marshal" } else { "resident" }
+  lines = backlog.map(((unread, count)) => match unread {
+    :blank(spaces) => "{" ".repeat(spaces)}\n".repeat(count)
+    :question => "units\n".repeat(count)
+    :refused => "go\n".repeat(count)
+    :typo => "hlat\n".repeat(count)
+  })
+
+  with_server(() => {
+    expect join(role, "max").starts_with("ok")
+    _ = send("max", "go\n".repeat(29))  // This uses up the burst.
+    _ = write_bytes("max", lines.join(""), 1ms)
+    close("max")
+    wait(1s)
+    expect send("other", "{role} max\n").contains("\nok")
+  })
+}
