@@ -97,7 +97,8 @@ None.
   marshals.
 - A line may have 256 bytes, and a longer one ends the connection. So does an unknown command from
   someone who hasn't joined.
-- After a burst of 30 lines, a client's lines are read at 10 a second.
+- After a burst of 30 lines, a client's lines are read at 10 a second. Each 100 blank lines in a row
+  count as one, and fewer don't count.
 - A player who is 32 KB behind on news misses some, even of orders, requests and promises, and is told
   so. If that included the time of a gap that they still wait for, they get it on the beat after they
   catch up. One who reads nothing for a minute once the network's buffers are full is disconnected.

@@ -113,6 +113,10 @@ it off would make you arrive later, keeping to your crossings. That ends when yo
 plans or leave, and a new `follow` keeps what its own route needs. This is no promise: it binds no
 marshal, and earns nothing. A route that you took before the marshal left keeps nothing.
 
+Any player has left within a second of a close or a reset, even with 500 blank lines unread. A longer
+run of them takes a second more for each 1,000. A client that closes only its sending side stays until
+its commands have been answered. One that goes dead, with no close or reset, can stay for an hour.
+
 **The show** pays every player after each 10 unbroken beats: 1 point, then 2, and so on up to 5. A
 break starts that over. It's broken while a unit is more than 7 paces behind the one ahead or on a
 different street from it, and on any beat when four units stand still. The gap in front of the mayor
@@ -218,6 +222,7 @@ it: that each block is all pavement, is complete, and has a step nearer from eve
 - The protocol, on a simulated network, including that a marshal's command reaches their own unit.
   test/full_town.py also plays the built server with 200 players at once, and needs Python 3. It
   times the beat while marshals flood the server with `offers` and `grant`, and leave and rejoin.
+  test/blank_lines.py times a player's leaving, and the beat, under floods of blank lines.
 
 ## The code
 

@@ -50,11 +50,14 @@ pub table Verb | usage: Str               | purpose: Str {
 
 pub type Mistake = unknown_verb | bad_name | bad_arguments(Verb)
 
-// Returns none for a blank line. Case doesn't matter.
-pub fn parse(line: [u8]) -> Command? fails Mistake {
+pub fn is_blank(line: [u8]) -> Bool { line.words().first() is none }
+
+// Case doesn't matter.
+pub fn parse(line: [u8]) -> Command fails Mistake {
   text = line.utf8_lossy().lower_ascii()
   words = text.words().list()
-  verb = Verb.from_name(try words.first()) else fail Mistake.unknown_verb
+  first = words.first() else fail Mistake.unknown_verb
+  verb = Verb.from_name(first) else fail Mistake.unknown_verb
   parse_arguments(verb, words[1..]) else fail Mistake.bad_arguments(verb)
 }
 
@@ -97,7 +100,7 @@ fn parse_name(word: Str) -> Name fails Mistake { Name.of(word) else fail Mistake
 fn parse_beats(word: Str) -> HaltBeats? { HaltBeats.of(try word.parse_digits(10)) }
 
 expect parse("  LOOK ") == :ask(:look)
-expect parse(" ") is none
+expect is_blank("") and is_blank(" \t") and not is_blank(" x")
 expect parse("look up") fails :bad_arguments(:look)
 expect parse([0xff]) fails :unknown_verb
 expect parse("marshal Max whale") == :join("max", :marshal(:whale))

@@ -583,6 +583,16 @@ test "a flood of commands is slowed down, and none is lost" {
   })
 }
 
+test "a flood of blank lines is slowed down too, and gets no reply" {
+  with_server(() => {
+    _ = join("resident", "ann")
+    since = checkpoint()
+    reply = write_bytes("ann", "\n \t\r\n".repeat(4000) + "stop\n", 1m)
+    expect reply.bytes() == "ok, you stop\n"
+    expect 5000 <= checkpoint().at - since.at < 6000
+  })
+}
+
 test "a silent visitor is sent away after five minutes, and a silent player after an hour" {
   with_server(() => {
     _ = receive("visitor")

@@ -16,6 +16,10 @@ const player_idle_timeout = 1h
 // Faster than anyone types, and slow enough that no one connection can hold up the beat.
 const line_rate = BucketLimit { n: 10, per: 1s, burst: 30 }
 
+// A blank line has no reply whose failure would show that the client has gone. So they're read much
+// faster, to reach a close that's behind them.
+const blank_lines_per_turn = 100
+
 pub const options: listener.Options = listener.Options {
   idle_timeout: 5m,
   shutdown_timeout: 4s,
@@ -34,15 +38,14 @@ pub fn handle_connection(edit connection: listener.Connection) {
   connection.send(wording.welcome)
   loop {
     wait_for_turn(edit connection, edit allowance)
-    line = next_line(edit connection, member?.name)
-    parsed = command.parse(line) catch mistake {
+    line = skip_blank_lines(edit connection, member?.name) else continue
+    request = command.parse(line) catch mistake {
       // A player has made a typo, but a stranger may be speaking some other protocol.
       if mistake is :unknown_verb and member is none { return connection.send(wording.sent_away) }
       connection.send(wording.mistake(mistake))
       continue
     }
 
-    request = parsed else continue
     reply = run(request, edit member) catch game.Refusal(refusal) { wording.refusal(refusal) }
     connection.send(reply)
     if request is :quit { return }
@@ -55,6 +58,16 @@ fn wait_for_turn(edit connection: listener.Connection, edit allowance: Bucket) {
     connection.flush()
     if tasks.sleep(delay) is not :woke { fail listener.EndReason.draining }
   }
+}
+
+// Returns the next line that isn't blank, or none if a turn's worth of blank ones comes first.
+fn skip_blank_lines(edit connection: listener.Connection, player: Str?) -> List<u8>? {
+  for _ in 0..blank_lines_per_turn {
+    line = next_line(edit connection, player)
+    if not command.is_blank(line) { return line }
+  }
+
+  none
 }
 
 // Waits for a line, and meanwhile passes on a player's news. All the news from before the line is
