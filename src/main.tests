@@ -1229,3 +1229,30 @@ test "whatever lines are still unread, a player has left within a second of a cl
     expect send("other", "{role} max\n").contains("\nok")
   })
 }
+
+test "a grant that frees a halt sends him the way that's then quickest, on the terms offered" {
+  with_settings(beat, seed: 5, () => {
+    for name in ["ann", "bob"] { _ = send(name, "resident {name}\nfollow\n") }
+    _ = join("marshal", "max", "mayor")
+    _ = join("marshal", "kim", "brass")
+    wait_for_beat(26)
+    _ = send("ann", "follow\n")
+    wait_for_beat(27)
+    for name in ["ann", "bob"] { _ = send(name, "ask\n") }
+    _ = send("max", "grant ann\nquit\n")
+
+    expect send("kim", "offers\n")
+      .contains("  bob: halt 6 at E saves 4 beats, and breaks the show\n")
+    expect send("kim", "grant bob\n").ends_with(", and bob is promised the chapel by beat 46\n")
+    expect row_of("brass").starts_with("kim halts for 6 beats at E")
+    expect receive("bob").lines() == [
+      "  cross F: be at the curb on beat 29, and step out on beat 35",
+      "  walk chapel: arrive on beat 43",
+      "* kim promises you the chapel by beat 46",
+    ]
+
+    expect send("bob", "errand\n").ends_with(", promised by beat 46\n")
+    expect_bob_to_arrive_on(43)
+    expect receive("kim").contains("bob has brought a cake to the chapel, and you earn 4 more\n")
+  })
+}
