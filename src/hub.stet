@@ -6,6 +6,8 @@ import ./command { Action, Part }
 import ./game { Game, Name }
 import ./neighborhood { Wait }
 import ./parade { Act, Order, Unit }
+import ./route { are_legs_of }
+import ./town { Place }
 import ./wording
 
 const max_outbox_size = 32 << 10
@@ -105,6 +107,10 @@ pub fn State.leave(edit self, name: Str) {
 }
 
 pub fn State.act(edit self, edit tx: Tx, name: Str, action: Action) -> Text {
+  // Whoever is set on a route has the one that `route` would suggest straight afterwards.
+  claim if succeeds and action is :follow(place) { is_on_best_route(@game, name, place) }
+  claim if succeeds and action is :grant(resident) { is_on_best_route(@game, resident, none) }
+
   had_promise = @game.promises.has(name)
   had_route = @game.routes.has(name)
   parade_before = @game.parade()
@@ -146,6 +152,12 @@ pub fn State.act(edit self, edit tx: Tx, name: Str, action: Action) -> Text {
   } else {
     reply
   }
+}
+
+spec fn is_on_best_route(game: Game, name: Text, place: Place?) -> Bool {
+  game.route_for(name, place) returns best
+    and game.neighborhood.walkers.get(name) is some(walker)
+    and are_legs_of(walker.legs, best)
 }
 
 fn State.order(edit self, name: Str, order: Order) -> Text {

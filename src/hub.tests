@@ -516,6 +516,7 @@ fn Journeys.play(edit self, edit tx: Tx, move: Move) {
         _ = @state.act(edit tx, act.name, :grant(who.name)) catch _ { continue }
         @due.clear()
         @due[who] = arrival_in(@state.take_news(who.name))
+        expect @due[who] == arrival_in(@suggestion(who, none))
         return
       }
     }
