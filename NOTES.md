@@ -26,7 +26,7 @@ None.
 17. If I keep to a route that I was set on, and no marshal then gives an order or leaves, I arrive by
     the beat that it gave.
 18. With nothing in between, `follow` is never slower than `route` said, and `route` straight after a
-    `follow` finds nothing quicker.
+    `follow` or my grant finds nothing quicker.
 
 ## Other rules
 - A name and its score last for one connection, and the name is then free for anyone.
@@ -59,7 +59,7 @@ None.
   tried one at a time, in marching order.
 - That goes on under a new marshal. Their accepted `halt` or `grant` makes the halt theirs, and their
   `turn` the turn, even if it's the same as the one that was left.
-- If a `follow` lets an order be called off, its route is planned again without that order.
+- If a `follow` or a grant lets an order be called off, its route is planned again without that order.
 - `walk`, `cross`, `follow` and `stop` replace a resident's plans, but nobody turns back in the street.
 - After a new order, a resident keeps to the crossings that they set out for, and still waits for a
   gap that lasts. Another `follow` plans afresh.

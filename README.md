@@ -88,7 +88,8 @@ grant ann
 ok, unit 2 (dragon) halts for 2 beats at E, 9 paces from here, and ann is promised the library by beat 61
 ```
 
-**A promise** sets you on your quickest route, and `errand` recalls its beat. Any marshal's order is
+**A promise** sets you on the route that's quickest once any call-off that the grant allows has
+happened. Its beat stays as it was offered, and `errand` recalls it. Any marshal's order is
 then refused if, keeping to your crossings, you would arrive later. `follow` to your errand's end
 plans afresh and keeps the promise. `walk`, `cross`, `stop` or `follow` to another place gives it up,
 and you may ask again. When you arrive with it, the marshal who gave it earns a point more for each
@@ -163,8 +164,9 @@ that had to wait can come on any beat, or straight after any player's command or
 - A suggested route's crossings join up, from where you are to where you asked to go. It leaves time
   to walk to each curb, and each gap lasts for the whole crossing with the load that you have.
 - If you follow it and no new order is given, you're at each curb, step out and arrive on the
-  beats that it gave. Other pedestrians never get in your way. That `follow` hands you this route,
-  and prints its times, is only tested.
+  beats that it gave. Other pedestrians never get in your way.
+- `follow` and a grant send you by the very crossings that `route` would suggest straight afterwards,
+  whatever they let be called off. That they print that route's times is only tested.
 
 **Requests and promises**
 - Whoever has an open request has a load and no promise. Only a grant makes a promise, and only to
@@ -174,10 +176,8 @@ that had to wait can come on any beat, or straight after any player's command or
   is ordered, granted or called off. That the route of a fresh `follow` is in time is checked on every call.
 - An order breaks a promise exactly when no gaps at that resident's crossings would get them there by
   its beat.
-- The route that's found for a grant leads to the errand's end, through gaps that are there with its
-  halt and the standing orders. If the grant sets off a call-off, that route may already be out of date
-  (see REVIEWS.md), though the promised beat holds. That it's the best offer, and how much it saves,
-  are only tested.
+- The route that sets a grant's beat leads to the errand's end, through gaps that are there with its
+  halt and the standing orders. That it's the best offer, and how much it saves, are only tested.
 
 **Players**
 - Nobody can join under a name that's in use, or as a unit's second marshal.
@@ -207,8 +207,7 @@ it: that each block is all pavement, is complete, and has a step nearer from eve
 - That there's always a route, so that any errand can be finished with no help, and that it's the
   quickest (against a cell-by-cell model).
 - That you arrive by the beat that your directions printed, unless a marshal then gives an order or
-  leaves. That `follow` is never slower than `route` said, and that `route` finds nothing quicker
-  straight after a `follow`.
+  leaves, and that `follow` is never slower than `route` said.
 - The numbers that the claims take from the code: 8 beats for a halt, 10 paces between two, the
   beats that each load takes and the points that each errand pays.
 - The jams, who follows a turn, and the return of the mayor's wide gap.

@@ -351,6 +351,7 @@ pub fn Game.call_off(edit self, act: Act) -> Text? {
   claim @parade().unit(act).turn == was.turn
     or (@parade().unit(act).turn is none and has_abandoned_turn(old self, act))
   claim (result is none) == (@parade().unit(act) == was)
+  claim if result is none { identical(self, old self) }
 
   // Whatever it keeps can't go without closing a gap on someone, breaking a promise, or delaying
   // someone who was set on a route after it was left.
@@ -464,7 +465,9 @@ pub fn Game.follow(edit self, name: Str, place: Place?) -> Route {
       }
   }
 
-  claim if succeeds { is_set_on(self, name, result) }
+  claim if succeeds {
+    is_set_on(self, name, result) and @is_on_best_route(name, place)
+  }
 
   route = @route_for(name, place)
   promise = if route.destination == @errand_of(name).to { @promises.get(name) } else { none }
@@ -952,6 +955,10 @@ spec fn is_set_on(game: Game, name: Text, taken: Route) -> Bool {
   game.neighborhood.walkers.get(name) is some(walker)
     and route.are_legs_of(walker.legs, taken)
     and game.routes.get(name) == game.departures
+}
+
+pub spec fn Game.is_on_best_route(self, name: Text, place: Place?) -> Bool {
+  @route_for(name, place) returns best and is_set_on(self, name, best)
 }
 
 spec fn delays_a_follower(game: Game, parade: Parade, departure: Int) -> Bool {

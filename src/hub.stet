@@ -6,8 +6,9 @@ import ./command { Action, Part }
 import ./game { Game, Name }
 import ./neighborhood { Wait }
 import ./parade { Act, Order, Unit }
-import ./route { are_legs_of }
+import ./route { Route }
 import ./town { Place }
+import ./walker { Leg }
 import ./wording
 
 const max_outbox_size = 32 << 10
@@ -108,29 +109,25 @@ pub fn State.leave(edit self, name: Str) {
 
 pub fn State.act(edit self, edit tx: Tx, name: Str, action: Action) -> Text {
   // Whoever is set on a route has the one that `route` would suggest straight afterwards.
-  claim if succeeds and action is :follow(place) { is_on_best_route(@game, name, place) }
-  claim if succeeds and action is :grant(resident) { is_on_best_route(@game, resident, none) }
+  claim if succeeds and action is :follow(place) { @game.is_on_best_route(name, place) }
+  claim if succeeds and action is :grant(resident) { @game.is_on_best_route(resident, none) }
 
   had_promise = @game.promises.has(name)
-  had_route = @game.routes.has(name)
-  parade_before = @game.parade()
   reply = match action {
     :halt(beats, before) => @order(name, @game.halt_order(@game.act_of(name), beats, before))
     :go => @order(name, :go)
     :turn(way) => @order(name, :turn(way))
     :grant(resident) => @grant(edit tx, name, resident)
     :follow(place) => {
-      // Their last plans may have kept an order that this route doesn't, and is quicker without.
-      var route = @game.follow(name, place)
-      while @call_off_all() { route = @game.follow(name, place) }
+      route = @follow(name, place)
       wording.following(@game, route)
     }
     :set_out(leg) => {
-      @game.direct(name, [leg])
+      @direct(name, [leg])
       wording.setting_out(leg)
     }
     :stop => {
-      @game.direct(name, [])
+      @direct(name, [])
       "ok, you stop\n"
     }
     :ask_for_gap => {
@@ -145,8 +142,6 @@ pub fn State.act(edit self, edit tx: Tx, name: Str, action: Action) -> Text {
     }
   }
 
-  // No other command can free an abandoned order, and trying them all is slow.
-  if had_route or @game.parade() != parade_before { _ = @call_off_all() }
   if had_promise and not @game.promises.has(name) {
     wording.promise_given_up + reply
   } else {
@@ -154,17 +149,12 @@ pub fn State.act(edit self, edit tx: Tx, name: Str, action: Action) -> Text {
   }
 }
 
-spec fn is_on_best_route(game: Game, name: Text, place: Place?) -> Bool {
-  game.route_for(name, place) returns best
-    and game.neighborhood.walkers.get(name) is some(walker)
-    and are_legs_of(walker.legs, best)
-}
-
 fn State.order(edit self, name: Str, order: Order) -> Text {
   act = @game.act_of(name)
   before = @game.parade().unit(act)
   @game.give_order(act, order)
   @note_order(name, before)
+  if @game.parade().unit(act) != before { _ = @call_off_all() }
   "ok, {wording.order_effect(@game.parade().unit(act), [order])}\n"
 }
 
@@ -172,8 +162,28 @@ fn State.grant(edit self, edit tx: Tx, marshal: Str, resident: Str) -> Text {
   before = @game.parade().unit(@game.act_of(marshal))
   granted = @game.grant(marshal, resident)
   @note_order(marshal, before)
-  @tell(edit tx, resident, wording.promise_news(@game, marshal, granted.route))
+  route = @follow(resident, none)
+  @tell(edit tx, resident, wording.promise_news(@game, marshal, granted, route))
   wording.granting(@game, before.act, resident, granted)
+}
+
+// The resident's last plans may have kept an order that this route doesn't need, and once that has
+// gone there may be a quicker way.
+fn State.follow(edit self, name: Str, place: Place?) -> Route {
+  claim if succeeds { @game.is_on_best_route(name, place) }
+
+  loop {
+    route = @game.follow(name, place)
+    if not @call_off_all() { return route }
+  }
+}
+
+fn State.direct(edit self, name: Str, legs: [Leg]) {
+  had_route = @game.routes.has(name)
+  @game.direct(name, legs)
+
+  // No other plans can keep an abandoned order, and trying them all is slow.
+  if had_route { _ = @call_off_all() }
 }
 
 // `before` is the unit as the order found it.
@@ -197,6 +207,8 @@ fn State.call_off(edit self, act: Act) -> Bool {
 
 // One unit's call-off may allow another's, so each starts the search again.
 fn State.call_off_all(edit self) -> Bool {
+  claim result or identical(@game, old @game)
+
   var has_called_off = false
   while Act.all.any(act => @call_off(act)) { has_called_off = true }
   has_called_off

@@ -249,8 +249,9 @@ pub fn granting(game: Game, act: Act, resident: Str, granted: Offer) -> Text {
   "ok, {effect}, and {resident} is promised {promise_terms(game, granted.route)}\n"
 }
 
-pub fn promise_news(game: Game, marshal: Str, route: Route) -> Text {
-  message(directions(game, route), "* {marshal} promises you {promise_terms(game, route)}")
+// A call-off may have made `route` quicker than the one that was offered.
+pub fn promise_news(game: Game, marshal: Str, granted: Offer, route: Route) -> Text {
+  message(directions(game, route), "* {marshal} promises you {promise_terms(game, granted.route)}")
 }
 
 fn promise_terms(game: Game, route: Route) -> Text {
