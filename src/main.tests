@@ -1256,3 +1256,30 @@ test "a grant that frees a halt sends him the way that's then quickest, on the t
     expect receive("kim").contains("bob has brought a cake to the chapel, and you earn 4 more\n")
   })
 }
+
+test "`cross` is refused for the crossing that she's on, and takes her back once she's across" {
+  with_server(() => {
+    wait_at_f("dragon")
+    refusal = "no, you are already crossing F\n"
+    wait_for_beat(21)
+    expect send("ann", "cross F\n") == "* beat 21: you step out at F\n{refusal}"
+    wait_for_beat(25)
+    expect send("ann", "cross F\n") == refusal
+
+    wait_for_beat(27)
+    expect send("ann", "cross F\n") == "* beat 26: you are across F\nok, you set out for F\n"
+    wait_for_beat(33)
+    expect receive("ann") == "* beat 28: you step out at F\n* beat 33: you are across F\n"
+  })
+}
+
+test "a `cross` that's repeated in the street leaves her plans and her promise alone" {
+  with_server(() => {
+    grant_on_beat_28()
+    wait_for_beat(35)
+    _ = receive("ann")
+    expect send("ann", "cross E\n") == "no, you are already crossing E\n"
+    expect_delivery_on(61)
+    expect errand_points(["max"]) == [21]
+  })
+}
