@@ -569,3 +569,31 @@ test "whatever was left behind, directions are the quickest, and hold until a ma
   opening: Moves = [(:grant(:ann, first), 0), (:replace_marshals, 0)]
   check_journeys(seed, pause, opening + moves)
 }
+
+// Plays on until the resident's plans have ended. If `action` is given, they send it on every beat.
+fn State.play_out(edit self, edit tx: Tx, name: Str, action: Action?) {
+  for _ in 0..5 * town.lap {
+    walker = @game.walker_of(name)
+    if walker.legs.is_empty() and walker.spot is :pavement(_) { return }
+    if action is some(again) {
+      _ = @act(edit tx, name, again) catch _ { "" }
+    }
+
+    @tick(edit tx)
+  }
+}
+
+test "a `walk` or `cross` that's repeated while it's under way ends as if it were sent once" (
+  load: Load,
+  legs: [Leg; 12],
+) {
+  var tx = Tx.for_test()
+  var once = with_every_unit_and_load(edit tx), often = with_every_unit_and_load(edit tx)
+  for leg in legs {
+    _ = once.act(edit tx, load.name, :set_out(leg)) catch _ { continue }
+    _ = often.act(edit tx, load.name, :set_out(leg))
+    once.play_out(edit tx, load.name, none)
+    often.play_out(edit tx, load.name, :set_out(leg))
+    expect often.game.beat == once.game.beat and often.game.neighborhood == once.game.neighborhood
+  }
+}
