@@ -71,6 +71,8 @@ between units lasts 3, or 2 once they have closed up behind a halted mayor, and 
 to the gap at B. One wide gap goes round in front of the mayor, every 70 beats. A turn at the bakery
 or the library empties the other street, and so moves that block to the other side of the parade.
 While you wait at a curb, you're told when your gap is due, and again whenever orders move it.
+While you're in the street at F, `cross F` is refused, and you keep your plans and any promise. Once
+you're across, it takes you back.
 
 **Errands** pay 20 points for a cake and 30 for a grandparent, and every marshal gets half as much.
 
@@ -210,6 +212,7 @@ it: that each block is all pavement, is complete, and has a step nearer from eve
   leaves, and that `follow` is never slower than `route` said.
 - The numbers that the claims take from the code: 8 beats for a halt, 10 paces between two, the
   beats that each load takes and the points that each errand pays.
+- That repeating a `walk` or a `cross` while it's under way doesn't change where or when it ends.
 - The jams, who follows a turn, and the return of the mayor's wide gap.
 - That an errand's ends are on opposite sides of the parade, against a flood fill of the map.
 - That the streets are unbroken, and each crossing's curbs are next to it.

@@ -46,6 +46,7 @@ pub type Refusal =
   | not_a_marshal
   | not_a_resident
   | no_route
+  | already_crossing(Crossing)
   | no_load
   | already_asked
   | has_not_asked(Text)
@@ -424,6 +425,14 @@ fn Game.delays_a_route(self, parade: Parade, departure: Int) -> Bool {
   }
 
   false
+}
+
+// A `cross` for the crossing that a resident is on would take them straight back. A route may mean
+// that, so `direct` allows it, but someone who types it has only repeated themselves.
+pub fn Game.check_is_not_crossing(self, name: Str, crossing: Crossing) {
+  if @walker_of(name).spot is :street(passage) and passage.crossing == crossing {
+    fail Refusal.already_crossing(crossing)
+  }
 }
 
 // Replaces a resident's plans, and so ends any promise to them.

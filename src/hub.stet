@@ -123,6 +123,7 @@ pub fn State.act(edit self, edit tx: Tx, name: Str, action: Action) -> Text {
       wording.following(@game, route)
     }
     :set_out(leg) => {
+      if leg is :cross(crossing) { @game.check_is_not_crossing(name, crossing) }
       @direct(name, [leg])
       wording.setting_out(leg)
     }

@@ -265,6 +265,7 @@ pub fn refusal(refusal: Refusal) -> Text {
     :unit_taken => "that unit has a marshal: see `units`"
     :no_free_unit => "every unit has a marshal"
     :no_route => "no gap is in sight: try again later"
+    :already_crossing(crossing) => "you are already crossing {crossing.letter()}"
     :no_load => "you have no load"
     :already_asked => "you have already asked"
     :has_not_asked(name) => "{name} hasn't asked"
