@@ -1283,3 +1283,35 @@ test "a `cross` that's repeated in the street leaves her plans and her promise a
     expect errand_points(["max"]) == [21]
   })
 }
+
+test "a halt on a fork's other street is said to be level with its crossing" {
+  with_server(() => {
+    _ = join("resident", "ann")
+    _ = join("marshal", "kim", "fiddles")
+    wait_for_beat(17)
+    halt = "halts for 8 beats level with D on the inner street, 1 pace from here"
+    expect send("kim", "halt 8 at D\n") == "ok, unit 9 (fiddles) {halt}\n"
+    expect row_of("fiddles") == "kim {halt}"
+    wait_for_beat(18)
+    expect receive("ann") == "* kim: unit 9 (fiddles) {halt}\n"
+  })
+}
+
+test "a turn ahead changes the words for a halt, and that isn't announced" {
+  turns_on = each(0, 1)
+  with_server(() => {
+    join_ann_and_max("dragon")
+    _ = join("marshal", "zed", "drums")
+    expect send("zed", "halt 2 at K\n")
+      == "ok, unit 3 (drums) halts for 2 beats level with K on the outer street, 13 paces from here\n"
+
+    if turns_on > 0 { wait_for_beat(turns_on) }
+    _ = send("max", "turn inner\n")
+    expect row_of("drums") == "zed halts for 2 beats at K, {13 - turns_on} paces from here"
+
+    wait_for_beat(3)
+    spot = if turns_on == 0 { "at K" } else { "level with K on the outer street" }
+    expect receive("ann").lines().filter(line => line.contains("(drums)"))
+      == ["* zed: unit 3 (drums) halts for 2 beats {spot}, 13 paces from here"]
+  })
+}
