@@ -36,3 +36,38 @@ test "`gaps` and the news of a wait both give the beat on which someone at the c
   // The news comes a beat after `gaps`, to someone who couldn't step out then.
   if wait > 1 { expect news.contains("due in {wait - 1} beat") }
 }
+
+// Plays on until the unit halts, and looks on the map at the cell in front of it.
+fn where_it_halts(take game: Game, act: Act, crossing: Crossing) -> Text {
+  while not game.parade().unit(act).is_halted() { _ = game.tick() }
+  unit = game.parade().unit(act)
+  ahead = unit.cell_at((unit.front + 1) % town.lap)
+  if ahead == crossing.cell() { return "at {crossing.letter()}" }
+  way = Way.all.first_where(way => town.street_cell(crossing.pace, way) == ahead)
+    else panic("the unit isn't level with the crossing")
+  "level with {crossing.letter()} on the {way.name} street"
+}
+
+type Instruction = halt(parade.HaltBeats, Crossing) | turn(Way)
+type Pause = Int where 0 <= it <= 12
+type Orders = List<(Act, Instruction, Pause)> where it.size <= 30
+
+test "whatever is ordered, `units` says where each planned halt will really be" (orders: Orders) {
+  var game = Game(1), asked = Map<Act, Crossing>()
+  for (act, instruction, pause) in orders {
+    order = match instruction {
+      :halt(beats, crossing) => game.halt_order(act, beats, crossing)
+      :turn(way) => :turn(way)
+    }
+
+    game.give_order(act, order) catch _ { continue }
+    if instruction is :halt(_, crossing) { asked[act] = crossing }
+    for _ in 0..pause { _ = game.tick() }
+
+    rows = answer(game, none, :units).lines()
+    for index, unit in game.parade().units {
+      if unit.halt is none or unit.is_halted() { continue }
+      expect rows[index].contains(" {where_it_halts(game, unit.act, asked[unit.act])}, ")
+    }
+  }
+}
