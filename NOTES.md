@@ -42,8 +42,7 @@ None.
 - `scores` ranks by the total, and players who tie are in order of their names.
 - A new `halt` replaces a planned one, but a unit that's standing has to `go` first. `go` doesn't
   call off a turn.
-- `halt N at X` waits for the next lap if the unit's front has reached X. If the unit takes a fork's
-  other street, it halts there, level with X.
+- `halt N at X` waits for the next lap if the unit's front has reached X.
 - When a marshal leaves, their unit's halt and its untaken turn are called off as soon as they can be,
   which is when that closes no gap on anyone, breaks no promise and delays no route that was taken
   since (rules 3, 11 and 17). Both go together if they can, or else the halt alone, or else the turn

@@ -74,6 +74,10 @@ While you wait at a curb, you're told when your gap is due, and again whenever o
 While you're in the street at F, `cross F` is refused, and you keep your plans and any promise. Once
 you're across, it takes you back.
 
+If the standing orders will have a unit on a fork's other street for `halt 8 at D`, it halts there.
+The replies, `units` and the news then say "level with D on the inner street", though `offers` gives
+the command. A later turn can change those words, and that alone isn't announced.
+
 **Errands** pay 20 points for a cake and 30 for a grandparent, and every marshal gets half as much.
 
 **Requests** stay open until they're granted, or you hand over the load or leave. A marshal's offer
@@ -213,6 +217,7 @@ it: that each block is all pavement, is complete, and has a step nearer from eve
 - The numbers that the claims take from the code: 8 beats for a halt, 10 paces between two, the
   beats that each load takes and the points that each errand pays.
 - That repeating a `walk` or a `cross` while it's under way doesn't change where or when it ends.
+- That the words for a planned halt match where the unit then stands on the map.
 - The jams, who follows a turn, and the return of the mayor's wide gap.
 - That an errand's ends are on opposite sides of the parade, against a flood fill of the map.
 - That the streets are unbroken, and each crossing's curbs are next to it.

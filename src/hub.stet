@@ -156,7 +156,7 @@ fn State.order(edit self, name: Str, order: Order) -> Text {
   @game.give_order(act, order)
   @note_order(name, before)
   if @game.parade().unit(act) != before { _ = @call_off_all() }
-  "ok, {wording.order_effect(@game.parade().unit(act), [order])}\n"
+  "ok, {wording.order_effect(@game.parade(), act, [order])}\n"
 }
 
 fn State.grant(edit self, edit tx: Tx, marshal: Str, resident: Str) -> Text {
@@ -218,11 +218,10 @@ fn State.call_off_all(edit self) -> Bool {
 fn State.announce_orders(edit self, edit tx: Tx) {
   for act in Act.all {
     Ordered { before, marshal, has_left, is_call_off } = @ordered.swap_remove(act) else continue
-    unit = @game.parade().unit(act)
-    orders = unit.orders_since(before)
+    orders = @game.parade().unit(act).orders_since(before)
     if orders.is_empty() { continue }
     source = if is_call_off { "{marshal} has left" } else { marshal }
-    news = "* {source}: {wording.order_effect(unit, orders)}\n"
+    news = "* {source}: {wording.order_effect(@game.parade(), act, orders)}\n"
     @tell_everyone(
       edit tx,
       news,

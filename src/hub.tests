@@ -117,6 +117,13 @@ fn call_offs(game: Game, who: Who, connection: Int) -> List<Accepted> {
   orders
 }
 
+// The words that `units` has for the unit's halt.
+fn listed_halt(game: Game, act: Act) -> Text {
+  rows = wording.answer(game, none, :units)
+  plans = rows.lines()[Int(act)].words().list()[3..].join(" ")
+  plans.cut_text(", takes").0
+}
+
 // The ticket's rule: what a connection should hear of the orders that were accepted on one beat.
 fn lines_due(accepted: [Accepted], before: Game, after: Game, connection: Int) -> Text {
   var lines = ""
@@ -125,9 +132,14 @@ fn lines_due(accepted: [Accepted], before: Game, after: Game, connection: Int) -
     orders = accepted.filter(order => order.act == act)
     var plans = List<Text>()
     for (is_turn, differs) in [(false, was.halt != now.halt), (true, was.turn != now.turn)] {
-      if differs {
-        plans.push(orders.filter(order => order.is_turn == is_turn).reversed()[0].plan)
-      }
+      if not differs { continue }
+      index = accepted.find_last_where(order => order.act == act and order.is_turn == is_turn)
+        else panic("only an order changes a plan")
+
+      // A later turn may have moved a halt to the other street from the one in its reply.
+      may_have_moved =
+        not is_turn and now.halt is not none and accepted[index..].any(order => order.is_turn)
+      plans.push(if may_have_moved { listed_halt(after, act) } else { accepted[index].plan })
     }
 
     if plans.is_empty() { continue }
@@ -376,7 +388,8 @@ fn Departures.play(edit self, edit tx: Tx, turn: Turn) {
   before = @state.game
   match turn {
     :order(act, instruction) => {
-      _ = @state.act(edit tx, act.name, instruction.action()) catch _ { return }
+      reply = @state.act(edit tx, act.name, instruction.action()) catch _ { return }
+      if instruction is :halt(_, _) { expect reply.contains(listed_halt(@state.game, act)) }
       if instruction is :turn(_) { @turns.swap_remove(act) } else { @halts.swap_remove(act) }
       @check(before.parade().with_order(act, match instruction {
         :halt(beats, crossing) => before.halt_order(act, beats, crossing)
@@ -390,7 +403,8 @@ fn Departures.play(edit self, edit tx: Tx, turn: Turn) {
         act = Act.all[(Int(first) + offset) % Act.all.size]
         var granted = copy @state.game
         _ = granted.grant(act.name, load.name) catch _ { continue }
-        _ = @state.act(edit tx, act.name, :grant(load.name))
+        reply = @state.act(edit tx, act.name, :grant(load.name))
+        expect reply.contains(listed_halt(@state.game, act))
         @halts.swap_remove(act)
         @note_route(load)
         return @check(granted.parade())

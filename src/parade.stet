@@ -238,6 +238,15 @@ pub fn Parade.next(self) -> Parade {
   Parade { units }
 }
 
+// The unit as it will be when its halt begins, if no new order is given.
+pub fn Parade.unit_at_halt(self, act: Act) -> Unit {
+  require @unit(act).halt is not none
+
+  var future = self
+  while not future.unit(act).is_halted() { future = future.next() }
+  future.unit(act)
+}
+
 // The parade as it would be if the unit were given this order.
 pub fn Parade.with_order(self, act: Act, order: Order) -> Parade fails Refusal {
   // An order moves nothing by itself.

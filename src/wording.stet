@@ -6,7 +6,7 @@ import ./forecast { Forecast }
 import ./game { Event, Game, Refusal }
 import ./neighborhood { Wait }
 import ./offer { Offer }
-import ./parade { Act, Halt, Order, Unit }
+import ./parade { Act, Halt, Order, Parade, Unit }
 import ./picture
 import ./route { Route }
 import ./town { Crossing, Load, Way }
@@ -141,18 +141,31 @@ fn unit_name(act: Act) -> Text { "unit {Int(act)} ({act.name})" }
 fn unit_row(game: Game, unit: Unit) -> Text {
   marshal = game.marshal_of(unit.act) else "-"
   var row = "{Int(unit.act)} {unit.act.name.pad_end(8)}{marshal.pad_end(17)}"
-  row.add(if unit.halt is some(halt) { halt_plan(unit, halt) } else { "marches" })
+  row.add(
+    if unit.halt is some(halt) { halt_plan(game.parade(), unit.act, halt) } else { "marches" }
+  )
   if unit.turn is some(way) { row.add(", {turn_plan(unit, way)}") }
   row
 }
 
-fn halt_plan(unit: Unit, halt: Halt) -> Text {
+fn halt_plan(parade: Parade, act: Act, halt: Halt) -> Text {
   plan = "halts for {halt.beats.with_noun("beat")}"
   if halt.after_paces == 0 { return plan }
-  next_pace = (unit.front + halt.after_paces + 1) % town.lap
+  next_pace = (parade.unit(act).front + halt.after_paces + 1) % town.lap
   spot = Crossing.all.first_where(crossing => crossing.pace == next_pace)
     else panic("a halt is only planned just short of a crossing")
-  "{plan} at {spot.letter()}, {halt.after_paces.with_noun("pace")} from here"
+  "{plan} {halt_place(parade, act, spot)}, {halt.after_paces.with_noun("pace")} from here"
+}
+
+fn halt_place(parade: Parade, act: Act, crossing: Crossing) -> Text {
+  if town.fork_at(crossing.pace) is some(fork) {
+    way = parade.unit_at_halt(act).way_at(fork)
+    if way != crossing.way {
+      return "level with {crossing.letter()} on the {way.name} street"
+    }
+  }
+
+  "at {crossing.letter()}"
 }
 
 fn turn_plan(unit: Unit, way: Way) -> Text {
@@ -161,16 +174,17 @@ fn turn_plan(unit: Unit, way: Way) -> Text {
 
 fn follow_plan(unit: Unit) -> Text { "follows the unit ahead at the {unit.next_fork().name}" }
 
-pub fn order_effect(unit: Unit, orders: [Order]) -> Text {
+pub fn order_effect(parade: Parade, act: Act, orders: [Order]) -> Text {
+  unit = parade.unit(act)
   plans = orders.map(order => match order {
-    :halt(halt) => halt_plan(unit, halt)
+    :halt(halt) => halt_plan(parade, act, halt)
     :go => "marches on"
     :turn(way) => turn_plan(unit, way)
     :follow => follow_plan(unit)
     :go_and_follow => "marches on, and {follow_plan(unit)}"
   })
 
-  "{unit_name(unit.act)} {plans.join(", and ")}"
+  "{unit_name(act)} {plans.join(", and ")}"
 }
 
 pub fn marshal_joined(act: Act) -> Text {
@@ -245,7 +259,7 @@ pub fn request_news(name: Str, errand: Errand) -> Text {
 
 pub fn granting(game: Game, act: Act, resident: Str, granted: Offer) -> Text {
   order = game.halt_order(act, granted.beats, granted.before)
-  effect = order_effect(game.parade().unit(act), [order])
+  effect = order_effect(game.parade(), act, [order])
   "ok, {effect}, and {resident} is promised {promise_terms(game, granted.route)}\n"
 }
 
