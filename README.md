@@ -10,6 +10,10 @@ marshals halt and turn the bands and floats to make those gaps, without breaking
 Then each player runs `nc 127.0.0.1 9000`. The game moves one beat a second, which `--beat 500ms`
 changes, and `--seed 1` deals the same errands each time. There are no accounts, and nothing is saved.
 
+A full town, with its ten places for marshals, needs a high enough limit on open files. `ulimit -Hn`
+has to be at least 320 for its 200 connections, and more to leave room for visitors. With less,
+residents can shut the marshals out.
+
 ## Playing
 
 ```
