@@ -81,14 +81,6 @@ pub fn arrival(walker: Walker, forecast: Forecast) -> Int? {
             walker.load,
             beats,
           )
-        } by {
-          sooner_is_no_worse(
-            walker.legs[index + 1..],
-            Footing { cell, time },
-            forecast.now,
-            walker.load,
-            beats,
-          )
         }
       }
     }

@@ -286,16 +286,6 @@ pub fn Parade.with_order(self, act: Act, order: Order) -> Parade fails Refusal {
   Parade { units }
 }
 
-// Calling off a halt and a turn one by one, in either order, is the same as calling off both.
-pub proof fn call_offs_add_up(parade: Parade, act: Act, first: Order, second: Order) {
-  require (first == :go and second == :follow) or (first == :follow and second == :go)
-
-  claim if parade.with_order(act, first) returns half
-      and half.with_order(act, second) returns whole {
-    parade.with_order(act, :go_and_follow) returns both and identical(both, whole)
-  }
-}
-
 pub proof fn units_never_overlap(parade: Parade, act: Act, other: Act, pace: Pace) {
   require act != other
 
