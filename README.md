@@ -99,12 +99,12 @@ ok, unit 2 (dragon) halts for 2 beats at E, 9 paces from here, and ann is promis
 ```
 
 **A promise** sets you on the route that's quickest once any call-off that the grant allows has
-happened. Its beat stays as it was offered, and `errand` recalls it. Any marshal's order is
-then refused if, keeping to your crossings, you would arrive later. `follow` to your errand's end
-plans afresh and keeps the promise. `walk`, `cross`, `stop` or `follow` to another place gives it up,
-and you may ask again. When you arrive with it, the marshal who gave it earns a point more for each
-beat that the offer saved, up to the errand's 20 or 30. If they have left, the promise still holds,
-and nobody earns that.
+happened. Its beat stays as it was offered, and `errand` recalls it. Any marshal's order is then
+refused if, keeping to your crossings, you would arrive later. `follow` to your errand's end plans
+afresh and keeps the promise. `walk`, `cross`, `stop` or `follow` to another place gives it up, and
+you may ask again. When you arrive with it, the marshal who gave it earns a point more for each beat
+that the offer saved, up to the errand's 20 or 30. If they have left, the promise still holds, and
+nobody earns that.
 
 **When a marshal leaves,** however their connection ends, their unit goes back to following the one
 ahead. A planned halt, the rest of a halt that it's standing for and a turn that it hasn't yet taken
@@ -156,8 +156,8 @@ and read. Nor do they rule out a panic, except where that's said.
 
 That the orders they left do get called off, as soon as nobody needs them, is only tested.
 
-A call-off counts as a new order in every other rule here, so it can move the gaps that you were shown. One
-that had to wait can come on any beat, or straight after any player's command or leaving.
+A call-off counts as a new order in every other rule here, so it can move the gaps that you were
+shown. One that had to wait can come on any beat, or straight after any player's command or leaving.
 
 **Pedestrians**
 - A pedestrian steps out only if the crossing will be clear for as long as their load takes, and

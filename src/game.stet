@@ -458,6 +458,11 @@ pub fn Game.direct(edit self, name: Str, legs: [Leg]) {
 
 // As `direct`, but any order that has been left by now will stay for as long as the route needs it.
 fn Game.set_on_route(edit self, name: Str, route: Route) {
+  claim leaves_the_rest_alone(old self, self, name)
+  claim every other: Text {
+    if other != name { @promises.get(other) == (old @promises).get(other) }
+  }
+
   @direct(name, route.legs())
   @routes[name] = @departures
 }
@@ -534,6 +539,12 @@ pub fn Game.grant(edit self, marshal: Str, name: Str) -> Offer {
   }
 
   claim if succeeds { is_set_on(self, name, result.route) }
+  claim every other: Text {
+    if other != name {
+      @routes.get(other) == (old @routes).get(other)
+        and identical(@neighborhood.walkers.get(other), (old @neighborhood.walkers).get(other))
+    }
+  }
 
   act = @act_of(marshal)
   if not @requests.has(name) { fail Refusal.has_not_asked(name) }

@@ -1128,6 +1128,17 @@ test "a halt that was kept for a route is called off as soon as he has other pla
   })
 }
 
+test "whoever comes first as he sets out and she gives up her promise, he arrives when he was told" {
+  with_server(() => {
+    grant_ann_with_bob_beside_her()
+    _ = send("max", "quit\n")
+    commands = [("ann", "stop\n"), ("bob", "follow\n")]
+    replies = simulate(only: [], () => tasks.map(commands, ((name, text)) => send(name, text)))
+    told = replies[1].split_text("arrive on beat ").list()[1].lines()[0]
+    expect_bob_to_arrive_on(told.to_int() else panic("not a number"))
+  })
+}
+
 test "a route binds no marshal" {
   with_server(() => {
     keep_the_halt_for_bob_alone()
