@@ -2,39 +2,18 @@
 import tasks
 import server/scenarios { checkpoint, close, send_sigterm, wait, write_bytes, write_bytes_until }
 import ./command { Verb }
+import ./scenes/client {
+  beat, errand_points, expect_delivery, join, receive, row_of, send, wait_for_beat, with_server,
+  with_settings,
+}
+import ./scenes/openings {
+  ask_for_a_gap, ask_on_beat_28, dragon_marches_on, dragons_halt, grant_and_wait_a_beat,
+  grant_ann_with_bob_beside_her, grant_on_beat_28, join_ann_and_max, send_ann_for_a_cake,
+  step_out_in_front_of_the_fiddles,
+}
 import ./wording
 
 with scenarios
-
-// A beat is long here, so that many commands fit between two.
-const beat = 10s
-
-fn with_server(scenario: fn()) { with_settings(beat, seed: 1, scenario) }
-
-fn with_settings(beat_length: Duration, seed: Int, scenario: fn()) {
-  scenarios.run(
-    main,
-    settings: ["--listen", "127.0.0.1:8090", "--beat", "{beat_length}", "--seed", "{seed}"],
-    scenario,
-  )
-}
-
-// Sends text on the named connection, which stays open, and returns what arrives within a second.
-fn send(connection: Str, text: Str) -> Text {
-  write_bytes(connection, text, 1s).bytes().utf8_lossy()
-}
-
-fn receive(connection: Str) -> Text { send(connection, "") }
-
-// Joins on a connection with the player's name, and returns the reply.
-fn join(role: Str, name: Str, unit: Str = "") -> Text {
-  send(name, "{role} {name} {unit}\n").trim_prefix(wording.welcome)
-}
-
-// Waits until just after this beat has fallen.
-fn wait_for_beat(number: Int, beat_length: Duration = beat) {
-  wait(beat_length * number + beat_length / 10 - Duration.from_ms(checkpoint().since))
-}
 
 test "a visitor is welcomed, and can look round and leave" {
   with_server(() => {
@@ -129,11 +108,6 @@ test "a marshal's orders are carried out, and the other players hear of them" {
     expect send("max", "go\n") == "ok, unit 9 (fiddles) marches on\n"
     expect send("max", "halt 1\n") == "no, your unit has to march 10 more paces first\n"
   })
-}
-
-fn join_ann_and_max(unit: Str) {
-  expect join("resident", "ann").starts_with("ok")
-  expect join("marshal", "max", unit).starts_with("ok")
 }
 
 test "an order that's repeated is answered each time, and announced once, when the beat ends" {
@@ -314,18 +288,6 @@ test "a resident walks to a crossing, waits for a gap and crosses" {
     wait(beat * 10)
     expect receive("ann") == ""
   })
-}
-
-fn step_out_in_front_of_the_fiddles() {
-  _ = join("resident", "ann")
-  _ = join("marshal", "max", "fiddles")
-  _ = send("max", "halt 8 at b\n")
-  _ = send("ann", "cross b\n")
-  wait(beat * 8)
-  expect receive("ann").lines() == [
-    "* max: unit 9 (fiddles) halts for 8 beats at B, 5 paces from here",
-    "* beat 8: you step out at B",
-  ]
 }
 
 test "whatever is sent at the same time, the gap isn't closed on someone in the street" {
@@ -606,23 +568,6 @@ test "a silent visitor is sent away after five minutes, and a silent player afte
   })
 }
 
-const marshals: List<(Text, Text)> = [("max", "dragon"), ("zed", "brass"), ("kim", "fiddles")]
-
-// Ann sets out on beat 0, and so stands at the bakery from beat 14, with a cake for the library.
-fn send_ann_for_a_cake() {
-  expect join("resident", "ann").starts_with("ok")
-  for (name, unit) in marshals { expect join("marshal", name, unit).starts_with("ok") }
-  _ = send("ann", "follow\n")
-}
-
-// Ann asks on the beat that has just fallen.
-fn ask_for_a_gap() {
-  expect send("ann", "ask\n").ends_with("ok, you ask the marshals for a gap\n")
-  for (name, _) in marshals {
-    expect receive(name) == "* ann asks for a gap, with a cake for the library\n"
-  }
-}
-
 test "a resident with a load asks for a gap once, and every marshal hears at once" {
   with_server(() => {
     expect send("visitor", "ask\n") == wording.welcome + wording.join_first
@@ -634,14 +579,6 @@ test "a resident with a load asks for a gap once, and every marshal hears at onc
     ask_for_a_gap()
     expect send("ann", "ask\n") == "no, you have already asked\n"
     expect receive("max") == "" and receive("bob") == ""
-  })
-}
-
-fn errand_points(names: [Str]) -> List<Int> {
-  rows = send("scorer", "scores\n")
-  names.map(name => {
-    row = rows.lines().first_where(row => row.starts_with("  {name} ")) else panic("no such player")
-    row.words().list()[2].to_int() else panic("not a number")
   })
 }
 
@@ -665,12 +602,6 @@ test "a request that no halt helps is listed until the load is handed over" {
       .ends_with("* beat 44: ann has brought a cake to the library\nok, 0 requests\n")
     expect errand_points(["max", "zed", "kim"]) == [10, 10, 10]
   })
-}
-
-fn ask_on_beat_28() {
-  send_ann_for_a_cake()
-  wait_for_beat(28)
-  ask_for_a_gap()
 }
 
 test "each marshal is offered their own unit's best halt, and nothing changes" {
@@ -710,25 +641,6 @@ test "only a marshal has offers, or grants them" {
   })
 }
 
-const dragons_halt = "unit 2 (dragon) halts for 2 beats at E, 9 paces from here"
-
-fn grant_on_beat_28() {
-  ask_on_beat_28()
-  expect send("max", "grant ann\n")
-    == "ok, {dragons_halt}, and ann is promised the library by beat 61\n"
-  expect receive("ann").lines() == [
-    "  cross E: be at the curb on beat 31, and step out on beat 35",
-    "  cross K: be at the curb on beat 49, and step out on beat 50",
-    "  walk library: arrive on beat 61",
-    "* max promises you the library by beat 61",
-  ]
-}
-
-fn expect_delivery_on(number: Int) {
-  wait_for_beat(number)
-  expect receive("ann").contains("* beat {number}: the cake is at the library, for 20 points!")
-}
-
 test "a grant orders the halt, she arrives on the promised beat, and the marshal earns the saving" {
   with_server(() => {
     grant_on_beat_28()
@@ -740,7 +652,7 @@ test "a grant orders the halt, she arrives on the promised beat, and the marshal
     for name in ["ann", "zed", "kim"] { expect receive(name) == "* max: {dragons_halt}\n" }
     expect receive("max") == ""
 
-    expect_delivery_on(61)
+    expect_delivery("ann", "library", 61)
     expect not send("ann", "errand\n").contains("promised")
 
     brought = "* beat 61: ann has brought a cake to the library"
@@ -798,13 +710,6 @@ test "only new plans that are accepted give up a promise, unless they follow a r
 
 const promise_refusal = "no, that would break the promise to ann\n"
 
-// As `grant_on_beat_28`, and everyone has since heard of the halt.
-fn grant_and_wait_a_beat() {
-  grant_on_beat_28()
-  wait_for_beat(29)
-  for name in ["ann", "zed", "kim"] { expect receive(name) == "* max: {dragons_halt}\n" }
-}
-
 test "a promise binds every marshal, and a fresh `follow` keeps it" {
   with_server(() => {
     grant_and_wait_a_beat()
@@ -816,7 +721,7 @@ test "a promise binds every marshal, and a fresh `follow` keeps it" {
 
     wait_for_beat(30)
     expect receive("ann") == "* max: unit 2 (dragon) halts for 3 beats at E, 8 paces from here\n"
-    expect_delivery_on(61)
+    expect_delivery("ann", "library", 61)
     expect errand_points(["max"]) == [21]
   })
 }
@@ -825,7 +730,7 @@ test "an order that moves her gaps is accepted if she still arrives in time" {
   with_server(() => {
     grant_and_wait_a_beat()
     expect send("zed", "halt 8\n") == "ok, unit 1 (brass) halts for 8 beats\n"
-    expect_delivery_on(58)
+    expect_delivery("ann", "library", 58)
     expect errand_points(["max", "zed"]) == [21, 10]
   })
 }
@@ -836,7 +741,7 @@ test "a promise outlasts its marshal, and binds the next, who earns nothing for 
     _ = send("max", "quit\n")
     expect join("marshal", "max", "dragon").starts_with("ok")
     expect send("max", "go\n") == promise_refusal
-    expect_delivery_on(61)
+    expect_delivery("ann", "library", 61)
     expect receive("max").ends_with("ann has brought a cake to the library\n")
     expect errand_points(["max"]) == [10]
   })
@@ -860,13 +765,6 @@ test "an order that would close a gap and break a promise is refused for the gap
   })
 }
 
-// The unit's marshal and plans, as `units` shows them.
-fn row_of(unit: Str) -> Text {
-  rows = send("visitor", "units\n")
-  row = rows.lines().first_where(row => row.contains(" {unit} ")) else panic("no such unit")
-  row.words().list()[2..].join(" ")
-}
-
 // Max leads the dragon and gives these orders on beat 0. It ends on beat 1.
 fn order_the_dragon(orders: Str) {
   join_ann_and_max("dragon")
@@ -874,8 +772,6 @@ fn order_the_dragon(orders: Str) {
   wait_for_beat(1)
   expect receive("ann").starts_with("* max: unit 2 (dragon)")
 }
-
-const dragon_marches_on = "* max has left: unit 2 (dragon) marches on\n"
 
 test "a planned halt is called off when its marshal leaves, however the connection ends" {
   last_line = each<Str?>("quit\n", "a".repeat(300), none)
@@ -995,7 +891,7 @@ test "a turn is called off at once, while the halt that a promise needs is kept"
     wait_for_beat(31)
     expect receive("ann")
       == "* max has left: unit 2 (dragon) follows the unit ahead at the bakery\n"
-    expect_delivery_on(61)
+    expect_delivery("ann", "library", 61)
   })
 }
 
@@ -1057,20 +953,6 @@ test "whoever comes first as one marshal leaves and another arrives, the newcome
   })
 }
 
-// Ann and bob both stand at the bakery with a cake. It ends on beat 28.
-fn grant_ann_with_bob_beside_her() {
-  for name in ["ann", "bob"] { _ = send(name, "resident {name}\nfollow\n") }
-  _ = join("marshal", "max", "dragon")
-  wait_for_beat(28)
-  _ = send("ann", "ask\n")
-  expect send("max", "grant ann\n").contains("ok, {dragons_halt}")
-}
-
-fn expect_bob_to_arrive_on(number: Int) {
-  wait_for_beat(number)
-  expect receive("bob").contains("* beat {number}: the cake is at the ")
-}
-
 test "a halt that was left stays for a route that counts on it, until he no longer needs it" {
   with_server(() => {
     grant_ann_with_bob_beside_her()
@@ -1091,8 +973,8 @@ test "a halt that was left stays for a route that counts on it, until he no long
       "* beat 45: the show is whole again",
     ]
 
-    expect_bob_to_arrive_on(50)
-    expect_delivery_on(61)
+    expect_delivery("bob", "chapel", 50)
+    expect_delivery("ann", "library", 61)
   })
 }
 
@@ -1112,7 +994,7 @@ test "a halt that was left stays for a route when the promise that kept it is gi
     expect not send("bob", "errand\n").contains("promised")
     wait_for_beat(35)
     expect receive("bob").ends_with("* beat 35: you step out at E\n")
-    expect_bob_to_arrive_on(50)
+    expect_delivery("bob", "chapel", 50)
   })
 }
 
@@ -1135,7 +1017,7 @@ test "whoever comes first as he sets out and she gives up her promise, he arrive
     commands = [("ann", "stop\n"), ("bob", "follow\n")]
     replies = simulate(only: [], () => tasks.map(commands, ((name, text)) => send(name, text)))
     told = replies[1].split_text("arrive on beat ").list()[1].lines()[0]
-    expect_bob_to_arrive_on(told.to_int() else panic("not a number"))
+    expect_delivery("bob", "chapel", told.to_int() else panic("not a number"))
   })
 }
 
@@ -1144,7 +1026,7 @@ test "a route binds no marshal" {
     keep_the_halt_for_bob_alone()
     _ = join("marshal", "kim", "dragon")
     expect send("kim", "go\n") == "ok, unit 2 (dragon) marches on\n"
-    expect_bob_to_arrive_on(99)
+    expect_delivery("bob", "chapel", 99)
   })
 }
 
@@ -1155,7 +1037,7 @@ test "a route that was taken before the marshal left keeps nothing" {
     _ = send("max", "quit\n")
     wait_for_beat(29)
     _ = send("ann", "stop\n")
-    expect_bob_to_arrive_on(99)
+    expect_delivery("bob", "chapel", 99)
   })
 }
 
@@ -1170,7 +1052,7 @@ test "when a second marshal leaves, a route keeps the first one's halt, unless s
   with_server(() => {
     keep_the_halt_for_bob_alone()
     expect not send("kim", "marshal kim {unit}\n{orders}quit\n").contains("\nno")
-    expect_bob_to_arrive_on(arrives)
+    expect_delivery("bob", "chapel", arrives)
   })
 }
 
@@ -1263,7 +1145,7 @@ test "a grant that frees a halt sends him the way that's then quickest, on the t
     ]
 
     expect send("bob", "errand\n").ends_with(", promised by beat 46\n")
-    expect_bob_to_arrive_on(43)
+    expect_delivery("bob", "chapel", 43)
     expect receive("kim").contains("bob has brought a cake to the chapel, and you earn 4 more\n")
   })
 }
@@ -1290,7 +1172,7 @@ test "a `cross` that's repeated in the street leaves her plans and her promise a
     wait_for_beat(35)
     _ = receive("ann")
     expect send("ann", "cross E\n") == "no, you are already crossing E\n"
-    expect_delivery_on(61)
+    expect_delivery("ann", "library", 61)
     expect errand_points(["max"]) == [21]
   })
 }
