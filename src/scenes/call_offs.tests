@@ -1,28 +1,14 @@
-// These tests run the real main on a simulated network and clock.
+// What becomes of a marshal's orders when they leave, and who hears of it.
 import tasks
 import server/scenarios { close, wait }
-import ./scenes/client {
+import ./client {
   expect_delivery, join, receive, row_of, send, wait_for_beat, with_server, with_settings,
 }
-import ./scenes/openings {
+import ./openings {
   dragon_marches_on, grant_and_wait_a_beat, join_ann_and_max, step_out_in_front_of_the_fiddles,
 }
 
 with scenarios
-
-test "a halt outlasts its marshal for someone in the street, but not once she has left" {
-  with_server(() => {
-    step_out_in_front_of_the_fiddles()
-    _ = send("max", "quit\n")
-    _ = join("marshal", "meg", "fiddles")
-    expect send("meg", "go\n") == "no, that would close the gap on ann at B\n"
-    close("ann")
-    wait(1s)
-    expect row_of("fiddles") == "meg marches"
-    wait_for_beat(9)
-    expect receive("meg") == "* max has left: unit 9 (fiddles) marches on\n"
-  })
-}
 
 // Max leads the dragon and gives these orders on beat 0. It ends on beat 1.
 fn order_the_dragon(orders: Str) {
@@ -46,6 +32,23 @@ test "a planned halt is called off when its marshal leaves, however the connecti
     scores = send("ann", "scores\n").lines()
     expect scores[1].words().list() == ["ann", "resident", "0", "25", "25"]
     expect scores[2] == "ok, beat 70: the show is unbroken for 70 beats"
+  })
+}
+
+test "a marshal whose connection closes behind 500 blank lines gives up the unit and its halt" {
+  blank = each("\n", "    \n")
+  with_settings(1s, seed: 1, () => {
+    join_ann_and_max("dragon")
+    expect send("max", "halt 8 at E\n" + blank.repeat(500))
+      == "ok, unit 2 (dragon) halts for 8 beats at E, 37 paces from here\n"
+    wait_for_beat(1, 1s)
+    close("max")
+
+    wait_for_beat(3, 1s)
+    expect row_of("dragon") == "- marches"
+    expect join("marshal", "kim", "dragon").starts_with("ok")
+    wait_for_beat(45, 1s)
+    expect send("ann", "scores\n").ends_with("ok, beat 45: the show is unbroken for 45 beats\n")
   })
 }
 
@@ -94,35 +97,6 @@ test "a unit that has turned keeps to that street when its marshal leaves" {
   })
 }
 
-test "an order that's called off on its own beat isn't announced, and other units keep theirs" {
-  with_server(() => {
-    join_ann_and_max("dragon")
-    _ = join("marshal", "zed", "brass")
-    _ = send("zed", "halt 2 at B\n")
-    _ = send("max", "halt 8 at E\nquit\n")
-    halt = "halts for 2 beats at B, 25 paces from here"
-    expect row_of("brass") == "zed {halt}" and row_of("dragon") == "- marches"
-
-    wait_for_beat(1)
-    expect receive("ann") == "* zed: unit 1 (brass) {halt}\n"
-  })
-}
-
-test "a new marshal who gives an order on the same beat is named, and the order stands" {
-  with_server(() => {
-    order_the_dragon("halt 8 at E\n")
-    _ = send("max", "quit\n")
-    _ = join("marshal", "kim", "dragon")
-    _ = send("kim", "halt 2 at E\n")
-
-    wait_for_beat(2)
-    expect receive("ann") == "* kim: unit 2 (dragon) halts for 2 beats at E, 36 paces from here\n"
-    expect receive("kim") == ""
-    wait_for_beat(10)
-    expect row_of("dragon") == "kim halts for 2 beats at E, 27 paces from here"
-  })
-}
-
 test "a halt that someone in the street needs is called off on the first beat that it can be" {
   with_server(() => {
     step_out_in_front_of_the_fiddles()
@@ -135,6 +109,20 @@ test "a halt that someone in the street needs is called off on the first beat th
     wait_for_beat(10)
     expect receive("ann").lines()
       == ["* max has left: unit 9 (fiddles) marches on", "* beat 10: you are across B"]
+  })
+}
+
+test "a halt outlasts its marshal for someone in the street, but not once she has left" {
+  with_server(() => {
+    step_out_in_front_of_the_fiddles()
+    _ = send("max", "quit\n")
+    _ = join("marshal", "meg", "fiddles")
+    expect send("meg", "go\n") == "no, that would close the gap on ann at B\n"
+    close("ann")
+    wait(1s)
+    expect row_of("fiddles") == "meg marches"
+    wait_for_beat(9)
+    expect receive("meg") == "* max has left: unit 9 (fiddles) marches on\n"
   })
 }
 
@@ -181,22 +169,6 @@ test "a new marshal's halt isn't called off, even if it's the one that was left"
   })
 }
 
-test "a halt that was left is called off under a new marshal, who keeps her turn and is told" {
-  commands =
-    each([("meg", "turn inner\n"), ("ann", "stop\n")], [("ann", "stop\n"), ("meg", "turn inner\n")])
-  with_server(() => {
-    grant_and_wait_a_beat()
-    _ = send("max", "quit\n")
-    _ = join("marshal", "meg", "dragon")
-    for (name, line) in commands { expect send(name, line).contains("ok, ") }
-    expect row_of("dragon") == "meg marches, takes the inner street at the bakery"
-
-    wait_for_beat(30)
-    news = "* meg: unit 2 (dragon) marches on, and takes the inner street at the bakery\n"
-    for name in ["ann", "meg"] { expect receive(name) == news }
-  })
-}
-
 test "whoever comes first as one marshal leaves and another arrives, the newcomer's order stands" {
   with_server(() => {
     grant_and_wait_a_beat()
@@ -212,19 +184,47 @@ test "whoever comes first as one marshal leaves and another arrives, the newcome
   })
 }
 
-test "a marshal whose connection closes behind 500 blank lines gives up the unit and its halt" {
-  blank = each("\n", "    \n")
-  with_settings(1s, seed: 1, () => {
+test "an order that's called off on its own beat isn't announced, and other units keep theirs" {
+  with_server(() => {
     join_ann_and_max("dragon")
-    expect send("max", "halt 8 at E\n" + blank.repeat(500))
-      == "ok, unit 2 (dragon) halts for 8 beats at E, 37 paces from here\n"
-    wait_for_beat(1, 1s)
-    close("max")
+    _ = join("marshal", "zed", "brass")
+    _ = send("zed", "halt 2 at B\n")
+    _ = send("max", "halt 8 at E\nquit\n")
+    halt = "halts for 2 beats at B, 25 paces from here"
+    expect row_of("brass") == "zed {halt}" and row_of("dragon") == "- marches"
 
-    wait_for_beat(3, 1s)
-    expect row_of("dragon") == "- marches"
-    expect join("marshal", "kim", "dragon").starts_with("ok")
-    wait_for_beat(45, 1s)
-    expect send("ann", "scores\n").ends_with("ok, beat 45: the show is unbroken for 45 beats\n")
+    wait_for_beat(1)
+    expect receive("ann") == "* zed: unit 1 (brass) {halt}\n"
+  })
+}
+
+test "a new marshal who gives an order on the same beat is named, and the order stands" {
+  with_server(() => {
+    order_the_dragon("halt 8 at E\n")
+    _ = send("max", "quit\n")
+    _ = join("marshal", "kim", "dragon")
+    _ = send("kim", "halt 2 at E\n")
+
+    wait_for_beat(2)
+    expect receive("ann") == "* kim: unit 2 (dragon) halts for 2 beats at E, 36 paces from here\n"
+    expect receive("kim") == ""
+    wait_for_beat(10)
+    expect row_of("dragon") == "kim halts for 2 beats at E, 27 paces from here"
+  })
+}
+
+test "a halt that was left is called off under a new marshal, who keeps her turn and is told" {
+  commands =
+    each([("meg", "turn inner\n"), ("ann", "stop\n")], [("ann", "stop\n"), ("meg", "turn inner\n")])
+  with_server(() => {
+    grant_and_wait_a_beat()
+    _ = send("max", "quit\n")
+    _ = join("marshal", "meg", "dragon")
+    for (name, line) in commands { expect send(name, line).contains("ok, ") }
+    expect row_of("dragon") == "meg marches, takes the inner street at the bakery"
+
+    wait_for_beat(30)
+    news = "* meg: unit 2 (dragon) marches on, and takes the inner street at the bakery\n"
+    for name in ["ann", "meg"] { expect receive(name) == news }
   })
 }
