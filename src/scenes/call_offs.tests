@@ -5,7 +5,8 @@ import ./client {
   expect_delivery, join, receive, row_of, send, wait_for_beat, with_server, with_settings,
 }
 import ./openings {
-  dragon_marches_on, grant_and_wait_a_beat, join_ann_and_max, step_out_in_front_of_the_fiddles,
+  dragon_marches_on, grant_and_wait_a_beat, grant_ann_with_bob_beside_her, join_ann_and_max,
+  step_out_in_front_of_the_fiddles,
 }
 
 with scenarios
@@ -16,6 +17,14 @@ fn order_the_dragon(orders: Str) {
   _ = send("max", orders)
   wait_for_beat(1)
   expect receive("ann").starts_with("* max: unit 2 (dragon)")
+}
+
+// On beat 29, kim takes the dragon with the halt that max abandoned, which ann's promise needs.
+fn hand_the_dragon_to_kim() {
+  grant_ann_with_bob_beside_her()
+  wait_for_beat(29)
+  _ = send("max", "quit\n")
+  expect join("marshal", "kim", "dragon").starts_with("ok")
 }
 
 test "a planned halt is called off when its marshal leaves, however the connection ends" {
@@ -226,5 +235,44 @@ test "a halt that was left is called off under a new marshal, who keeps her turn
     wait_for_beat(30)
     news = "* meg: unit 2 (dragon) marches on, and takes the inner street at the bakery\n"
     for name in ["ann", "meg"] { expect receive(name) == news }
+  })
+}
+
+test "a new marshal who heard of a call-off doesn't hear of her own order on the next beat" {
+  with_server(() => {
+    hand_the_dragon_to_kim()
+    _ = send("ann", "stop\n")
+    wait_for_beat(30)
+    for name in ["ann", "kim"] { expect receive(name) == dragon_marches_on }
+
+    expect send("kim", "halt 2 at E\n").starts_with("ok")
+    wait_for_beat(31)
+    expect receive("ann") == "* kim: unit 2 (dragon) halts for 2 beats at E, 7 paces from here\n"
+    expect receive("kim") == ""
+  })
+}
+
+test "a call-off under one marshal doesn't tell a newcomer with her name of their own order" {
+  with_server(() => {
+    hand_the_dragon_to_kim()
+    _ = send("ann", "stop\n")
+    _ = send("kim", "quit\n")
+    halt = "unit 8 (whale) halts for 1 beat\n"
+    expect send("newcomer", "marshal kim whale\nhalt 1\n").ends_with("ok, {halt}")
+
+    wait_for_beat(30)
+    expect receive("ann") == "{dragon_marches_on}* kim: {halt}"
+    expect receive("newcomer") == dragon_marches_on
+  })
+}
+
+test "a call-off names the last marshal to leave the unit, though she gave no order" {
+  with_server(() => {
+    hand_the_dragon_to_kim()
+    _ = send("kim", "quit\n")
+    wait_for_beat(30)
+    _ = send("ann", "stop\n")
+    wait_for_beat(31)
+    expect receive("ann") == "* kim has left: unit 2 (dragon) marches on\n"
   })
 }

@@ -17,6 +17,16 @@ test "a visitor is welcomed, and can look round and leave" {
   })
 }
 
+test "`help` has an indented line for each of the 21 commands" {
+  with_server(() => {
+    _ = receive("ann")
+    lines = send("ann", "help\n").lines()
+    expect lines.size == 22 and lines[..21].all(line => line.starts_with("  "))
+    expect lines[0].starts_with("  resident NAME ") and lines[20].starts_with("  quit ")
+    expect lines[21] == "ok"
+  })
+}
+
 test "a client that speaks another protocol, or sends a huge line, is sent away" {
   with_server(() => {
     stranger = write_bytes("stranger", "EHLO there\nlook\n", 1s)

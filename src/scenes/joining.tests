@@ -2,7 +2,7 @@
 import tasks
 import server/scenarios { close, wait }
 import ../wording
-import ./client { beat, join, send, with_server }
+import ./client { beat, join, receive, send, with_server }
 
 with scenarios
 
@@ -23,6 +23,18 @@ test "only a resident has an errand or a route, and asking doesn't end a marshal
     for line in ["errand", "route", "route park", "follow", "walk park", "stop", "ask"] {
       expect send("max", "{line}\n") == "no, only a resident runs errands\n"
     }
+  })
+}
+
+test "a name is 1 to 16 letters or digits, and is listed in lower case" {
+  with_server(() => {
+    _ = receive("ann")
+    for name in ["abcdefghijklmnopq", "an-n"] {
+      expect send("ann", "resident {name}\n") == "no, a name is 1 to 16 letters or digits\n"
+    }
+
+    expect send("ann", "resident ABCDEFGHIJKLMNOP\n").starts_with("ok")
+    expect send("ann", "scores\n").lines()[1].starts_with("  abcdefghijklmnop resident")
   })
 }
 

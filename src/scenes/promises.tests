@@ -4,8 +4,8 @@ import server/scenarios
 import ../wording
 import ./client { errand_points, expect_delivery, join, receive, send, wait_for_beat, with_server }
 import ./openings {
-  ask_for_a_gap, ask_on_beat_28, dragons_halt, grant_and_wait_a_beat, grant_on_beat_28,
-  send_ann_for_a_cake,
+  ask_for_a_gap, ask_on_beat_28, dragons_halt, grant_and_wait_a_beat, grant_ann_with_bob_beside_her,
+  grant_on_beat_28, send_ann_for_a_cake,
 }
 
 with scenarios
@@ -193,6 +193,22 @@ test "a `cross` that's repeated in the street leaves her plans and her promise a
     expect send("ann", "cross E\n") == "no, you are already crossing E\n"
     expect_delivery("ann", "library", 61)
     expect errand_points(["max"]) == [21]
+  })
+}
+
+test "a `cross` in the street for another crossing gives up her promise, and she crosses both" {
+  with_server(() => {
+    grant_ann_with_bob_beside_her()
+    wait_for_beat(35)
+    expect receive("ann").ends_with("* beat 35: you step out at E\n")
+    expect send("ann", "cross K\n") == "  you give up your promise\nok, you set out for K\n"
+
+    wait_for_beat(55)
+    expect receive("ann").lines() == [
+      "* beat 40: you are across E",
+      "* beat 50: you step out at K",
+      "* beat 55: you are across K",
+    ]
   })
 }
 

@@ -1,6 +1,6 @@
 // The map, the show and the scores.
 import server/scenarios { wait }
-import ./client { beat, join, receive, send, with_server }
+import ./client { beat, join, receive, send, wait_for_beat, with_server }
 
 with scenarios
 
@@ -28,6 +28,24 @@ test "a player who watches gets the map on every beat, until they stop or leave"
     expect send("ann", "watch off\n") == "ok\n"
     wait(beat * 3)
     expect receive("ann") == ""
+  })
+}
+
+test "a watcher hears of an order, then gets the map, and then the beat's other news" {
+  with_server(() => {
+    _ = send("ann", "resident ann\nfollow\nwatch\n")
+    _ = join("marshal", "max", "dragon")
+    wait_for_beat(8)
+    _ = receive("ann")
+    _ = send("max", "halt 2 at E\n")
+
+    wait_for_beat(9)
+    news = receive("ann")
+    map = send("ann", "look\n").cut_text("  @ you").0
+    expect news
+      == "* max: unit 2 (dragon) halts for 2 beats at E, 29 paces from here\n"
+        + "{map}* beat 9: the show is unbroken for 9 beats\n"
+        + "* beat 9: you step out at E\n"
   })
 }
 
