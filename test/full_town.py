@@ -10,13 +10,11 @@ Then, in a new town, every resident asks for gaps while the marshals send `offer
 fast as they can. The beat has to keep time, and every promise has to be kept.
 """
 import asyncio
-import os
 import random
 import re
-import subprocess
-import time
 
-PORT = int(os.environ["PORT"])
+from server import HOST, PORT, beat_now, keeping_time, serving
+
 UNITS = "mayor brass dragon drums roses pipes castle samba whale fiddles".split()
 RESIDENTS = 190
 PARADE_CELLS = 31
@@ -28,7 +26,7 @@ class Client:
     @classmethod
     async def connect(cls):
         self = cls()
-        self.reader, self.writer = await asyncio.open_connection("127.0.0.1", PORT)
+        self.reader, self.writer = await asyncio.open_connection(HOST, PORT)
         return self
 
     async def read(self):
@@ -160,13 +158,9 @@ async def flood(unit, rng):
 
 
 async def time_the_beat():
-    visitor = await Client.connect()
-    start = time.monotonic()
-    while int(re.search(r"beat (\d+)", (await visitor.ask("units"))[0])[1]) < FLOOD_BEATS:
-        await asyncio.sleep(0.1)
-    beat_ms = (time.monotonic() - start) * 1000 / FLOOD_BEATS
-    print(f"a beat of {FLOOD_BEAT_MS} ms took {beat_ms:.1f} ms")
-    assert beat_ms < 1.2 * FLOOD_BEAT_MS
+    with keeping_time(FLOOD_BEAT_MS):
+        while await asyncio.to_thread(beat_now) < FLOOD_BEATS:
+            await asyncio.sleep(0.1)
 
 
 async def play_with_promises():
@@ -179,17 +173,8 @@ async def play_with_promises():
 
 
 def serve(game, beat_ms):
-    server = subprocess.Popen(
-        [os.environ["PROGRAM"], "--listen", f"127.0.0.1:{PORT}", "--beat", f"{beat_ms}ms"],
-        stdout=subprocess.PIPE,
-    )
-    try:
-        assert server.stdout.readline().startswith(b"listening"), "the server didn't start"
+    with serving(beat_ms):
         asyncio.run(asyncio.wait_for(game(), 120))
-        server.terminate()
-        assert server.wait(10) == 0, "the server didn't stop cleanly"
-    finally:
-        server.kill()
 
 
 serve(play, 20)
