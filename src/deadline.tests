@@ -1,22 +1,16 @@
 // Plays whole games of requests, grants and orders, and checks the promises by what then happens.
+import ./drawn { Instruction, first_to_help }
 import ./game { Game, Refusal }
-import ./parade { Act, HaltBeats, Order }
-import ./town { Crossing, Load, Way }
+import ./parade { Act, Order }
+import ./town { Crossing, Load }
 
 // They join in this order, so the alphabet's is another.
 type Who = cy | ann | bob
 type Pause = Int where 0 <= it <= 9
 
-type Step =
-  | halt(Act, HaltBeats, Crossing?)
-  | go(Act)
-  | turn(Act, Way)
-  | grant(Who, first: Act)
-  | follow(Who)
-  | stop(Who)
-  | replace_marshals
-
-type Rounds = List<(Step, Pause)> where it.size <= 30
+// Each round has an order, and then a step.
+type Step = nothing | grant(Who, first: Act) | follow(Who) | stop(Who) | replace_marshals
+type Rounds = List<(Act, Instruction, Step, Pause)> where it.size <= 30
 
 // `due` has the beat that each resident was promised, and `savings` has who promised it and what
 // that saved, while they're in town. `earned` has each marshal's errand points.
@@ -58,7 +52,8 @@ fn Trial.pass(edit self, beats: Int) {
   }
 }
 
-// The ticket's rule: today's refusals, and then the first resident who would arrive late.
+// An order is refused if the unit can't obey it or it closes a gap, and otherwise for the first
+// resident, alphabetically, who would miss their promised beat. This plays on to see who would.
 fn Trial.refusal_for(self, act: Act, order: Order) -> Refusal? {
   var future = copy @game.neighborhood, late = @due
   future.give_order(act, order) catch refusal { return :street(refusal) }
@@ -84,16 +79,12 @@ fn Trial.order(edit self, act: Act, order: Order) {
   expect expected is none
 }
 
-// The first marshal who can help does, counting from this one.
 fn Trial.grant(edit self, name: Str, first: Act) {
   @game.ask(name) catch _ {}
-  for offset in 0..Act.all.size {
-    act = Act.all[(Int(first) + offset) % Act.all.size]
-    granted = @game.grant(act.name, name) catch _ { continue }
-    @savings[name] = (act, granted.saving)
-    @due[name] = @game.beat + granted.route.arrives
-    return
-  }
+  act = first_to_help(@game, name, first) else return
+  granted = @game.grant(act.name, name)
+  @savings[name] = (act, granted.saving)
+  @due[name] = @game.beat + granted.route.arrives
 }
 
 // The newcomers have the same names and units.
@@ -113,11 +104,10 @@ test "every promise is kept and paid for, and an order is refused exactly when i
 ) {
   var trial = Trial(seed)
   for who in Who.all { trial.grant(who.name, :mayor) }
-  for (step, pause) in rounds {
+  for (act, instruction, step, pause) in rounds {
+    trial.order(act, instruction.order(trial.game, act))
     match step {
-      :halt(act, beats, before) => trial.order(act, trial.game.halt_order(act, beats, before))
-      :go(act) => trial.order(act, :go)
-      :turn(act, way) => trial.order(act, :turn(way))
+      :nothing => {}
       :grant(who, first) => trial.grant(who.name, first)
       :follow(who) => _ = trial.game.follow(who.name, none)
       :replace_marshals => trial.replace_marshals()

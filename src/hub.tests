@@ -1,5 +1,6 @@
+import ./drawn { Instruction, first_to_help }
 import ./neighborhood { Neighborhood }
-import ./parade { HaltBeats, Parade }
+import ./parade { Parade }
 import ./town { Crossing, Load, Place, Way }
 
 test "a player who doesn't read is told once that they missed news, and stays in the game" {
@@ -78,15 +79,6 @@ test "a player who leaves takes up no room" {
 }
 
 type Who = ann | max | zed
-type Instruction = halt(HaltBeats, Crossing?) | go | turn(Way)
-
-fn Instruction.action(self) -> Action {
-  match self {
-    :halt(beats, before) => :halt(beats, before)
-    :go => :go
-    :turn(way) => :turn(way)
-  }
-}
 
 // With so few parts, a unit often changes hands within a beat.
 const parts: List<Part> = [:marshal(:mayor), :marshal(:fiddles), :marshal(:whale), :resident]
@@ -124,7 +116,9 @@ fn listed_halt(game: Game, act: Act) -> Text {
   plans.cut_text(", takes").0
 }
 
-// The ticket's rule: what a connection should hear of the orders that were accepted on one beat.
+// What a connection should hear of one beat's orders. There's a line for each unit whose plans then
+// differ, in marching order, with the halt first. It names whoever gave the unit's last order, and
+// is sent to every connection but theirs.
 fn lines_due(accepted: [Accepted], before: Game, after: Game, connection: Int) -> Text {
   var lines = ""
   for act in Act.all {
@@ -391,24 +385,18 @@ fn Departures.play(edit self, edit tx: Tx, turn: Turn) {
       reply = @state.act(edit tx, act.name, instruction.action()) catch _ { return }
       if instruction is :halt(_, _) { expect reply.contains(listed_halt(@state.game, act)) }
       if instruction is :turn(_) { @turns.swap_remove(act) } else { @halts.swap_remove(act) }
-      @check(before.parade().with_order(act, match instruction {
-        :halt(beats, crossing) => before.halt_order(act, beats, crossing)
-        :go => :go
-        :turn(way) => :turn(way)
-      }))
+      @check(before.parade().with_order(act, instruction.order(before, act)))
     }
     :grant(load, first) => {
       _ = @state.act(edit tx, load.name, :ask_for_gap) catch _ { "" }
-      for offset in 0..Act.all.size {
-        act = Act.all[(Int(first) + offset) % Act.all.size]
-        var granted = copy @state.game
-        _ = granted.grant(act.name, load.name) catch _ { continue }
-        reply = @state.act(edit tx, act.name, :grant(load.name))
-        expect reply.contains(listed_halt(@state.game, act))
-        @halts.swap_remove(act)
-        @note_route(load)
-        return @check(granted.parade())
-      }
+      act = first_to_help(@state.game, load.name, first) else return
+      var granted = copy @state.game
+      _ = granted.grant(act.name, load.name)
+      reply = @state.act(edit tx, act.name, :grant(load.name))
+      expect reply.contains(listed_halt(@state.game, act))
+      @halts.swap_remove(act)
+      @note_route(load)
+      @check(granted.parade())
     }
     :replace_marshal(act) => @replace_marshal(act)
     :replace_those_with_orders => {
@@ -525,14 +513,11 @@ fn Journeys.play(edit self, edit tx: Tx, move: Move) {
     :grant(who, first) => {
       _ = @state.act(edit tx, who.name, :ask_for_gap) catch _ { "" }
       _ = @state.take_news(who.name)
-      for offset in 0..Act.all.size {
-        act = Act.all[(Int(first) + offset) % Act.all.size]
-        _ = @state.act(edit tx, act.name, :grant(who.name)) catch _ { continue }
-        @due.clear()
-        @due[who] = arrival_in(@state.take_news(who.name))
-        expect @due[who] == arrival_in(@suggestion(who, none))
-        return
-      }
+      act = first_to_help(@state.game, who.name, first) else return
+      _ = @state.act(edit tx, act.name, :grant(who.name))
+      @due.clear()
+      @due[who] = arrival_in(@state.take_news(who.name))
+      expect @due[who] == arrival_in(@suggestion(who, none))
     }
     :replace_marshals => {
       for act in Act.all {

@@ -1,21 +1,16 @@
+import ./drawn { Instruction }
 import ./town { Load, Place }
 
 type Pause = Int where 0 <= it <= 12
-type Instruction = halt(HaltBeats, Crossing?) | go | turn(town.Way) | grant(Load)
 type Orders = List<(Act, Instruction, Pause)> where it.size <= 8
 
-fn Game.instruct(edit self, act: Act, instruction: Instruction) {
-  match instruction {
-    :halt(beats, before) => @give_order(act, @halt_order(act, beats, before))
-    :go => @give_order(act, :go)
-    :turn(way) => @give_order(act, :turn(way))
-    :grant(load) => _ = @grant(act.name, load.name)
-  }
-}
+// Each grant comes straight after one of the orders. They're few, so that most requests stay open.
+type OrderIndex = Int where 0 <= it < 8
+type Grants = List<(OrderIndex, Act, Load)> where it.size <= 4
 
 // Each load has a resident, who is named after it and has asked for a gap. They both set out for
 // `detour` while the orders are given, so they may be anywhere, even in the street.
-fn muddle(seed: u32, detour: Place, orders: Orders) -> Game {
+fn muddle(seed: u32, detour: Place, orders: Orders, grants: Grants) -> Game {
   var game = Game(seed)
   for load in [Load.grandparent, Load.cake] {
     game.add_resident(load.name)
@@ -29,8 +24,14 @@ fn muddle(seed: u32, detour: Place, orders: Orders) -> Game {
 
   for name in copy game.requests { game.direct(name, game.route_for(name, detour).legs()) }
   for act in Act.all { _ = game.add_marshal(act.name, act) }
-  for (act, instruction, pause) in orders {
-    game.instruct(act, instruction) catch _ {}
+  for index, (act, instruction, pause) in orders {
+    game.give_order(act, instruction.order(game, act)) catch _ {}
+    for (after, granter, load) in grants {
+      if after == index {
+        _ = game.grant(granter.name, load.name) catch _ { continue }
+      }
+    }
+
     for _ in 0..pause { _ = game.tick() }
   }
 
@@ -45,8 +46,10 @@ fn verdicts(take game: Game) -> List<Bool> {
   })
 }
 
-// A slow model, from the ticket's words. It gives each halt in a copy of the game, and asks for her
-// route there.
+// A slow model, which gives each halt in a copy of the game and asks for her route there. The offer
+// is the accepted halt that gets her there first, if it saves a beat. Ties go to the shorter halt,
+// and then to the earlier letter. It warns if the halt breaks the show on any of the next 100
+// beats.
 fn model_offer(game: Game, act: Act, name: Str) -> Offer? {
   var tries = List<(HaltBeats, Crossing, Game)>()
   for before in Crossing.all {
@@ -73,9 +76,10 @@ test "whatever has been ordered, each offer is the best halt that would be accep
   seed: u32,
   detour: Place,
   orders: Orders,
+  grants: Grants,
   act: Act,
 ) {
-  game = muddle(seed, detour, orders)
+  game = muddle(seed, detour, orders, grants)
   expect list(game, act)
     == game.requests.reversed().map(name => (name, model_offer(game, act, name)))
 }
@@ -84,8 +88,9 @@ test "a grant gives just what was offered, and a refusal changes nothing" (
   seed: u32,
   detour: Place,
   orders: Orders,
+  grants: Grants,
 ) {
-  before = muddle(seed, detour, orders)
+  before = muddle(seed, detour, orders, grants)
   for act in Act.all {
     for (name, listed) in list(before, act) {
       var game = copy before
@@ -106,10 +111,10 @@ test "a grant gives just what was offered, and a refusal changes nothing" (
 }
 
 test "a halt isn't offered if it would replace one that someone in the street needs" {
-  var game = muddle(1, :bakery, [])
+  var game = muddle(1, :bakery, [], [])
   game.direct("grandparent", [])
   game.direct("cake", [:cross(:f)])
-  game.instruct(:fiddles, :halt(8, :f))
+  game.give_order(:fiddles, game.halt_order(:fiddles, 8, :f))
   for _ in 0..8 { _ = game.tick() }
 
   offered = best(game, :fiddles, "grandparent")

@@ -1,3 +1,4 @@
+import ./drawn { Instruction }
 import ./neighborhood { Neighborhood }
 
 // Ann walks from the square to the crossing's curb, and stands there until `beat`.
@@ -48,20 +49,14 @@ fn where_it_halts(take game: Game, act: Act, crossing: Crossing) -> Text {
   "level with {crossing.letter()} on the {way.name} street"
 }
 
-type Instruction = halt(parade.HaltBeats, Crossing) | turn(Way)
 type Pause = Int where 0 <= it <= 12
-type Orders = List<(Act, Instruction, Pause)> where it.size <= 30
+type Orders = List<(Act, Instruction, Pause)> where it.size <= 60
 
 test "whatever is ordered, `units` says where each planned halt will really be" (orders: Orders) {
   var game = Game(1), asked = Map<Act, Crossing>()
   for (act, instruction, pause) in orders {
-    order = match instruction {
-      :halt(beats, crossing) => game.halt_order(act, beats, crossing)
-      :turn(way) => :turn(way)
-    }
-
-    game.give_order(act, order) catch _ { continue }
-    if instruction is :halt(_, crossing) { asked[act] = crossing }
+    game.give_order(act, instruction.order(game, act)) catch _ { continue }
+    if instruction is :halt(_, some(crossing)) { asked[act] = crossing }
     for _ in 0..pause { _ = game.tick() }
 
     rows = answer(game, none, :units).lines()
