@@ -8,7 +8,7 @@ None.
 2. I start across only if the gap will last my whole crossing, so the parade never runs me over.
 3. No order given after I have stepped out can close the gap on me.
 4. A suggested route crosses only where the parade will have left room when I get there. If I follow
-   it and no new order is given, I arrive on the beat that it promised.
+   it and no new order is given, I arrive on the beat that it gave.
 5. Halts are brief, and the parade never jams for good.
 6. I can finish any errand, even with no marshal to help me.
 7. Each errand is paid once, and show points are paid only for an unbroken show.

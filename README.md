@@ -242,7 +242,7 @@ it: that each block is all pavement, is complete, and has a step nearer from eve
 | town, pavement | The fixed map, and walks within a block |
 | parade, forecast | How units move, and the gaps that they will leave |
 | walker, neighborhood | Pedestrians, and the rule that keeps the parade off them |
-| route, promise | The search for the quickest route, and the proof that following it goes as promised |
+| route, route_proof | The search for the quickest route, and the proof that following it goes as suggested |
 | offer, deadline | The search for the halt that helps most, and whether someone will arrive in time |
 | errand, show, game | Errands, the show, players, requests, promises and scores |
 | command, wording, picture | What players type and read |

@@ -47,7 +47,7 @@ fn muddle(orders: [(Act, Order, Pause)], start: Place, detour: Place, load: Load
   neighborhood
 }
 
-test "there's always a route, and following it goes exactly as promised" (
+test "there's always a route, and following it goes exactly as suggested" (
   orders: List<(Act, Order, Pause)>,
   places: (Place, Place, Place),
   load: Load,
@@ -58,8 +58,8 @@ test "there's always a route, and following it goes exactly as promised" (
     quickest(neighborhood.parade, neighborhood.walkers["ann"], destination) else panic("no route")
   neighborhood.direct("ann", route.legs())
 
-  var promised = route.hops.map(hop => (hop.steps_out, Progress.stepped_out(hop.crossing)))
-  promised.push((route.arrives, :arrived(destination)))
+  var suggested = route.hops.map(hop => (hop.steps_out, Progress.stepped_out(hop.crossing)))
+  suggested.push((route.arrives, :arrived(destination)))
 
   var seen = List<(Int, Progress)>()
   for time in 1..=route.arrives {
@@ -75,7 +75,7 @@ test "there's always a route, and following it goes exactly as promised" (
     }
   }
 
-  expect seen == promised
+  expect seen == suggested
 }
 
 // A slow model, which tracks every cell that the walker could be in on each beat.

@@ -75,7 +75,7 @@ test "`cross` is refused for the crossing that she's on, and takes her back once
   })
 }
 
-test "a resident who follows the suggested route does each thing on the promised beat" {
+test "a resident who follows the suggested route does each thing on the beat that it gave" {
   with_server(() => {
     expect send("ann", "route park\n") == wording.welcome + wording.join_first
     _ = join("resident", "ann")

@@ -1,4 +1,4 @@
-// The proof that a suggested route keeps its promises. The server runs none of this.
+// The proof that a route goes just as it was suggested. The server runs none of this.
 import ./forecast { after, is_gap }
 import ./neighborhood { Neighborhood }
 import ./parade { Parade }
@@ -8,8 +8,8 @@ import ./town { Cell, Load, Place }
 import ./walker { Leg, Progress, Walker, is_step, legs_join }
 
 // Follows the suggested route, in any town and with no new orders. Returns whether the walker was
-// at each curb, stepped out and arrived, all on the promised beats.
-pub fn is_kept(take start: Neighborhood, name: Str, destination: Place) -> Bool {
+// at each curb, stepped out and arrived, all on the beats that it gave.
+pub fn goes_as_suggested(take start: Neighborhood, name: Str, destination: Place) -> Bool {
   require start.walkers.has(name)
 
   claim succeeds and result
@@ -178,5 +178,5 @@ test "the check that's proved above runs to its end" {
   var neighborhood = Neighborhood()
   neighborhood.add_walker("ann", :school)
   neighborhood.set_load("ann", each(Load.all))
-  expect is_kept(neighborhood, "ann", :bakery)
+  expect goes_as_suggested(neighborhood, "ann", :bakery)
 }
