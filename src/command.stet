@@ -4,7 +4,7 @@ import ./parade { Act, HaltBeats }
 import ./town { Crossing, Place, Way }
 import ./walker { Leg }
 
-pub type Command = ask(Question) | join(Name, Part) | act(Action) | quit
+pub type Command = question(Question) | join(Name, Part) | action(Action) | quit
 
 // The part that a player asks for.
 pub type Part = resident | marshal(Act?)
@@ -21,7 +21,7 @@ pub type Action =
   | follow(Place?)
   | set_out(Leg)
   | stop
-  | ask_for_gap
+  | ask
   | watch(is_on: Bool)
 
 pub table Verb | usage: Str               | purpose: Str {
@@ -64,32 +64,32 @@ pub fn parse(line: [u8]) -> Command fails Mistake {
 fn parse_arguments(verb: Verb, words: [Str]) -> Command? fails Mistake {
   match (verb, words) {
     (:resident, [name]) => :join(parse_name(name), :resident)
-    (:errand, []) => :ask(:errand)
-    (:route, []) => :ask(:route(none))
-    (:route, [place]) => :ask(:route(try Place.from_name(place)))
-    (:follow, []) => :act(:follow(none))
-    (:follow, [place]) => :act(:follow(try Place.from_name(place)))
-    (:walk, [place]) => :act(:set_out(:walk(try Place.from_name(place))))
-    (:cross, [letter]) => :act(:set_out(:cross(try Crossing.from_name(letter))))
-    (:stop, []) => :act(:stop)
-    (:ask, []) => :act(:ask_for_gap)
+    (:errand, []) => :question(:errand)
+    (:route, []) => :question(:route(none))
+    (:route, [place]) => :question(:route(try Place.from_name(place)))
+    (:follow, []) => :action(:follow(none))
+    (:follow, [place]) => :action(:follow(try Place.from_name(place)))
+    (:walk, [place]) => :action(:set_out(:walk(try Place.from_name(place))))
+    (:cross, [letter]) => :action(:set_out(:cross(try Crossing.from_name(letter))))
+    (:stop, []) => :action(:stop)
+    (:ask, []) => :action(:ask)
     (:marshal, [name]) => :join(parse_name(name), :marshal(none))
     (:marshal, [name, unit]) => :join(parse_name(name), :marshal(try Act.from_name(unit)))
-    (:halt, [beats]) => :act(:halt(try parse_beats(beats), none))
+    (:halt, [beats]) => :action(:halt(try parse_beats(beats), none))
     (:halt, [beats, "at", letter]) => {
-      :act(:halt(try parse_beats(beats), try Crossing.from_name(letter)))
+      :action(:halt(try parse_beats(beats), try Crossing.from_name(letter)))
     }
-    (:go, []) => :act(:go)
-    (:turn, [way]) => :act(:turn(try Way.from_name(way)))
-    (:offers, []) => :ask(:offers)
-    (:grant, [name]) => :act(:grant(parse_name(name)))
-    (:look, []) => :ask(:look)
-    (:watch, []) => :act(:watch(true))
-    (:watch, ["off"]) => :act(:watch(false))
-    (:gaps, []) => :ask(:gaps)
-    (:units, []) => :ask(:units)
-    (:scores, []) => :ask(:scores)
-    (:help, []) => :ask(:help)
+    (:go, []) => :action(:go)
+    (:turn, [way]) => :action(:turn(try Way.from_name(way)))
+    (:offers, []) => :question(:offers)
+    (:grant, [name]) => :action(:grant(parse_name(name)))
+    (:look, []) => :question(:look)
+    (:watch, []) => :action(:watch(true))
+    (:watch, ["off"]) => :action(:watch(false))
+    (:gaps, []) => :question(:gaps)
+    (:units, []) => :question(:units)
+    (:scores, []) => :question(:scores)
+    (:help, []) => :question(:help)
     (:quit, []) => :quit
     else => none
   }
@@ -99,17 +99,17 @@ fn parse_name(word: Str) -> Name fails Mistake { Name.of(word) else fail Mistake
 
 fn parse_beats(word: Str) -> HaltBeats? { HaltBeats.of(try word.parse_digits(10)) }
 
-expect parse("  LOOK ") == :ask(:look)
+expect parse("  LOOK ") == :question(:look)
 expect is_blank("") and is_blank(" \t") and not is_blank(" x")
 expect parse("look up") fails :bad_arguments(:look)
 expect parse([0xff]) fails :unknown_verb
 expect parse("marshal Max whale") == :join("max", :marshal(:whale))
 expect parse("marshal m\u{1b}x") fails :bad_name
 expect parse("marshal abcdefghijklmnopq") fails :bad_name
-expect parse("grant Ann") == :act(:grant("ann"))
+expect parse("grant Ann") == :action(:grant("ann"))
 expect parse("grant a\u{1b}x") fails :bad_name
 expect parse("cross m") fails :bad_arguments(:cross)
-expect parse("halt 8 at C") == :act(:halt(8, :c))
+expect parse("halt 8 at C") == :action(:halt(8, :c))
 
 test "a halt has to be brief" {
   expect parse("halt {each("0", "9", "-1", "99999999999999999999")}") fails :bad_arguments(:halt)

@@ -43,12 +43,12 @@ pub fn is_met(walker: Walker, forecast: Forecast, beats: Int) -> Bool {
 
   claim result == is_in_time(walker, forecast.now, beats)
 
-  arrival(walker, forecast) is some(time) and time <= beats
+  arrival_time(walker, forecast) is some(time) and time <= beats
 }
 
 // When the walker comes to the end of a walk, by taking the first gap that lasts at each crossing
 // before it. Returns none if they have no walk planned, or it ends after the forecast does.
-pub fn arrival(walker: Walker, forecast: Forecast) -> Int? {
+pub fn arrival_time(walker: Walker, forecast: Forecast) -> Int? {
   claim if result is some(time) { 1 <= time <= forecast.length }
   claim every beats in 1..=forecast.length {
     is_in_time(walker, forecast.now, beats) == (result is some(time) and time <= beats)

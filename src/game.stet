@@ -314,13 +314,13 @@ pub fn Game.give_order(edit self, act: Act, order: Order) {
   claim every other: Act {
     has_abandoned_halt(self, other)
       == (has_abandoned_halt(old self, other)
-        and not (succeeds and other == act and order is :halt(_) | :go | :go_and_follow))
+        and not (succeeds and other == act and order is :halt(_) | :go | :call_off_both))
   }
 
   claim every other: Act {
     has_abandoned_turn(self, other)
       == (has_abandoned_turn(old self, other)
-        and not (succeeds and other == act and order is :turn(_) | :follow | :go_and_follow))
+        and not (succeeds and other == act and order is :turn(_) | :call_off_turn | :call_off_both))
   }
 
   @check_order(act, order)
@@ -328,8 +328,8 @@ pub fn Game.give_order(edit self, act: Act, order: Order) {
   edit left = @abandoned.get(act) else return
   match order {
     :halt(_) | :go => left.halt = none
-    :turn(_) | :follow => left.turn = none
-    :go_and_follow => {
+    :turn(_) | :call_off_turn => left.turn = none
+    :call_off_both => {
       left.halt = none
       left.turn = none
     }
@@ -380,9 +380,9 @@ pub fn Game.call_off(edit self, act: Act) -> Text? {
 fn Game.next_call_off(self, act: Act) -> Order? {
   claim if result is none { keeps_only_what_is_needed(self, act) }
 
-  if @can_call_off(act, :go_and_follow) { return :go_and_follow }
+  if @can_call_off(act, :call_off_both) { return :call_off_both }
   if @can_call_off(act, :go) { return :go }
-  if @can_call_off(act, :follow) { :follow } else { none }
+  if @can_call_off(act, :call_off_turn) { :call_off_turn } else { none }
 }
 
 fn Game.can_call_off(self, act: Act, order: Order) -> Bool {
@@ -404,8 +404,8 @@ fn Game.abandoned_since(self, act: Act, order: Order) -> Int? {
   turn = if unit.turn is none { none } else { left.turn }
   match order {
     :go => halt
-    :follow => turn
-    :go_and_follow => min(try halt, try turn)
+    :call_off_turn => turn
+    :call_off_both => min(try halt, try turn)
     :halt(_) | :turn(_) => none
   }
 }
@@ -420,7 +420,7 @@ fn Game.delays_a_route(self, parade: Parade, departure: Int) -> Bool {
   for name, departures in @routes {
     if departures < departure { continue }
     walker = @neighborhood.walkers[name]
-    due = deadline.arrival(walker, standing) else continue
+    due = deadline.arrival_time(walker, standing) else continue
     if not deadline.is_met(walker, changed, due) { return true }
   }
 
@@ -620,7 +620,7 @@ pub fn Game.tick(edit self) -> List<(Text, Event)> {
   (news, kept) = @move_on()
   events = @run_errands(news, kept)
   prove every name, _ in old @promises {
-    has_load(@neighborhood, name) == (arrival(news.get(name)) is none)
+    has_load(@neighborhood, name) == (place_reached(news.get(name)) is none)
   }
 
   prove marshals_got_half(old self, self)
@@ -647,23 +647,23 @@ fn Game.move_on(edit self) -> (Map<Text, Progress>, Map<Text, Promise>) {
   claim every name, before in old @neighborhood.walkers {
     is_step(before, @neighborhood.walkers[name], result.0.get(name), @parade())
       and @neighborhood.walkers[name].load == before.load
-      and arrival(result.0.get(name)) == end_of_walk(before, @neighborhood.walkers[name])
+      and place_reached(result.0.get(name)) == end_of_walk(before, @neighborhood.walkers[name])
   }
 
   claim every name: Text {
     @promises.get(name)
-      == if arrival(result.0.get(name)) is none { (old @promises).get(name) } else { none }
+      == if place_reached(result.0.get(name)) is none { (old @promises).get(name) } else { none }
   }
 
   claim every name, _ in old @promises {
-    if arrival(result.0.get(name)) is some(place) {
+    if place_reached(result.0.get(name)) is some(place) {
       @players[name].role is :resident(errand) and place == errand.to
     }
   }
 
   claim every name: Text {
     @routes.get(name)
-      == if arrival(result.0.get(name)) is none { (old @routes).get(name) } else { none }
+      == if place_reached(result.0.get(name)) is none { (old @routes).get(name) } else { none }
   }
 
   claim result.1.values() == (old @promises).filter((name, _) => not @promises.has(name)).values()
@@ -741,14 +741,22 @@ fn Game.run_errands(
     if progress is :arrived(_) { not @promises.has(name) }
   }
 
-  claim every name, _ in old @players { is_fair(old self, self, name, arrival(news.get(name))) }
+  claim every name, _ in old @players {
+    is_fair(old self, self, name, place_reached(news.get(name)))
+  }
+
   claim marshals_got_half(old self, self), only_errands_changed(old self, self)
 
   var events = List<(Text, Event)>()
   for name, progress in news {
     invariant marshals_got_half(old self, self) and only_errands_changed(old self, self)
     invariant every other, _ in old @players {
-      is_fair(old self, self, other, if _rest.has(other) { none } else { arrival(news.get(other)) })
+      is_fair(
+        old self,
+        self,
+        other,
+        if _rest.has(other) { none } else { place_reached(news.get(other)) },
+      )
     }
 
     event = if progress is :arrived(place) { @call_in(name, place, kept.get(name)) } else { none }
@@ -826,7 +834,7 @@ spec fn end_of_walk(before: Walker, after: Walker) -> Place? {
   }
 }
 
-spec fn arrival(progress: Progress?) -> Place? {
+spec fn place_reached(progress: Progress?) -> Place? {
   if progress is some(:arrived(place)) { place } else { none }
 }
 
@@ -1002,13 +1010,13 @@ spec fn keeps_only_what_is_needed(game: Game, act: Act) -> Bool {
   left = game.abandoned.get(act) else return true
   (if unit.halt is not none and left.halt is some(halt) { is_needed(game, act, :go, halt) })
     and (if unit.turn is not none and left.turn is some(turn) {
-      is_needed(game, act, :follow, turn)
+      is_needed(game, act, :call_off_turn, turn)
     })
     and if unit.halt is not none
         and unit.turn is not none
         and left.halt is some(halt)
         and left.turn is some(turn) {
-          is_needed(game, act, :go_and_follow, min(halt, turn))
+          is_needed(game, act, :call_off_both, min(halt, turn))
         }
 }
 

@@ -131,7 +131,7 @@ pub fn State.act(edit self, edit tx: Tx, name: Str, action: Action) -> Text {
       @direct(name, [])
       "ok, you stop\n"
     }
-    :ask_for_gap => {
+    :ask => {
       @game.ask(name)
       news = wording.request_news(name, @game.errand_of(name))
       for marshal in @marshals() { @tell(edit tx, marshal, news) }

@@ -294,7 +294,7 @@ test "someone who waits is told when a turn moves their gap" {
   check_waits(:e, [(:fiddles, :turn(:outer), :keep, 1)])
 }
 
-type Turn =
+type CallOffMove =
   | order(Act, Instruction)
   | grant(Load, first: Act)
   | replace_marshal(Act)
@@ -304,19 +304,19 @@ type Turn =
 
 // The units whose halt or turn was given by a marshal who has left, each with the residents who
 // have been set on a route since, and the units as the players last heard of them.
-type Departures {
+type CallOffs {
   state: State,
-  halts: Map<Act, Set<Load>> = Map(),
-  turns: Map<Act, Set<Load>> = Map(),
+  abandoned_halts: Map<Act, Set<Load>> = Map(),
+  abandoned_turns: Map<Act, Set<Load>> = Map(),
   heard: Parade,
 }
 
-// Checks that the parade is as expected, apart from orders that were left and are now gone.
-fn Departures.check_changes(self, expected: Parade) {
+// Checks that the parade is as expected, apart from abandoned orders that are now gone.
+fn CallOffs.check_changes(self, expected: Parade) {
   for was in expected.units {
     now = @state.game.parade().unit(was.act)
-    expect now.halt == was.halt or (now.halt is none and @halts.has(was.act))
-    expect now.turn == was.turn or (now.turn is none and @turns.has(was.act))
+    expect now.halt == was.halt or (now.halt is none and @abandoned_halts.has(was.act))
+    expect now.turn == was.turn or (now.turn is none and @abandoned_turns.has(was.act))
     expect now.front == was.front and now.paces_owed == was.paces_owed
   }
 }
@@ -341,33 +341,36 @@ fn is_needed(game: Game, act: Act, call_off: Order, followers: Set<Load>) -> Boo
   })
 }
 
-fn Departures.check_is_needed(self, act: Act) {
+fn CallOffs.check_is_needed(self, act: Act) {
   game = @state.game
-  has_halt = @halts.has(act) and game.parade().unit(act).halt is not none
-  has_turn = @turns.has(act) and game.parade().unit(act).turn is not none
-  if has_halt { expect is_needed(game, act, :go, @halts[act]) }
-  if has_turn { expect is_needed(game, act, :follow, @turns[act]) }
+  has_halt = @abandoned_halts.has(act) and game.parade().unit(act).halt is not none
+  has_turn = @abandoned_turns.has(act) and game.parade().unit(act).turn is not none
+  if has_halt { expect is_needed(game, act, :go, @abandoned_halts[act]) }
+  if has_turn {
+    expect is_needed(game, act, :call_off_turn, @abandoned_turns[act])
+  }
+
   if has_halt and has_turn {
-    expect is_needed(game, act, :go_and_follow, @halts[act].union(@turns[act]))
+    expect is_needed(game, act, :call_off_both, @abandoned_halts[act].union(@abandoned_turns[act]))
   }
 }
 
-fn Departures.note_route(edit self, load: Load) {
-  for _, edit followers in @halts { followers.add(load) }
-  for _, edit followers in @turns { followers.add(load) }
+fn CallOffs.note_route(edit self, load: Load) {
+  for _, edit followers in @abandoned_halts { followers.add(load) }
+  for _, edit followers in @abandoned_turns { followers.add(load) }
 }
 
-fn Departures.check(self, expected: Parade) {
+fn CallOffs.check(self, expected: Parade) {
   @check_changes(expected)
   for act in Act.all { @check_is_needed(act) }
 }
 
 // The newcomer has the same name.
-fn Departures.replace_marshal(edit self, act: Act) {
+fn CallOffs.replace_marshal(edit self, act: Act) {
   before = @state.game.parade()
   @state.leave(act.name)
-  if not @halts.has(act) { @halts[act] = Set() }
-  if not @turns.has(act) { @turns[act] = Set() }
+  if not @abandoned_halts.has(act) { @abandoned_halts[act] = Set() }
+  if not @abandoned_turns.has(act) { @abandoned_turns[act] = Set() }
   @check_is_needed(act)
   expect Act.all.all(
     other => other == act or @state.game.parade().unit(other) == before.unit(other)
@@ -378,23 +381,28 @@ fn Departures.replace_marshal(edit self, act: Act) {
   @check(before)
 }
 
-fn Departures.play(edit self, edit tx: Tx, turn: Turn) {
+fn CallOffs.play(edit self, edit tx: Tx, move: CallOffMove) {
   before = @state.game
-  match turn {
+  match move {
     :order(act, instruction) => {
       reply = @state.act(edit tx, act.name, instruction.action()) catch _ { return }
       if instruction is :halt(_, _) { expect reply.contains(listed_halt(@state.game, act)) }
-      if instruction is :turn(_) { @turns.swap_remove(act) } else { @halts.swap_remove(act) }
+      if instruction is :turn(_) {
+        @abandoned_turns.swap_remove(act)
+      } else {
+        @abandoned_halts.swap_remove(act)
+      }
+
       @check(before.parade().with_order(act, instruction.order(before, act)))
     }
     :grant(load, first) => {
-      _ = @state.act(edit tx, load.name, :ask_for_gap) catch _ { "" }
+      _ = @state.act(edit tx, load.name, :ask) catch _ { "" }
       act = first_to_help(@state.game, load.name, first) else return
       var granted = copy @state.game
       _ = granted.grant(act.name, load.name)
       reply = @state.act(edit tx, act.name, :grant(load.name))
       expect reply.contains(listed_halt(@state.game, act))
-      @halts.swap_remove(act)
+      @abandoned_halts.swap_remove(act)
       @note_route(load)
       @check(granted.parade())
     }
@@ -405,14 +413,14 @@ fn Departures.play(edit self, edit tx: Tx, turn: Turn) {
       }
     }
     :follow(load) | :stop(load) => {
-      _ = @state.act(edit tx, load.name, if turn is :stop(_) { :stop } else { :follow(none) })
-      if turn is :follow(_) { @note_route(load) }
+      _ = @state.act(edit tx, load.name, if move is :stop(_) { :stop } else { :follow(none) })
+      if move is :follow(_) { @note_route(load) }
       @check(before.parade())
     }
   }
 }
 
-fn Departures.end_beat(edit self, edit tx: Tx) {
+fn CallOffs.end_beat(edit self, edit tx: Tx) {
   before = @state.game.parade()
   @state.tick(edit tx)
   @check(before.next())
@@ -427,20 +435,20 @@ fn Departures.end_beat(edit self, edit tx: Tx) {
   @heard = before.next()
 }
 
-type Turns = List<(Turn, Beats)> where it.size <= 30
+type CallOffMoves = List<(CallOffMove, Beats)> where it.size <= 30
 
 test "whoever leaves, just their orders go, as soon as nobody needs them, and that's told once" (
   first: Act,
-  turns: Turns,
+  moves: CallOffMoves,
 ) {
   var tx = Tx.for_test()
   state = with_every_unit_and_load(edit tx)
-  var trial = Departures { heard: state.game.parade(), state }
+  var trial = CallOffs { heard: state.game.parade(), state }
   for load in [Load.cake, Load.grandparent] { trial.play(edit tx, :grant(load, first)) }
   expect not trial.state.game.promises.is_empty()
 
-  for (turn, beats) in turns {
-    trial.play(edit tx, turn)
+  for (move, beats) in moves {
+    trial.play(edit tx, move)
     for _ in 0..beats { trial.end_beat(edit tx) }
   }
 }
@@ -455,7 +463,7 @@ test "a marshal's leaving reaches no other unit, but a halt that it frees goes w
 
   // Max's halt only makes up for the delay that zed's turn causes.
   _ = state.act(edit tx, "zed", :turn(:inner))
-  _ = state.act(edit tx, "ann", :ask_for_gap)
+  _ = state.act(edit tx, "ann", :ask)
   _ = state.act(edit tx, "max", :grant("ann"))
   state.tick(edit tx)
   _ = state.take_news("ann")
@@ -471,7 +479,7 @@ test "a marshal's leaving reaches no other unit, but a halt that it frees goes w
 
 type Resident = ann | bob | cy
 
-type Move =
+type JourneyMove =
   | order(Act, Instruction)
   | grant(Resident, first: Act)
   | replace_marshals
@@ -495,7 +503,7 @@ fn Journeys.new(edit tx: Tx, seed: Int, pause: town.Pace) -> Journeys {
   Journeys { state }
 }
 
-fn arrival_in(directions: Str) -> Int {
+fn arrival_beat_in(directions: Str) -> Int {
   rest = directions.cut_text("arrive on beat ").1 else panic("those aren't directions")
   rest.lines()[0].to_int() else panic("not a number")
 }
@@ -504,20 +512,20 @@ fn Journeys.suggestion(self, who: Resident, place: Place?) -> Text {
   wording.answer(@state.game, who.name, :route(place))
 }
 
-fn Journeys.play(edit self, edit tx: Tx, move: Move) {
+fn Journeys.play(edit self, edit tx: Tx, move: JourneyMove) {
   match move {
     :order(act, instruction) => {
       _ = @state.act(edit tx, act.name, instruction.action()) catch _ { return }
       @due.clear()
     }
     :grant(who, first) => {
-      _ = @state.act(edit tx, who.name, :ask_for_gap) catch _ { "" }
+      _ = @state.act(edit tx, who.name, :ask) catch _ { "" }
       _ = @state.take_news(who.name)
       act = first_to_help(@state.game, who.name, first) else return
       _ = @state.act(edit tx, act.name, :grant(who.name))
       @due.clear()
-      @due[who] = arrival_in(@state.take_news(who.name))
-      expect @due[who] == arrival_in(@suggestion(who, none))
+      @due[who] = arrival_beat_in(@state.take_news(who.name))
+      expect @due[who] == arrival_beat_in(@suggestion(who, none))
     }
     :replace_marshals => {
       for act in Act.all {
@@ -528,10 +536,10 @@ fn Journeys.play(edit self, edit tx: Tx, move: Move) {
       @due.clear()
     }
     :follow(who, place) => {
-      suggested = arrival_in(@suggestion(who, place))
-      @due[who] = arrival_in(@state.act(edit tx, who.name, :follow(place)))
+      suggested = arrival_beat_in(@suggestion(who, place))
+      @due[who] = arrival_beat_in(@state.act(edit tx, who.name, :follow(place)))
       expect @due[who] <= suggested
-      expect @due[who] == arrival_in(@suggestion(who, place))
+      expect @due[who] == arrival_beat_in(@suggestion(who, place))
     }
     :stop(who) => {
       _ = @state.act(edit tx, who.name, :stop)
@@ -546,7 +554,7 @@ fn Journeys.end_beat(edit self, edit tx: Tx) {
   expect @due.all((_, due) => @state.game.beat < due)
 }
 
-fn check_journeys(seed: Int, pause: town.Pace, moves: [(Move, Beats)]) {
+fn check_journeys(seed: Int, pause: town.Pace, moves: [(JourneyMove, Beats)]) {
   var tx = Tx.for_test()
   var journeys = Journeys(edit tx, seed, pause)
   for (move, beats) in moves {
@@ -557,15 +565,15 @@ fn check_journeys(seed: Int, pause: town.Pace, moves: [(Move, Beats)]) {
   while not journeys.due.is_empty() { journeys.end_beat(edit tx) }
 }
 
-type Moves = List<(Move, Beats)> where it.size <= 20
+type JourneyMoves = List<(JourneyMove, Beats)> where it.size <= 20
 
-test "whatever was left behind, directions are the quickest, and hold until a marshal acts" (
+test "whatever was abandoned, directions are the quickest, and hold until a marshal acts" (
   seed: u32,
   pause: town.Pace,
   first: Act,
-  moves: Moves,
+  moves: JourneyMoves,
 ) {
-  opening: Moves = [(:grant(:ann, first), 0), (:replace_marshals, 0)]
+  opening: JourneyMoves = [(:grant(:ann, first), 0), (:replace_marshals, 0)]
   check_journeys(seed, pause, opening + moves)
 }
 

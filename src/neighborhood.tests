@@ -76,9 +76,9 @@ test "an order that leaves the gap open is accepted" {
 test "a halt and a turn can't both be called off while someone needs one of them" {
   var neighborhood = crossing_in_front_of_the_fiddles()
   neighborhood.give_order(:fiddles, :turn(:outer))
-  expect neighborhood.give_order(:fiddles, :go_and_follow) fails :closes_gap("ann", :e)
+  expect neighborhood.give_order(:fiddles, :call_off_both) fails :closes_gap("ann", :e)
   neighborhood.give_order(:fiddles, :go)
-  expect neighborhood.give_order(:fiddles, :follow) fails :closes_gap("ann", :e)
+  expect neighborhood.give_order(:fiddles, :call_off_turn) fails :closes_gap("ann", :e)
 }
 
 type Who = ann | bob | cat

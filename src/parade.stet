@@ -32,9 +32,9 @@ pub type HaltBeats = Int where 1 <= it <= max_halt_beats
 // An order to march `after_paces` further, and then stand for `beats`.
 pub data Halt { after_paces: Pace, beats: HaltBeats }
 
-// `go` calls off a halt, and `follow` a turn. Calling off both is one order, since it may be safe
-// when neither is by itself.
-pub type Order = halt(Halt) | go | turn(Way) | follow | go_and_follow
+// `go` calls off a halt. The last two have no command, and are for when a marshal has left. Calling
+// off both a halt and a turn is one order, since it may be safe when neither is by itself.
+pub type Order = halt(Halt) | go | turn(Way) | call_off_turn | call_off_both
 
 pub type Refusal = already_halted | too_soon(paces_owed: Int) | no_halt
 
@@ -149,13 +149,13 @@ fn Unit.obey(edit self, order: Order) fails Refusal {
       if halt.after_paces < @paces_owed { fail Refusal.too_soon(@paces_owed) }
       @halt = halt
     }
-    :go | :go_and_follow => {
+    :go | :call_off_both => {
       if @halt is none { fail Refusal.no_halt }
       @halt = none
-      if order is :go_and_follow { @turn = none }
+      if order is :call_off_both { @turn = none }
     }
     :turn(way) => @turn = way
-    :follow => @turn = none
+    :call_off_turn => @turn = none
   }
 }
 
@@ -168,7 +168,7 @@ pub fn Unit.orders_since(self, before: Unit) -> List<Order> {
   }
 
   if @turn != before.turn {
-    orders.push(if @turn is some(way) { :turn(way) } else { :follow })
+    orders.push(if @turn is some(way) { :turn(way) } else { :call_off_turn })
   }
 
   orders
@@ -262,8 +262,8 @@ pub fn Parade.with_order(self, act: Act, order: Order) -> Parade fails Refusal {
   // Any other order is accepted, unless it calls off a halt that isn't there.
   claim succeeds == match order {
     :halt(halt) => not @unit(act).is_halted() and halt.after_paces >= @unit(act).paces_owed
-    :go | :go_and_follow => @unit(act).halt is not none
-    :turn(_) | :follow => true
+    :go | :call_off_both => @unit(act).halt is not none
+    :turn(_) | :call_off_turn => true
   }
 
   // It changes that unit's plans as it says. It forgives no paces, and reaches no other unit.
@@ -272,8 +272,8 @@ pub fn Parade.with_order(self, act: Act, order: Order) -> Parade fails Refusal {
       :halt(halt) => Unit { ..@unit(act), halt }
       :go => Unit { ..@unit(act), halt: none }
       :turn(way) => Unit { ..@unit(act), turn: way }
-      :follow => Unit { ..@unit(act), turn: none }
-      :go_and_follow => Unit { ..@unit(act), halt: none, turn: none }
+      :call_off_turn => Unit { ..@unit(act), turn: none }
+      :call_off_both => Unit { ..@unit(act), halt: none, turn: none }
     }
   }
 

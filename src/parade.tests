@@ -122,7 +122,8 @@ test "a unit that's in a fork stays on its street, and turns at the next one" {
 
 test "a unit whose turn is called off follows the one ahead, unless it has already turned" {
   (beats, way) = each((4, Way.outer), (5, Way.inner))
-  parade = Parade().with_order(:dragon, :turn(:inner)).later(beats).with_order(:dragon, :follow)
+  parade =
+    Parade().with_order(:dragon, :turn(:inner)).later(beats).with_order(:dragon, :call_off_turn)
   expect parade.later(10).unit(:dragon).way_at(:library) == way
 }
 

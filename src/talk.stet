@@ -91,13 +91,13 @@ fn has_news(name: Str) -> Bool { shared_state.read(Hub, state => state.has_news(
 // Returns the reply.
 fn run(request: Command, edit member: Member?) -> Text {
   match request {
-    :ask(:offers) => {
+    :question(:offers) => {
       // This takes milliseconds, so it's done on another thread while the beat goes on.
       snapshot = shared_state.read(Hub, state => state.game)
       cores.compute(() => wording.answer(snapshot, member?.name, :offers))
         else fail listener.EndReason.draining
     }
-    :ask(question) =>
+    :question(question) =>
       shared_state.read(Hub, state => wording.answer(state.game, member?.name, question))
     :join(name, part) => {
       if member is not none { return "no, you have already joined\n" }
@@ -105,7 +105,7 @@ fn run(request: Command, edit member: Member?) -> Text {
       member = Member { name }
       reply
     }
-    :act(action) => {
+    :action(action) => {
       name = member?.name else return wording.join_first
       shared_state.change(Hub, (state, tx) => state.act(edit tx, name, action))
     }

@@ -82,14 +82,14 @@ fn score_row(name: Str, role: Str, points: [Text]) -> Text {
 }
 
 fn suggestion(game: Game, route: Route) -> Text {
-  message(directions(game, route), "ok, you can be {arrival(route)}: `follow` takes you")
+  message(directions(game, route), "ok, you can be {where_and_when(route)}: `follow` takes you")
 }
 
 pub fn following(game: Game, route: Route) -> Text {
-  message(directions(game, route), "ok, you set out, to be {arrival(route)}")
+  message(directions(game, route), "ok, you set out, to be {where_and_when(route)}")
 }
 
-fn arrival(route: Route) -> Text {
+fn where_and_when(route: Route) -> Text {
   "at the {route.destination.name} in {route.arrives.with_noun("beat")}"
 }
 
@@ -172,7 +172,7 @@ fn turn_plan(unit: Unit, way: Way) -> Text {
   "takes the {way.name} street at the {unit.next_fork().name}"
 }
 
-fn follow_plan(unit: Unit) -> Text { "follows the unit ahead at the {unit.next_fork().name}" }
+fn no_turn_plan(unit: Unit) -> Text { "follows the unit ahead at the {unit.next_fork().name}" }
 
 pub fn order_effect(parade: Parade, act: Act, orders: [Order]) -> Text {
   unit = parade.unit(act)
@@ -180,8 +180,8 @@ pub fn order_effect(parade: Parade, act: Act, orders: [Order]) -> Text {
     :halt(halt) => halt_plan(parade, act, halt)
     :go => "marches on"
     :turn(way) => turn_plan(unit, way)
-    :follow => follow_plan(unit)
-    :go_and_follow => "marches on, and {follow_plan(unit)}"
+    :call_off_turn => no_turn_plan(unit)
+    :call_off_both => "marches on, and {no_turn_plan(unit)}"
   })
 
   "{unit_name(act)} {plans.join(", and ")}"
