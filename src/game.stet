@@ -1,5 +1,5 @@
 // The whole game as one value, which changes by a player's command or by a beat.
-part game/call_offs
+part game/call_offs, game/joining, game/orders
 
 import random { Rng }
 import ./deadline
@@ -12,13 +12,6 @@ import ./route { Route }
 import ./show { Show }
 import ./town { Crossing, Load, Place }
 import ./walker { Leg, Progress, Walker, is_safe, is_step, legs_join }
-
-// The town's other 10 places are kept for the marshals, who are limited by the number of units.
-const max_residents = 190
-
-// Other players see a name, so it mustn't be able to pass for part of a message.
-pub type Name = Text
-  where 1 <= it.size <= 16 and it.bytes.all(byte => byte is 'a'..='z' | '0'..='9')
 
 pub type Role = marshal(Act) | resident(Errand)
 
@@ -144,101 +137,6 @@ pub fn Game.marshal_of(self, act: Act) -> Text? {
   none
 }
 
-fn Game.check_name_is_free(self, name: Name) {
-  if @players.has(name) { fail Refusal.name_taken }
-}
-
-// Returns the unit that the player now leads, which is the first free one unless they chose.
-pub fn Game.add_marshal(edit self, name: Name, choice: Act?) -> Act {
-  claim leaves_the_rest_alone(old self, self, name)
-
-  // A free name and a free unit are all that it takes, whoever else is in town.
-  claim succeeds
-    == (not (old @players).has(name) and any unit: Act {
-      unit == (choice else unit) and has_no_marshal(old self, unit)
-    })
-
-  // No unit gets a second marshal, and nobody takes over a name that's in use.
-  claim if succeeds {
-    @players.get(name)?.role == :marshal(result)
-      and result == (choice else result)
-      and every other, player in old @players { other != name and player.role != :marshal(result) }
-  }
-
-  act = choice
-    else Act.all.first_where(act => @marshal_of(act) is none)
-    else fail Refusal.no_free_unit
-
-  if @marshal_of(act) is not none { fail Refusal.unit_taken }
-  @check_name_is_free(name)
-  @players[name] = Player { role: :marshal(act) }
-  act
-}
-
-pub fn Game.add_resident(edit self, name: Name) {
-  claim leaves_the_rest_alone(old self, self, name)
-  claim succeeds == (not (old @players).has(name) and resident_count(old self) < 190)
-  claim if succeeds { @neighborhood.walkers.has(name) }
-
-  @check_name_is_free(name)
-  residents = @players.count((_, player) => player.role is :resident(_))
-  if residents >= max_residents { fail Refusal.town_full }
-  @players[name] = Player { role: :resident(errand.deal(edit @rng, @neighborhood.parade, none)) }
-  @neighborhood.add_walker(name, :square)
-}
-
-// A marshal's orders are left for `call_off`, since someone may still need the gap that they make.
-pub fn Game.remove_player(edit self, name: Str) {
-  claim leaves_the_rest_alone(old self, self, name)
-  claim not @players.has(name)
-
-  // A marshal abandons all of their own unit's orders, and no other's.
-  claim @departures
-    == old @departures + if (old @players).get(name)?.role is some(:marshal(_)) { 1 } else { 0 }
-  claim every act: Act {
-    @abandoned.get(act)
-      == if (old @players).get(name)?.role == :marshal(act) {
-        Abandoned {
-          marshal: name,
-          halt: (old @abandoned).get(act)?.halt else @departures,
-          turn: (old @abandoned).get(act)?.turn else @departures,
-        }
-      } else {
-        (old @abandoned).get(act)
-      }
-  }
-
-  // A promise outlasts the marshal who gave it, but nobody is then owed its bonus.
-  claim every other: Text {
-    @promises.get(other)
-      == if other == name {
-        none
-      } else {
-        (old @promises).get(other)
-          .map(was => if was.marshal == name { Promise { ..was, marshal: none } } else { was })
-      }
-  }
-
-  if @players.get(name)?.role is some(:marshal(act)) {
-    // An order that an earlier marshal left keeps its number, and so the routes that count on it.
-    @departures += 1
-    @abandoned[act] = Abandoned {
-      marshal: name,
-      halt: @abandoned.get(act)?.halt else @departures,
-      turn: @abandoned.get(act)?.turn else @departures,
-    }
-  }
-
-  @players.swap_remove(name)
-  @neighborhood.remove_walker(name)
-  @promises.swap_remove(name)
-  @routes.swap_remove(name)
-  @requests.retain(asker => asker != name)
-  for _, edit promise in @promises {
-    if promise.marshal == name { promise.marshal = none }
-  }
-}
-
 pub fn Game.act_of(self, name: Str) -> Act {
   :marshal(act) = @player(name).role else fail Refusal.not_a_marshal
   act
@@ -251,28 +149,6 @@ pub fn Game.errand_of(self, name: Str) -> Errand {
 
 pub fn Game.walker_of(self, name: Str) -> read Walker {
   @neighborhood.walkers.get(name) else fail Refusal.not_a_resident
-}
-
-// The order for a unit to halt just short of a crossing, or else where it is.
-pub fn Game.halt_order(self, act: Act, beats: HaltBeats, before: Crossing?) -> Order {
-  spec front = @parade().unit(act).front
-  claim result is :halt(halt) and halt.beats == beats and match before {
-    some(crossing) => (front + halt.after_paces + 1) % town.lap == crossing.pace
-    none => halt.after_paces == 0
-  }
-
-  crossing = before else return :halt(Halt { after_paces: 0, beats })
-  after_paces = town.paces_between(@parade().unit(act).front, crossing.pace - 1)
-  :halt(Halt { after_paces, beats })
-}
-
-// Fails just as giving the order would.
-pub fn Game.check_order(self, act: Act, order: Order) { _ = @parade_after(act, order) }
-
-fn Game.parade_after(self, act: Act, order: Order) -> Parade {
-  ordered = @neighborhood.parade_after(act, order) catch refusal { fail Refusal.street(refusal) }
-  if @first_late(ordered) is some(name) { fail Refusal.breaks_promise(name) }
-  ordered
 }
 
 // The first resident, alphabetically, whom this parade would keep past their promised beat.
@@ -293,45 +169,6 @@ fn Game.first_late(self, parade: Parade) -> Text? {
   }
 
   first
-}
-
-pub fn Game.give_order(edit self, act: Act, order: Order) {
-  // An order is carried out exactly when the unit can obey it, it closes no gap on anyone, and it
-  // leaves everyone who has a promise in time.
-  claim if (old self).parade().with_order(act, order) returns ordered
-      and (every _, walker in old @neighborhood.walkers { is_safe(walker, ordered) })
-      and keeps_promises(old self, ordered) {
-    succeeds and @parade() == ordered
-  } else {
-    fails and @parade() == (old self).parade()
-  }
-
-  claim identical(@neighborhood.walkers, old @neighborhood.walkers)
-
-  // A new halt or turn is never an abandoned one. Any other that was abandoned still is.
-  claim every other: Act {
-    has_abandoned_halt(self, other)
-      == (has_abandoned_halt(old self, other)
-        and not (succeeds and other == act and order is :halt(_) | :go | :call_off_both))
-  }
-
-  claim every other: Act {
-    has_abandoned_turn(self, other)
-      == (has_abandoned_turn(old self, other)
-        and not (succeeds and other == act and order is :turn(_) | :call_off_turn | :call_off_both))
-  }
-
-  @check_order(act, order)
-  @neighborhood.give_order(act, order) catch refusal { fail Refusal.street(refusal) }
-  edit left = @abandoned.get(act) else return
-  match order {
-    :halt(_) | :go => left.halt = none
-    :turn(_) | :call_off_turn => left.turn = none
-    :call_off_both => {
-      left.halt = none
-      left.turn = none
-    }
-  }
 }
 
 // A `cross` for the crossing that a resident is on would take them straight back. A route may mean
@@ -768,14 +605,6 @@ spec fn is_fair(before: Game, after: Game, name: Text, place: Place?) -> Bool {
   }
 }
 
-spec fn has_no_marshal(game: Game, act: Act) -> Bool {
-  every _, player in game.players { player.role != :marshal(act) }
-}
-
-spec fn resident_count(game: Game) -> Int {
-  game.players.values().count(player => player.role is :resident(_))
-}
-
 spec fn total_of(game: Game, name: Text) -> Int {
   player = game.players.get(name) else return 0
   player.errand_points + player.show_points
@@ -866,13 +695,6 @@ spec fn is_late(game: Game, name: Text, parade: Parade) -> Bool {
 
 spec fn keeps_promises(game: Game, parade: Parade) -> Bool {
   every name, _ in game.promises { not is_late(game, name, parade) }
-}
-
-// Whether the unit can obey the order, and it would close no gap and break no promise.
-spec fn is_allowed(game: Game, act: Act, order: Order) -> Bool {
-  game.parade().with_order(act, order) returns ordered
-    and (every _, walker in game.neighborhood.walkers { is_safe(walker, ordered) })
-    and keeps_promises(game, ordered)
 }
 
 // Whether the route is the resident's plan, and no marshal has left since it became so.
