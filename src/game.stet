@@ -1,5 +1,5 @@
 // The whole game as one value, which changes by a player's command or by a beat.
-part game/call_offs, game/joining, game/orders
+part game/call_offs, game/joining, game/orders, game/promises, game/routes
 
 import random { Rng }
 import ./deadline
@@ -18,10 +18,6 @@ pub type Role = marshal(Act) | resident(Errand)
 pub data Player { role: Role, errand_points: Int = 0, show_points: Int = 0 }
 
 pub fn Player.score(self) -> Int { @errand_points + @show_points }
-
-// The resident will have handed over their load by beat `due`, and then the marshal earns `bonus`.
-// `marshal` is none once they have left, since anyone with their name is then another player.
-pub data Promise { due: Int, marshal: Text?, bonus: Int }
 
 // Something that happened to a resident.
 pub type Event =
@@ -149,162 +145,6 @@ pub fn Game.errand_of(self, name: Str) -> Errand {
 
 pub fn Game.walker_of(self, name: Str) -> read Walker {
   @neighborhood.walkers.get(name) else fail Refusal.not_a_resident
-}
-
-// The first resident, alphabetically, whom this parade would keep past their promised beat.
-fn Game.first_late(self, parade: Parade) -> Text? {
-  claim (result is none) == keeps_promises(self, parade)
-  claim if result is some(first) {
-    is_late(self, first, parade) and every name, _ in @promises {
-      if is_late(self, name, parade) { first <= name }
-    }
-  }
-
-  last_due = try @promises.map((_, promise) => promise.due).max()
-  outlook = Forecast(parade, last_due - @beat)
-  var first: Text? = none
-  for name, promise in @promises {
-    if deadline.is_met(@neighborhood.walkers[name], outlook, promise.due - @beat) { continue }
-    if name <= (first else name) { first = name }
-  }
-
-  first
-}
-
-// A `cross` for the crossing that a resident is on would take them straight back. A route may mean
-// that, so `direct` allows it, but someone who types it has only repeated themselves.
-pub fn Game.check_is_not_crossing(self, name: Str, crossing: Crossing) {
-  if @walker_of(name).spot is :street(passage) and passage.crossing == crossing {
-    fail Refusal.already_crossing(crossing)
-  }
-}
-
-// Replaces a resident's plans, and so ends any promise to them.
-pub fn Game.direct(edit self, name: Str, legs: [Leg]) {
-  claim leaves_the_rest_alone(old self, self, name)
-
-  // Any plans that a resident can carry out become theirs.
-  claim succeeds
-    == ((old @neighborhood.walkers).get(name) is some(walker)
-      and legs_join(legs, walker.footing().0))
-  claim if succeeds { @neighborhood.walkers[name].legs == legs }
-
-  claim every other: Text {
-    @promises.get(other)
-      == if succeeds and other == name { none } else { (old @promises).get(other) }
-  }
-
-  if not @neighborhood.walkers.has(name) { fail Refusal.not_a_resident }
-  @neighborhood.direct(name, legs) catch refusal { fail Refusal.street(refusal) }
-  @promises.swap_remove(name)
-  @routes.swap_remove(name)
-}
-
-// As `direct`, but any order that has been left by now will stay for as long as the route needs it.
-fn Game.set_on_route(edit self, name: Str, route: Route) {
-  claim leaves_the_rest_alone(old self, self, name)
-  claim every other: Text {
-    if other != name { @promises.get(other) == (old @promises).get(other) }
-  }
-
-  @direct(name, route.legs())
-  @routes[name] = @departures
-}
-
-// Sets a resident on the suggested route. A promise is kept if that leads to the errand's end.
-pub fn Game.follow(edit self, name: Str, place: Place?) -> Route {
-  claim leaves_the_rest_alone(old self, self, name)
-  claim every other: Text {
-    @promises.get(other)
-      == if succeeds and other == name and is_detour(old self, name, place) {
-        none
-      } else {
-        (old @promises).get(other)
-      }
-  }
-
-  claim if succeeds {
-    is_set_on(self, name, result) and @is_on_best_route(name, place)
-  }
-
-  route = @route_for(name, place)
-  promise = if route.destination == @errand_of(name).to { @promises.get(name) } else { none }
-  @set_on_route(name, route)
-  if promise is some(kept) {
-    if @beat + route.arrives > kept.due { panic("the quickest route is no slower than the last") }
-    proof deadline.route_is_in_time(@neighborhood.walkers[name], route, @parade(), kept.due - @beat)
-    @promises[name] = kept
-  }
-
-  route
-}
-
-// The route leads to the place that's given, or else to where the resident's errand does.
-pub fn Game.route_for(self, name: Str, place: Place?) -> Route {
-  // It's planned for this resident's spot and load, and for the parade as it is.
-  claim if succeeds {
-    @neighborhood.walkers.get(name) is some(resident)
-      and route.leads_there(result, route.footing_of(resident), @parade(), resident.load)
-      and @players[name].role is :resident(errand)
-      and result.destination
-        == (place else if resident.load == :nothing { errand.from } else { errand.to })
-  }
-
-  walker = @walker_of(name)
-  destination = place else @errand_of(name).goal(walker.load)
-  route.quickest(@parade(), walker, destination) else fail Refusal.no_route
-}
-
-pub fn Game.ask(edit self, name: Str) {
-  if @walker_of(name).load == :nothing { fail Refusal.no_load }
-  if @requests.has(name) or @promises.has(name) { fail Refusal.already_asked }
-  @requests.push(name)
-}
-
-// Orders the marshal's best halt for a resident who has asked, and sends the resident on their way.
-pub fn Game.grant(edit self, marshal: Str, name: Str) -> Offer {
-  // It makes one promise, in this marshal's name, to someone who had asked and had none.
-  claim every other: Text {
-    if fails or other != name { @promises.get(other) == (old @promises).get(other) }
-  }
-
-  claim if succeeds {
-    (old @requests).has(name)
-      and not (old @promises).has(name)
-      and @promises.get(name) is some(promise)
-      and @players[name].role is :resident(errand)
-      and promise.marshal == marshal
-      and promise.due == @beat + result.route.arrives
-      and promise.bonus == min(result.saving, errand.kind.points)
-  }
-
-  claim if succeeds {
-    @players[marshal].role is :marshal(unit) and not has_abandoned_halt(self, unit)
-  }
-
-  claim if succeeds { is_set_on(self, name, result.route) }
-  claim every other: Text {
-    if other != name {
-      @routes.get(other) == (old @routes).get(other)
-        and identical(@neighborhood.walkers.get(other), (old @neighborhood.walkers).get(other))
-    }
-  }
-
-  act = @act_of(marshal)
-  if not @requests.has(name) { fail Refusal.has_not_asked(name) }
-  granted = offer.best(self, act, name) else fail Refusal.no_halt_helps(name)
-  @give_order(act, @halt_order(act, granted.beats, granted.before))
-  @set_on_route(name, granted.route)
-  @requests.retain(asker => asker != name)
-  bonus = min(granted.saving, @errand_of(name).kind.points)
-  proof deadline.route_is_in_time(
-    @neighborhood.walkers[name],
-    granted.route,
-    @parade(),
-    granted.route.arrives,
-  )
-  @promises[name] = Promise { due: @beat + granted.route.arrives, marshal, bonus }
-  granted
 }
 
 // Moves the game on by a beat, and returns what happened to whom.
@@ -645,67 +485,6 @@ spec fn marshals_were_paid(before: Game, after: Game, kept: Map<Text, Promise>) 
 
 spec fn has_load(neighborhood: Neighborhood, name: Text) -> Bool {
   neighborhood.walkers.get(name) is some(walker) and walker.load != :nothing
-}
-
-// Whether the walker has the errand's load, calls nowhere but at its end, and is there within
-// `beats`.
-spec fn is_on_course(walker: Walker, errand: Errand, parade: Parade, beats: Int) -> Bool {
-  walker.load == errand.kind.load
-    and calls_only_at(walker.legs, errand.to)
-    and deadline.is_in_time(walker, parade, beats)
-}
-
-spec fn calls_only_at(legs: [Leg], place: Place) -> Bool {
-  opaque
-
-  every leg in legs { leg is :cross(_) or leg == :walk(place) }
-}
-
-proof fn stays_on_course(
-  before: Walker,
-  after: Walker,
-  progress: Progress?,
-  errand: Errand,
-  parade: Parade,
-  beats: Int,
-) {
-  require is_on_course(before, errand, parade, beats),
-    is_step(before, after, progress, parade.next())
-
-  claim if progress is some(:arrived(place)) {
-    place == errand.to
-  } else {
-    is_on_course(after, errand, parade.next(), beats - 1)
-  }
-
-  deadline.stays_in_time(before, after, progress, parade, beats)
-}
-
-// Whether a place is named, and it isn't the end of the resident's errand.
-spec fn is_detour(game: Game, name: Text, place: Place?) -> Bool {
-  game.players.get(name)?.role is some(:resident(errand)) and (place else errand.to) != errand.to
-}
-
-// Whether the resident has a promise, and with this parade their crossings would take too long.
-spec fn is_late(game: Game, name: Text, parade: Parade) -> Bool {
-  game.promises.get(name) is some(promise)
-    and game.neighborhood.walkers.get(name) is some(walker)
-    and not deadline.is_in_time(walker, parade, promise.due - game.beat)
-}
-
-spec fn keeps_promises(game: Game, parade: Parade) -> Bool {
-  every name, _ in game.promises { not is_late(game, name, parade) }
-}
-
-// Whether the route is the resident's plan, and no marshal has left since it became so.
-spec fn is_set_on(game: Game, name: Text, taken: Route) -> Bool {
-  game.neighborhood.walkers.get(name) is some(walker)
-    and route.are_legs_of(walker.legs, taken)
-    and game.routes.get(name) == game.departures
-}
-
-pub spec fn Game.is_on_best_route(self, name: Text, place: Place?) -> Bool {
-  @route_for(name, place) returns best and is_set_on(self, name, best)
 }
 
 // Whether the parade, the show, its points and everyone's spot and plans are as they were.
