@@ -1,5 +1,5 @@
 // The whole game as one value, which changes by a player's command or by a beat.
-part game/call_offs, game/joining, game/orders, game/promises, game/routes
+part game/call_offs, game/errands, game/joining, game/orders, game/pay, game/promises, game/routes
 
 import random { Rng }
 import ./deadline
@@ -18,12 +18,6 @@ pub type Role = marshal(Act) | resident(Errand)
 pub data Player { role: Role, errand_points: Int = 0, show_points: Int = 0 }
 
 pub fn Player.score(self) -> Int { @errand_points + @show_points }
-
-// Something that happened to a resident.
-pub type Event =
-  | moved(Progress)
-  | collected(Errand)
-  | finished(done: Errand, next: Errand, kept: Promise?)
 
 pub type Refusal =
   | name_taken
@@ -111,18 +105,6 @@ pub fn Game.parade(self) -> Parade { @neighborhood.parade }
 
 pub fn Game.player(self, name: Str) -> read Player {
   @players.get(name) else panic("only a player who has joined gives commands")
-}
-
-// The players' names, from the highest total down, and in alphabetical order where totals tie.
-pub fn Game.ranking(self) -> List<Text> {
-  claim is_permutation(result, @players.keys())
-  claim every lower in 0..result.size {
-    every higher in 0..lower {
-      total_of(self, result[higher]) >= total_of(self, result[lower])
-    }
-  }
-
-  @players.keys().sorted_by(name => (-@player(name).score(), name[..]))
 }
 
 pub fn Game.marshal_of(self, act: Act) -> Text? {
@@ -281,130 +263,6 @@ fn Game.move_on(edit self) -> (Map<Text, Progress>, Map<Text, Promise>) {
   (news, kept)
 }
 
-fn Game.pay_cheer(edit self, cheer: Int) {
-  claim every name: Text { @players.has(name) == (old @players).has(name) }
-  claim every name, was in old @players {
-    @players[name].role == was.role
-      and @players[name].errand_points == was.errand_points
-      and @players[name].show_points == was.show_points + cheer
-  }
-
-  claim residents_points(self) == residents_points(old self)
-
-  for _, edit player in @players { player.show_points += cheer }
-}
-
-fn Game.pay_bonuses(edit self, kept: Map<Text, Promise>) {
-  claim every name: Text { @players.has(name) == (old @players).has(name) }
-  claim every name, was in old @players {
-    @players[name].role == was.role
-      and @players[name].show_points == was.show_points
-      and @players[name].errand_points
-        == was.errand_points + if was.role is :marshal(_) { bonuses_of(name, kept) } else { 0 }
-  }
-
-  claim residents_points(self) == residents_points(old self)
-
-  promises = kept.values()
-  for name, edit player in @players {
-    if player.role is not :marshal(_) { continue }
-    player.errand_points += promises.sum(promise => if promise.marshal == name {
-      promise.bonus
-    } else {
-      0
-    })
-  }
-}
-
-fn Game.run_errands(
-  edit self,
-  news: Map<Text, Progress>,
-  kept: Map<Text, Promise>,
-) -> List<(Text, Event)> {
-  proved require every name, progress in news {
-    if progress is :arrived(_) { not @promises.has(name) }
-  }
-
-  claim every name, _ in old @players {
-    is_fair(old self, self, name, place_reached(news.get(name)))
-  }
-
-  claim marshals_got_half(old self, self), only_errands_changed(old self, self)
-
-  var events = List<(Text, Event)>()
-  for name, progress in news {
-    invariant marshals_got_half(old self, self) and only_errands_changed(old self, self)
-    invariant every other, _ in old @players {
-      is_fair(
-        old self,
-        self,
-        other,
-        if _rest.has(other) { none } else { place_reached(news.get(other)) },
-      )
-    }
-
-    event = if progress is :arrived(place) { @call_in(name, place, kept.get(name)) } else { none }
-    events.push((name, event else :moved(progress)))
-  }
-
-  events
-}
-
-// Picks up or hands over the resident's load, if this is where their errand leads.
-fn Game.call_in(edit self, name: Str, place: Place, kept: Promise?) -> Event? {
-  proved require not @promises.has(name)
-
-  claim every other, _ in old @players {
-    is_fair(old self, self, other, if other == name { place } else { none })
-  }
-
-  claim marshals_got_half(old self, self), only_errands_changed(old self, self)
-
-  :resident(current) = @player(name).role else panic("only residents walk")
-  load = @neighborhood.walkers[name].load
-  if place != current.goal(load) { return none }
-  if load == :nothing {
-    @neighborhood.set_load(name, current.kind.load)
-    return :collected(current)
-  }
-
-  next = errand.deal(edit @rng, @neighborhood.parade, current)
-  @neighborhood.set_load(name, :nothing)
-  @requests.retain(asker => asker != name)
-  @players[name].role = :resident(next)
-  prove residents_points(self) == residents_points(old self)
-  prove every other: Text {
-    if other != name { load_of(self, other) == load_of(old self, other) }
-  }
-
-  prove only_errands_changed(old self, self)
-  @pay_errand(name, current.kind.points)
-  prove is_fair(old self, self, name, place)
-  :finished(current, next, kept)
-}
-
-// The marshals share in every errand, which is their reason to open gaps.
-fn Game.pay_errand(edit self, runner: Str, points: Int) {
-  claim if (old @players)[runner].role is :resident(_) {
-    residents_points(self) == residents_points(old self) + points
-  }
-
-  claim every name: Text { @players.has(name) == (old @players).has(name) }
-  claim every name, was in old @players {
-    @players[name].role == was.role
-      and @players[name].show_points == was.show_points
-      and @players[name].errand_points
-        == was.errand_points
-          + (if name == runner { points } else { 0 })
-          + (if was.role is :marshal(_) { points / 2 } else { 0 })
-  }
-
-  @players[runner].errand_points += points
-  for _, edit player in @players {
-    if player.role is :marshal(_) { player.errand_points += points / 2 }
-  }
-}
-
 // The place at whose door a walk ended on this beat. Passing a door doesn't count.
 spec fn end_of_walk(before: Walker, after: Walker) -> Place? {
   if before.spot is :pavement(_)
@@ -422,78 +280,8 @@ spec fn place_reached(progress: Progress?) -> Place? {
 
 spec fn with_load(walker: Walker, load: Load) -> Walker { Walker { ..walker, load } }
 
-spec fn load_of(game: Game, name: Text) -> Load {
-  game.neighborhood.walkers.get(name)?.load else :nothing
-}
-
-// Whether a player's errand, load and pay changed as they should, given where they called in.
-spec fn is_fair(before: Game, after: Game, name: Text, place: Place?) -> Bool {
-  was = before.players.get(name) else return false
-  now = after.players.get(name) else return false
-  :resident(errand) = was.role else return now.role == was.role
-  had = load_of(before, name)
-  if had == errand.kind.load and place == errand.to {
-    now.errand_points == was.errand_points + errand.kind.points
-      and load_of(after, name) == :nothing
-      and now.role is :resident(next)
-      and next.kind != errand.kind
-  } else {
-    now.errand_points == was.errand_points
-      and now.role == was.role
-      and load_of(after, name)
-        == if had == :nothing and place == errand.from { errand.kind.load } else { had }
-  }
-}
-
-spec fn total_of(game: Game, name: Text) -> Int {
-  player = game.players.get(name) else return 0
-  player.errand_points + player.show_points
-}
-
-spec fn residents_points(game: Game) -> Int {
-  game.players.values()
-    .sum(player => if player.role is :resident(_) { player.errand_points } else { 0 })
-}
-
-// Whether each marshal gained half of what the residents did between them.
-spec fn marshals_got_half(before: Game, after: Game) -> Bool {
-  every name, was in before.players {
-    if was.role is :marshal(_) {
-      after.players.get(name) is some(now)
-        and now.role == was.role
-        and 2 * (now.errand_points - was.errand_points)
-          == residents_points(after) - residents_points(before)
-    }
-  }
-}
-
-spec fn bonuses_of(marshal: Text, kept: Map<Text, Promise>) -> Int {
-  kept.values().sum(promise => if promise.marshal == marshal { promise.bonus } else { 0 })
-}
-
-// The same, but each marshal also gained the bonuses of those of these promises that are theirs.
-spec fn marshals_were_paid(before: Game, after: Game, kept: Map<Text, Promise>) -> Bool {
-  every name, was in before.players {
-    if was.role is :marshal(_) {
-      after.players.get(name) is some(now)
-        and now.role == was.role
-        and 2 * (now.errand_points - was.errand_points - bonuses_of(name, kept))
-          == residents_points(after) - residents_points(before)
-    }
-  }
-}
-
 spec fn has_load(neighborhood: Neighborhood, name: Text) -> Bool {
   neighborhood.walkers.get(name) is some(walker) and walker.load != :nothing
-}
-
-// Whether the parade, the show, its points and everyone's spot and plans are as they were.
-spec fn only_errands_changed(before: Game, after: Game) -> Bool {
-  after.show == before.show and after.parade() == before.parade() and every name: Text {
-    after.players.get(name)?.show_points == before.players.get(name)?.show_points
-      and after.neighborhood.walkers.get(name)?.spot == before.neighborhood.walkers.get(name)?.spot
-      and after.neighborhood.walkers.get(name)?.legs == before.neighborhood.walkers.get(name)?.legs
-  }
 }
 
 // Whether the parade and everyone but this player are as they were.
