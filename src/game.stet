@@ -84,7 +84,23 @@ pub type Game {
     pay_errand,
     pay_bonuses,
     pay_cheer,
-  ] { is_no_further(old self, self) }
+  ] {
+    @show == old @show
+      and (every name, player in @players {
+        if (old @players).get(name) is some(was) {
+          player == was
+        } else {
+          player.errand_points == 0 and player.show_points == 0
+        }
+      })
+      and every name, walker in @neighborhood.walkers {
+        if (old @neighborhood.walkers).get(name) is some(was) {
+          walker.load == was.load and walker.spot == was.spot
+        } else {
+          walker.load == :nothing
+        }
+      }
+  }
 
   // Each of these says what it does to promises and routes, and nothing else touches either.
   claim every method except [tick, move_on, grant, direct, set_on_route, follow, remove_player] {
@@ -93,7 +109,10 @@ pub type Game {
 
   // Only a marshal's leaving makes an order abandoned.
   claim every method except [remove_player] {
-    abandons_nothing(old self, self) and @departures == old @departures
+    @departures == old @departures and every unit: Act {
+      (has_abandoned_halt(old self, unit) or not has_abandoned_halt(self, unit))
+        and (has_abandoned_turn(old self, unit) or not has_abandoned_turn(self, unit))
+    }
   }
 
   // A route that's taken now counts on every order that has been left, and on none that's left
@@ -148,23 +167,4 @@ spec fn leaves_the_rest_alone(before: Game, after: Game, name: Str) -> Bool {
         and after.routes.get(other) == before.routes.get(other)
         and after.neighborhood.walkers.get(other) == before.neighborhood.walkers.get(other))
   }
-}
-
-// Whether the show and everyone's points, errand, load and spot are as they were, or are new.
-spec fn is_no_further(before: Game, after: Game) -> Bool {
-  after.show == before.show
-    and (every name, player in after.players {
-      if before.players.get(name) is some(was) {
-        player == was
-      } else {
-        player.errand_points == 0 and player.show_points == 0
-      }
-    })
-    and every name, walker in after.neighborhood.walkers {
-      if before.neighborhood.walkers.get(name) is some(was) {
-        walker.load == was.load and walker.spot == was.spot
-      } else {
-        walker.load == :nothing
-      }
-    }
 }

@@ -44,7 +44,7 @@ pub fn Game.tick(edit self) -> List<(Text, Event)> {
   claim marshals_were_paid(
     old self,
     self,
-    (old @promises).filter((name, _) => not @promises.has(name)),
+    (old @promises).filter((name, _) => not @promises.has(name)).values(),
   )
 
   // Everyone gets the same for the show, and nothing unless it's unbroken.
@@ -61,13 +61,13 @@ pub fn Game.tick(edit self) -> List<(Text, Event)> {
     has_load(@neighborhood, name) == (place_reached(news.get(name)) is none)
   }
 
-  prove marshals_got_half(old self, self)
+  prove marshals_were_paid(old self, self, kept: [])
   prove every name, was in old @players { @players[name].show_points == was.show_points }
   @pay_bonuses(kept)
-  prove marshals_were_paid(old self, self, kept)
+  prove marshals_were_paid(old self, self, kept.values())
   prove every name, was in old @players { @players[name].show_points == was.show_points }
   @pay_cheer(@show.judge(parade_before, @neighborhood.parade))
-  prove marshals_were_paid(old self, self, kept)
+  prove marshals_were_paid(old self, self, kept.values())
   prove every name, before in old @neighborhood.walkers {
     is_step(before, with_load(@neighborhood.walkers[name], before.load), news.get(name), @parade())
   }

@@ -17,13 +17,6 @@ spec fn has_abandoned_turn(game: Game, act: Act) -> Bool {
     and game.parade().unit(act).turn is not none
 }
 
-spec fn abandons_nothing(before: Game, after: Game) -> Bool {
-  every act: Act {
-    (has_abandoned_halt(before, act) or not has_abandoned_halt(after, act))
-      and (has_abandoned_turn(before, act) or not has_abandoned_turn(after, act))
-  }
-}
-
 // Calls off as much of a unit's abandoned orders as nobody needs. If there was any, it returns the
 // marshal who left.
 pub fn Game.call_off(edit self, act: Act) -> Text? {

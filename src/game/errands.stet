@@ -20,11 +20,11 @@ fn Game.run_errands(
     is_fair(old self, self, name, place_reached(news.get(name)))
   }
 
-  claim marshals_got_half(old self, self), only_errands_changed(old self, self)
+  claim marshals_were_paid(old self, self, kept: []), only_errands_changed(old self, self)
 
   var events = List<(Text, Event)>()
   for name, progress in news {
-    invariant marshals_got_half(old self, self) and only_errands_changed(old self, self)
+    invariant marshals_were_paid(old self, self, kept: []) and only_errands_changed(old self, self)
     invariant every other, _ in old @players {
       is_fair(
         old self,
@@ -49,7 +49,7 @@ fn Game.call_in(edit self, name: Str, place: Place, kept: Promise?) -> Event? {
     is_fair(old self, self, other, if other == name { place } else { none })
   }
 
-  claim marshals_got_half(old self, self), only_errands_changed(old self, self)
+  claim marshals_were_paid(old self, self, kept: []), only_errands_changed(old self, self)
 
   :resident(current) = @player(name).role else panic("only residents walk")
   load = @neighborhood.walkers[name].load

@@ -34,7 +34,8 @@ fn Game.pay_bonuses(edit self, kept: Map<Text, Promise>) {
     @players[name].role == was.role
       and @players[name].show_points == was.show_points
       and @players[name].errand_points
-        == was.errand_points + if was.role is :marshal(_) { bonuses_of(name, kept) } else { 0 }
+        == was.errand_points
+          + if was.role is :marshal(_) { bonuses_of(name, kept.values()) } else { 0 }
   }
 
   claim residents_points(self) == residents_points(old self)
@@ -50,24 +51,13 @@ fn Game.pay_bonuses(edit self, kept: Map<Text, Promise>) {
   }
 }
 
-spec fn bonuses_of(marshal: Text, kept: Map<Text, Promise>) -> Int {
-  kept.values().sum(promise => if promise.marshal == marshal { promise.bonus } else { 0 })
+spec fn bonuses_of(marshal: Text, kept: [Promise]) -> Int {
+  kept.sum(promise => if promise.marshal == marshal { promise.bonus } else { 0 })
 }
 
-// Whether each marshal gained half of what the residents did between them.
-spec fn marshals_got_half(before: Game, after: Game) -> Bool {
-  every name, was in before.players {
-    if was.role is :marshal(_) {
-      after.players.get(name) is some(now)
-        and now.role == was.role
-        and 2 * (now.errand_points - was.errand_points)
-          == residents_points(after) - residents_points(before)
-    }
-  }
-}
-
-// The same, but each marshal also gained the bonuses of those of these promises that are theirs.
-spec fn marshals_were_paid(before: Game, after: Game, kept: Map<Text, Promise>) -> Bool {
+// Whether each marshal gained half of what the residents did between them, and the bonus of each
+// promise of theirs in `kept`.
+spec fn marshals_were_paid(before: Game, after: Game, kept: [Promise]) -> Bool {
   every name, was in before.players {
     if was.role is :marshal(_) {
       after.players.get(name) is some(now)
