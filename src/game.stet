@@ -49,10 +49,9 @@ pub type Game {
   pub readonly show: Show = Show(),
   pub readonly requests: List<Text> = [],  // who has asked for a gap, oldest first
   pub readonly promises: Map<Text, Promise> = Map(),
+  pub readonly era: Era = Era { marshals_gone: 0 },
   pub readonly abandoned: Map<Act, Abandoned> = Map(),
-  pub readonly departures: Int = 0,  // how many times a marshal has left
-  // who is following a route, and how many departures there had been when they were set on it
-  pub readonly routes: Map<Text, Int> = Map(),
+  pub readonly on_route_since: Map<Text, Era> = Map(),  // for those who follow a suggested route
   rng: Rng,
 }
   // The walkers are the residents, and each has either no load or the one that their errand names.
@@ -104,26 +103,23 @@ pub type Game {
 
   // Each of these says what it does to promises and routes, and nothing else touches either.
   claim every method except [tick, move_on, grant, direct, set_on_route, follow, remove_player] {
-    identical(@promises, old @promises) and identical(@routes, old @routes)
+    identical(@promises, old @promises) and identical(@on_route_since, old @on_route_since)
   }
 
   // Only a marshal's leaving makes an order abandoned.
-  claim every method except [remove_player] {
-    @departures == old @departures and every unit: Act {
+  claim every method except [remove_player, abandon_orders] {
+    @era == old @era and every unit: Act {
       (has_abandoned_halt(old self, unit) or not has_abandoned_halt(self, unit))
         and (has_abandoned_turn(old self, unit) or not has_abandoned_turn(self, unit))
     }
   }
 
-  // A route that's taken now counts on every order that has been left, and on none that's left
-  // later.
-  claim every _, left in @abandoned {
-    (left.halt else @departures) <= @departures and (left.turn else @departures) <= @departures
+  // A route that's taken now counts on every abandoned order, and on none that's abandoned later.
+  claim every _, orders in @abandoned {
+    (orders.halt_since else @era) <= @era and (orders.turn_since else @era) <= @era
   }
 
-  claim every name, departures in @routes {
-    departures <= @departures and @neighborhood.walkers.has(name)
-  }
+  claim every name, since in @on_route_since { since <= @era and @neighborhood.walkers.has(name) }
 
 pub fn Game.new(seed: Int) -> Game { Game { rng: random.new(seed) } }
 
@@ -164,7 +160,7 @@ spec fn leaves_the_rest_alone(before: Game, after: Game, name: Str) -> Bool {
   after.parade() == before.parade() and every other: Text {
     other == name
       or (after.players.get(other) == before.players.get(other)
-        and after.routes.get(other) == before.routes.get(other)
+        and after.on_route_since.get(other) == before.on_route_since.get(other)
         and after.neighborhood.walkers.get(other) == before.neighborhood.walkers.get(other))
   }
 }

@@ -180,7 +180,7 @@ fn State.follow(edit self, name: Str, place: Place?) -> Route {
 }
 
 fn State.direct(edit self, name: Str, legs: [Leg]) {
-  had_route = @game.routes.has(name)
+  had_route = @game.on_route_since.has(name)
   @game.direct(name, legs)
 
   // No other plans can keep an abandoned order, and trying them all is slow.

@@ -32,9 +32,9 @@ pub fn Game.tick(edit self) -> List<(Text, Event)> {
 
   // A route lasts until its walk ends.
   claim every name, before in old @neighborhood.walkers {
-    @routes.get(name)
+    @on_route_since.get(name)
       == if end_of_walk(before, @neighborhood.walkers[name]) is none {
-        (old @routes).get(name)
+        (old @on_route_since).get(name)
       } else {
         none
       }
@@ -113,8 +113,12 @@ fn Game.move_on(edit self) -> (Map<Text, Progress>, Map<Text, Promise>) {
   }
 
   claim every name: Text {
-    @routes.get(name)
-      == if place_reached(result.0.get(name)) is none { (old @routes).get(name) } else { none }
+    @on_route_since.get(name)
+      == if place_reached(result.0.get(name)) is none {
+        (old @on_route_since).get(name)
+      } else {
+        none
+      }
   }
 
   claim result.1.values() == (old @promises).filter((name, _) => not @promises.has(name)).values()
@@ -144,7 +148,7 @@ fn Game.move_on(edit self) -> (Map<Text, Progress>, Map<Text, Promise>) {
 
   kept = @promises.filter((name, _) => news.get(name) is some(:arrived(_)))
   @promises.retain((name, _) => not kept.has(name))
-  @routes.retain((name, _) => news.get(name) is not some(:arrived(_)))
+  @on_route_since.retain((name, _) => news.get(name) is not some(:arrived(_)))
   (news, kept)
 }
 

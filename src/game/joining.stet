@@ -59,21 +59,22 @@ spec fn resident_count(game: Game) -> Int {
   game.players.values().count(player => player.role is :resident(_))
 }
 
-// A marshal's orders are left for `call_off`, since someone may still need the gap that they make.
+// A marshal's orders stand until `call_off`, since someone may still need the gap that they make.
 pub fn Game.remove_player(edit self, name: Str) {
   claim leaves_the_rest_alone(old self, self, name)
   claim not @players.has(name)
 
   // A marshal abandons all of their own unit's orders, and no other's.
-  claim @departures
-    == old @departures + if (old @players).get(name)?.role is some(:marshal(_)) { 1 } else { 0 }
+  claim @era.marshals_gone
+    == old @era.marshals_gone
+      + if (old @players).get(name)?.role is some(:marshal(_)) { 1 } else { 0 }
   claim every act: Act {
     @abandoned.get(act)
       == if (old @players).get(name)?.role == :marshal(act) {
         Abandoned {
           marshal: name,
-          halt: (old @abandoned).get(act)?.halt else @departures,
-          turn: (old @abandoned).get(act)?.turn else @departures,
+          halt_since: (old @abandoned).get(act)?.halt_since else @era,
+          turn_since: (old @abandoned).get(act)?.turn_since else @era,
         }
       } else {
         (old @abandoned).get(act)
@@ -91,20 +92,11 @@ pub fn Game.remove_player(edit self, name: Str) {
       }
   }
 
-  if @players.get(name)?.role is some(:marshal(act)) {
-    // An order that an earlier marshal left keeps its number, and so the routes that count on it.
-    @departures += 1
-    @abandoned[act] = Abandoned {
-      marshal: name,
-      halt: @abandoned.get(act)?.halt else @departures,
-      turn: @abandoned.get(act)?.turn else @departures,
-    }
-  }
-
+  if @players.get(name)?.role is some(:marshal(act)) { @abandon_orders(act, name) }
   @players.swap_remove(name)
   @neighborhood.remove_walker(name)
   @promises.swap_remove(name)
-  @routes.swap_remove(name)
+  @on_route_since.swap_remove(name)
   @requests.retain(asker => asker != name)
   for _, edit promise in @promises {
     if promise.marshal == name { promise.marshal = none }

@@ -58,13 +58,5 @@ pub fn Game.give_order(edit self, act: Act, order: Order) {
 
   @check_order(act, order)
   @neighborhood.give_order(act, order) catch refusal { fail Refusal.street(refusal) }
-  edit left = @abandoned.get(act) else return
-  match order {
-    :halt(_) | :go => left.halt = none
-    :turn(_) | :call_off_turn => left.turn = none
-    :call_off_both => {
-      left.halt = none
-      left.turn = none
-    }
-  }
+  if edit @abandoned.get(act) is some(orders) { orders.supersede(order) }
 }

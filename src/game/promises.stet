@@ -35,7 +35,7 @@ pub fn Game.grant(edit self, marshal: Str, name: Str) -> Offer {
   claim if succeeds { is_set_on(self, name, result.route) }
   claim every other: Text {
     if other != name {
-      @routes.get(other) == (old @routes).get(other)
+      @on_route_since.get(other) == (old @on_route_since).get(other)
         and identical(@neighborhood.walkers.get(other), (old @neighborhood.walkers).get(other))
     }
   }

@@ -43,10 +43,10 @@ pub fn Game.direct(edit self, name: Str, legs: [Leg]) {
   if not @neighborhood.walkers.has(name) { fail Refusal.not_a_resident }
   @neighborhood.direct(name, legs) catch refusal { fail Refusal.street(refusal) }
   @promises.swap_remove(name)
-  @routes.swap_remove(name)
+  @on_route_since.swap_remove(name)
 }
 
-// As `direct`, but any order that has been left by now will stay for as long as the route needs it.
+// As `direct`, but any order that's abandoned by now will stay for as long as the route needs it.
 fn Game.set_on_route(edit self, name: Str, route: Route) {
   claim leaves_the_rest_alone(old self, self, name)
   claim every other: Text {
@@ -54,14 +54,14 @@ fn Game.set_on_route(edit self, name: Str, route: Route) {
   }
 
   @direct(name, route.legs())
-  @routes[name] = @departures
+  @on_route_since[name] = @era
 }
 
 // Whether the route is the resident's plan, and no marshal has left since it became so.
 spec fn is_set_on(game: Game, name: Text, taken: Route) -> Bool {
   game.neighborhood.walkers.get(name) is some(walker)
     and route.are_legs_of(walker.legs, taken)
-    and game.routes.get(name) == game.departures
+    and game.on_route_since.get(name) == game.era
 }
 
 // Sets a resident on the suggested route. A promise is kept if that leads to the errand's end.

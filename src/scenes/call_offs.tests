@@ -164,7 +164,7 @@ test "a halt that was kept for a promise is called off as soon as she gives that
   })
 }
 
-test "a new marshal's halt isn't called off, even if it's the one that was left" {
+test "a new marshal's halt isn't called off, even if it's the one that was abandoned" {
   beats = each(2, 3)
   with_server(() => {
     grant_and_wait_a_beat()
@@ -222,7 +222,7 @@ test "a new marshal who gives an order on the same beat is named, and the order 
   })
 }
 
-test "a halt that was left is called off under a new marshal, who keeps her turn and is told" {
+test "an abandoned halt is called off under a new marshal, who keeps her turn and is told" {
   commands =
     each([("meg", "turn inner\n"), ("ann", "stop\n")], [("ann", "stop\n"), ("meg", "turn inner\n")])
   with_server(() => {

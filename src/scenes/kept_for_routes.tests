@@ -18,7 +18,7 @@ fn keep_the_halt_for_bob_alone() {
   expect row_of("dragon") == "- halts for 2 beats at E, 8 paces from here"
 }
 
-test "a halt that was left stays for a route that counts on it, until he no longer needs it" {
+test "an abandoned halt stays for a route that counts on it, until he no longer needs it" {
   with_server(() => {
     grant_ann_with_bob_beside_her()
     _ = send("max", "halt 8 at E\nquit\n")
@@ -43,7 +43,7 @@ test "a halt that was left stays for a route that counts on it, until he no long
   })
 }
 
-test "a halt that was left stays for a route when the promise that kept it is given up" {
+test "an abandoned halt stays for a route when the promise that kept it is given up" {
   with_server(() => {
     keep_the_halt_for_bob_alone()
     expect not send("bob", "errand\n").contains("promised")
