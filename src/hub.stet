@@ -5,7 +5,8 @@ import tasks
 import ./command { Action, Part }
 import ./game { Game, Name }
 import ./neighborhood { Wait }
-import ./parade { Act, Order, Unit }
+import ./order_news { OrderNews }
+import ./parade { Act, Order }
 import ./route { Route }
 import ./town { Place }
 import ./walker { Leg }
@@ -18,19 +19,12 @@ pub shared port Hub = SharedState<State>
 
 data Outbox { text: Text = "", has_overflowed: Bool = false }
 
-// A unit as it was before this beat's orders, and who gave the last of them. Once that marshal has
-// left, anyone with their name is another player. A call-off counts as an order of the one who
-// left.
-data Ordered { before: Unit, marshal: Text, has_left: Bool = false, is_call_off: Bool = false }
-
 // Each change copies the game, which takes some 15 microseconds when the town is full.
 pub type State {
   pub readonly game: Game,
   outboxes: Table<Text, Outbox> = Table(),
   watchers: Set<Text> = Set(),
-  ordered: Map<Act, Ordered> = Map(),
-  // marshals under whom an earlier one's order was called off this beat
-  unaware: Set<Text> = Set(),
+  order_news: OrderNews = OrderNews(),
   waits_told: Table<Text, Wait> = Table(),  // what each resident was last told of their latest wait
 }
 
@@ -72,7 +66,11 @@ fn State.marshals(self) -> List<Text> { Act.all.filter_map(act => @game.marshal_
 // This and `act` return the reply.
 pub fn State.join(edit self, name: Name, part: Part) -> Text {
   reply = match part {
-    :marshal(choice) => wording.marshal_joined(@game.add_marshal(name, choice))
+    :marshal(choice) => {
+      act = @game.add_marshal(name, choice)
+      @order_news.note_change_of_marshal(act)
+      wording.marshal_joined(act)
+    }
     :resident => {
       @game.add_resident(name)
       wording.resident_joined(@game.errand_of(name))
@@ -98,10 +96,7 @@ pub fn State.leave(edit self, name: Str) {
   @outboxes.remove(name)
   @watchers.swap_remove(name)
   @waits_told.remove(name)
-  @unaware.swap_remove(name)
-  for _, edit ordered in @ordered {
-    if ordered.marshal == name { ordered.has_left = true }
-  }
+  if role is some(:marshal(act)) { @order_news.note_change_of_marshal(act) }
 
   // A marshal's leaving reaches no other unit, but a resident may have needed any unit's orders.
   _ = if role is some(:marshal(act)) { @call_off(act) } else { @call_off_all() }
@@ -154,7 +149,7 @@ fn State.order(edit self, name: Str, order: Order) -> Text {
   act = @game.act_of(name)
   before = @game.parade().unit(act)
   @game.give_order(act, order)
-  @note_order(name, before)
+  @order_news.note_order(before, name)
   if @game.parade().unit(act) != before { _ = @call_off_all() }
   "ok, {wording.order_effect(@game.parade(), act, [order])}\n"
 }
@@ -162,7 +157,7 @@ fn State.order(edit self, name: Str, order: Order) -> Text {
 fn State.grant(edit self, edit tx: Tx, marshal: Str, resident: Str) -> Text {
   before = @game.parade().unit(@game.act_of(marshal))
   granted = @game.grant(marshal, resident)
-  @note_order(marshal, before)
+  @order_news.note_order(before, marshal)
   route = @follow(resident, none)
   @tell(edit tx, resident, wording.promise_news(@game, marshal, granted, route))
   wording.granting(@game, before.act, resident, granted)
@@ -187,22 +182,11 @@ fn State.direct(edit self, name: Str, legs: [Leg]) {
   if had_route { _ = @call_off_all() }
 }
 
-// `before` is the unit as the order found it.
-fn State.note_order(edit self, marshal: Str, before: Unit) {
-  @ordered[before.act] = Ordered { before: @ordered.get(before.act)?.before else before, marshal }
-}
-
 // This and `call_off_all` return whether anything was called off.
 fn State.call_off(edit self, act: Act) -> Bool {
-  before = @ordered.get(act)?.before else @game.parade().unit(act)
+  before = @game.parade().unit(act)
   marshal = @game.call_off(act) else return false
-  if @game.marshal_of(act) is some(successor) { @unaware.add(successor) }
-
-  // A new marshal who has given an order on this beat is still the one to name.
-  if @ordered.get(act)?.has_left else true {
-    @ordered[act] = Ordered { before, marshal, has_left: true, is_call_off: true }
-  }
-
+  @order_news.note_call_off(before, marshal)
   true
 }
 
@@ -216,20 +200,11 @@ fn State.call_off_all(edit self) -> Bool {
 }
 
 fn State.announce_orders(edit self, edit tx: Tx) {
-  for act in Act.all {
-    Ordered { before, marshal, has_left, is_call_off } = @ordered.swap_remove(act) else continue
-    orders = @game.parade().unit(act).orders_since(before)
-    if orders.is_empty() { continue }
-    source = if is_call_off { "{marshal} has left" } else { marshal }
-    news = "* {source}: {wording.order_effect(@game.parade(), act, orders)}\n"
-    @tell_everyone(
-      edit tx,
-      news,
-      except: if has_left or @unaware.has(marshal) { none } else { marshal },
-    )
+  parade = @game.parade()
+  for unit in parade.units {
+    line = @order_news.take_line(unit) else continue
+    @tell_everyone(edit tx, wording.order_line(parade, unit.act, line), except: line.except)
   }
-
-  @unaware.clear()
 }
 
 fn State.announce_waits(edit self, edit tx: Tx) {

@@ -6,6 +6,7 @@ import ./forecast { Forecast }
 import ./game { Event, Game, Refusal }
 import ./neighborhood { Wait }
 import ./offer { Offer }
+import ./order_news { Line }
 import ./parade { Act, Halt, Order, Parade, Unit }
 import ./picture
 import ./route { Route }
@@ -185,6 +186,15 @@ pub fn order_effect(parade: Parade, act: Act, orders: [Order]) -> Text {
   })
 
   "{unit_name(act)} {plans.join(", and ")}"
+}
+
+pub fn order_line(parade: Parade, act: Act, line: Line) -> Text {
+  source = match line.source {
+    :order(marshal) => marshal
+    :call_off(marshal) => "{marshal} has left"
+  }
+
+  "* {source}: {order_effect(parade, act, line.orders)}\n"
 }
 
 pub fn marshal_joined(act: Act) -> Text {
