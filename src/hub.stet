@@ -124,17 +124,17 @@ pub fn State.act(edit self, edit tx: Tx, name: Str, action: Action) -> Text {
     }
     :stop => {
       @direct(name, [])
-      "ok, you stop\n"
+      wording.stopping
     }
     :ask => {
       @game.ask(name)
       news = wording.request_news(name, @game.errand_of(name))
       for marshal in @marshals() { @tell(edit tx, marshal, news) }
-      "ok, you ask the marshals for a gap\n"
+      wording.asking
     }
     :watch(is_on) => {
       if is_on { @watchers.add(name) } else { @watchers.swap_remove(name) }
-      "ok\n"
+      wording.watch_changed
     }
   }
 
@@ -151,7 +151,7 @@ fn State.order(edit self, name: Str, order: Order) -> Text {
   @game.give_order(act, order)
   @order_news.note_order(before, name)
   if @game.parade().unit(act) != before { _ = @call_off_all() }
-  "ok, {wording.order_effect(@game.parade(), act, [order])}\n"
+  wording.ordering(@game.parade(), act, order)
 }
 
 fn State.grant(edit self, edit tx: Tx, marshal: Str, resident: Str) -> Text {

@@ -100,7 +100,7 @@ fn run(request: Command, edit member: Member?) -> Text {
     :question(question) =>
       shared_state.read(Hub, state => wording.answer(state.game, member?.name, question))
     :join(name, part) => {
-      if member is not none { return "no, you have already joined\n" }
+      if member is not none { return wording.already_joined }
       reply = shared_state.change(Hub, (state, _) => state.join(name, part))
       member = Member { name }
       reply
@@ -109,18 +109,10 @@ fn run(request: Command, edit member: Member?) -> Text {
       name = member?.name else return wording.join_first
       shared_state.change(Hub, (state, tx) => state.act(edit tx, name, action))
     }
-    :quit => "ok, goodbye\n"
+    :quit => wording.quitting
   }
 }
 
 pub fn send_goodbye(socket: net.Conn, reason: listener.EndReason) {
-  farewell = match reason {
-    :full => "the server is full"
-    :draining => "the parade is over for today"
-    :idle => "you were silent for too long"
-    :too_long => "that line was too long"
-    :stopped(_) | :closed | :aborted => return
-  }
-
-  _ = Net.write(socket, "* Goodbye: {farewell}.\n")
+  if wording.goodbye(reason) is some(news) { _ = Net.write(socket, news) }
 }

@@ -1,5 +1,6 @@
 // What players are told. A message is some indented lines of detail, and then one line that begins
 // with "ok" or "no" if it answers a command, or with "*" if it's news.
+import server/listener { EndReason }
 import ./command { Mistake, Question, Verb }
 import ./errand { Errand }
 import ./forecast { Forecast }
@@ -15,6 +16,11 @@ import ./walker { Leg }
 
 pub const welcome = "* Welcome to Across the Parade. Type `help` for the commands.\n"
 pub const join_first = "no, join first with `resident NAME` or `marshal NAME`\n"
+pub const already_joined = "no, you have already joined\n"
+pub const stopping = "ok, you stop\n"
+pub const asking = "ok, you ask the marshals for a gap\n"
+pub const watch_changed = "ok\n"
+pub const quitting = "ok, goodbye\n"
 pub const sent_away = "no such command\n* Goodbye: connect again, and try `help`.\n"
 pub const promise_given_up = "  you give up your promise\n"
 pub const missed_news = "* You fell behind, and missed some news.\n"
@@ -175,7 +181,7 @@ fn turn_plan(unit: Unit, way: Way) -> Text {
 
 fn no_turn_plan(unit: Unit) -> Text { "follows the unit ahead at the {unit.next_fork().name}" }
 
-pub fn order_effect(parade: Parade, act: Act, orders: [Order]) -> Text {
+fn order_effect(parade: Parade, act: Act, orders: [Order]) -> Text {
   unit = parade.unit(act)
   plans = orders.map(order => match order {
     :halt(halt) => halt_plan(parade, act, halt)
@@ -186,6 +192,10 @@ pub fn order_effect(parade: Parade, act: Act, orders: [Order]) -> Text {
   })
 
   "{unit_name(act)} {plans.join(", and ")}"
+}
+
+pub fn ordering(parade: Parade, act: Act, order: Order) -> Text {
+  "ok, {order_effect(parade, act, [order])}\n"
 }
 
 pub fn order_line(parade: Parade, act: Act, line: Line) -> Text {
@@ -315,4 +325,17 @@ pub fn mistake(mistake: Mistake) -> Text {
     :bad_name => "no, a name is 1 to 16 letters or digits\n"
     :bad_arguments(verb) => "no, write it as: {verb.usage}\n"
   }
+}
+
+// Returns none if the client has gone, or may be partway through a reply.
+pub fn goodbye(reason: EndReason) -> Text? {
+  farewell = match reason {
+    :full => "the server is full"
+    :draining => "the parade is over for today"
+    :idle => "you were silent for too long"
+    :too_long => "that line was too long"
+    :stopped(_) | :closed | :aborted => return none
+  }
+
+  "* Goodbye: {farewell}.\n"
 }
