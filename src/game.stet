@@ -74,6 +74,9 @@ pub type Game {
       and is_on_course(walker, errand, @neighborhood.parade, promise.due - @beat)
   }
 
+  // They're also on a suggested route, so new plans can't end a promise without ending a route.
+  claim every name, _ in @promises { @on_route_since.has(name) }
+
   // Only a beat changes anyone's points, errand, load or spot, and a newcomer starts with nothing.
   claim every method except [
     tick,

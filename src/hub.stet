@@ -96,10 +96,12 @@ pub fn State.leave(edit self, name: Str) {
   @outboxes.remove(name)
   @watchers.swap_remove(name)
   @waits_told.remove(name)
-  if role is some(:marshal(act)) { @order_news.note_change_of_marshal(act) }
-
-  // A marshal's leaving reaches no other unit, but a resident may have needed any unit's orders.
-  _ = if role is some(:marshal(act)) { @call_off(act) } else { @call_off_all() }
+  if role is some(:marshal(act)) {
+    @order_news.note_change_of_marshal(act)
+    _ = @call_off_after(:marshal_left(act))
+  } else {
+    _ = @call_off_after(:resident_left)
+  }
 }
 
 pub fn State.act(edit self, edit tx: Tx, name: Str, action: Action) -> Text {
@@ -150,7 +152,7 @@ fn State.order(edit self, name: Str, order: Order) -> Text {
   before = @game.parade().unit(act)
   @game.give_order(act, order)
   @order_news.note_order(before, name)
-  if @game.parade().unit(act) != before { _ = @call_off_all() }
+  _ = @call_off_after(:order(changed_plans: @game.parade().unit(act) != before))
   wording.ordering(@game.parade(), act, order)
 }
 
@@ -170,19 +172,44 @@ fn State.follow(edit self, name: Str, place: Place?) -> Route {
 
   loop {
     route = @game.follow(name, place)
-    if not @call_off_all() { return route }
+    if not @call_off_after(:new_route) { return route }
   }
 }
 
 fn State.direct(edit self, name: Str, legs: [Leg]) {
   had_route = @game.on_route_since.has(name)
   @game.direct(name, legs)
-
-  // No other plans can keep an abandoned order, and trying them all is slow.
-  if had_route { _ = @call_off_all() }
+  _ = @call_off_after(:own_plans(ended_route: had_route))
 }
 
-// This and `call_off_all` return whether anything was called off.
+// The occasions on which an abandoned order may stop being needed.
+type Occasion =
+  | marshal_left(Act)
+  | resident_left
+  | order(changed_plans: Bool)
+  | new_route                     // by `follow` or a grant
+  | own_plans(ended_route: Bool)  // by `walk`, `cross` or `stop`
+  | beat_ended
+  | parade_moved
+
+// Decides which units to try. This and the next two return whether anything was called off.
+fn State.call_off_after(edit self, occasion: Occasion) -> Bool {
+  match occasion {
+    // A marshal's leaving reaches no other unit. If it frees another's order, that waits until the
+    // beat ends.
+    :marshal_left(act) => @call_off(act)
+    :beat_ended => @call_off_all()
+
+    // These can change what someone needs of any unit.
+    :resident_left | :new_route | :parade_moved => @call_off_all()
+    :order(changed_plans) => changed_plans and @call_off_all()
+
+    // Trying every unit is slow, and only ending a route can free an order. That covers a promise,
+    // since Game claims that whoever has one is on a route. Nobody turns back in the street.
+    :own_plans(ended_route) => ended_route and @call_off_all()
+  }
+}
+
 fn State.call_off(edit self, act: Act) -> Bool {
   before = @game.parade().unit(act)
   marshal = @game.call_off(act) else return false
@@ -218,13 +245,13 @@ fn State.announce_waits(edit self, edit tx: Tx) {
 }
 
 fn State.tick(edit self, edit tx: Tx) {
-  _ = @call_off_all()  // A marshal's leaving may have freed another unit's abandoned orders.
+  _ = @call_off_after(:beat_ended)
   @announce_orders(edit tx)
   was_broken = @game.show.flaw is not none
   events = @game.tick()
 
   // These belong to the new beat. They come first so that its maps and waits allow for them.
-  _ = @call_off_all()
+  _ = @call_off_after(:parade_moved)
 
   // The map goes next, so that it doesn't scroll the beat's other news off the screen.
   for name in @watchers.keys() { @tell(edit tx, name, wording.frame(@game, name)) }

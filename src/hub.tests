@@ -377,7 +377,7 @@ fn CallOffs.replace_marshal(edit self, act: Act) {
   )
 
   _ = @state.join(act.name, :marshal(act))
-  _ = @state.call_off_all()  // The beat's end would do this.
+  _ = @state.call_off_after(:beat_ended)
   @check(before)
 }
 
