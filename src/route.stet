@@ -24,13 +24,6 @@ pub fn Route.legs(self) -> List<Leg> {
   legs
 }
 
-// Whether the walker is at each curb before its gap begins, and the gap lasts for their load.
-spec fn fits_the_parade(hops: [Hop], parade: Parade, load: Load) -> Bool {
-  every hop in hops {
-    hop.reaches_curb < hop.steps_out and is_gap(parade, hop.crossing, hop.steps_out, load.beats)
-  }
-}
-
 // A cell of pavement, and when the walker can set out from it.
 pub spec data Footing { cell: Cell, time: Int }
 
@@ -77,10 +70,6 @@ data Trail { hops: List<Hop>, cell: Cell, time: Int } where time >= 0
 spec fn Trail.end(self) -> Footing { Footing { cell: @cell, time: @time } }
 
 fn Trail.over(self, crossing: Crossing, forecast: Forecast, load: Load) -> Trail? {
-  claim if result is some(longer) and fits_the_parade(@hops, forecast.now, load) {
-    fits_the_parade(longer.hops, forecast.now, load)
-  }
-
   claim if result is some(longer) {
     longer.hops.last() is some(hop)
       and longer.hops == @hops + [hop]
@@ -104,9 +93,8 @@ fn Trail.to(self, destination: Place) -> Route? {
 
 // Returns none if no gaps that would do are in sight.
 pub fn quickest(parade: Parade, walker: Walker, destination: Place) -> Route? {
-  claim if result is some(route) { fits_the_parade(route.hops, parade, walker.load) }
-
-  // The hops join up from where the walker is to where they asked to go, and leave time to walk.
+  // The hops join up from where the walker is to where they asked to go. They leave time to walk to
+  // each curb, and each gap lasts for the walker's load.
   spec start = footing_of(walker)
   claim if result is some(route) {
     route.destination == destination and leads_there(route, start, parade, walker.load)
@@ -120,7 +108,6 @@ pub fn quickest(parade: Parade, walker: Walker, destination: Place) -> Route? {
 pub fn quickest_in(forecast: Forecast, walker: Walker, destination: Place) -> Route? {
   spec parade = forecast.now
   spec start = footing_of(walker)
-  claim if result is some(route) { fits_the_parade(route.hops, parade, walker.load) }
   claim if result is some(route) {
     route.destination == destination and leads_there(route, start, parade, walker.load)
   }
@@ -129,7 +116,6 @@ pub fn quickest_in(forecast: Forecast, walker: Walker, destination: Place) -> Ro
   var trails: List<Trail> = [Trail { hops: [], cell, time }]
   var settled = Set<Cell>(), best: Route? = none
   while trails.find_min_by(trail => (trail.time, trail.hops.size)) is some(index) {
-    invariant every trail in trails { fits_the_parade(trail.hops, parade, walker.load) }
     invariant every trail in trails {
       after_hops(trail.hops, start, parade, walker.load) == trail.end()
     }

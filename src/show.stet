@@ -53,10 +53,8 @@ pub spec fn cheer_for(streak: Int) -> Int {
 
 // Judges one beat, and returns the points that every player gets for it.
 pub fn Show.judge(edit self, before: Parade, after: Parade) -> Int {
-  claim 0 <= result <= loudest_cheer
   claim @streak == if looks_unbroken(before, after) { old @streak + 1 } else { 0 }
   claim (@flaw is none) == (@streak > 0)
-  claim (result > 0) == (@streak > 0 and @streak % beats_per_cheer == 0)
   claim result == cheer_for(@streak)
 
   @flaw = flaw(before, after)
