@@ -25,7 +25,7 @@ test "a resident with no help can finish errand after errand, and each is paid o
 type Pause = Int where 0 <= it <= 30
 type Orders = List<(Act, Order, Pause)> where it.size <= 12
 
-test "whatever orders the marshals left behind, a resident can finish both kinds of errand" (
+test "whatever orders the marshals abandoned, a resident can finish both kinds of errand" (
   seed: u32,
   orders: Orders,
 ) {
