@@ -120,6 +120,7 @@ pub fn quickest_in(forecast: Forecast, walker: Walker, destination: Place) -> Ro
       after_hops(trail.hops, start, parade, walker.load) == trail.end()
     }
 
+    // So the best route so far, which is a trail and then a walk, leads there.
     invariant if best is some(route) {
       route.destination == destination and leads_there(route, start, parade, walker.load)
     }
